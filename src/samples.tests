@@ -1,0 +1,33 @@
+// Small garages that the tests share.
+
+import ./plan { Bay, BayKind, Junction, Lane, Plan, Spot }
+
+pub fn lane(from: Int, to: Int, length: u16) -> Lane { Lane { from, to, length } }
+
+pub fn spot(lane: Int, position: Int) -> Spot { Spot { lane, position } }
+
+pub fn bay(lane: Int, position: Int, kind: BayKind = :standard) -> Bay {
+  Bay { spot: Spot { lane, position }, kind }
+}
+
+pub fn on_floors(floors: [Int]) -> List<Junction> { floors.map(floor => Junction { floor }) }
+
+// One floor. Lane 0 comes in, lane 1 is an aisle, lane 2 leads back to its start, and lane 3 goes
+// out from its end.
+pub fn one_loop(bays: [Bay]) -> Plan {
+  Plan {
+    junctions: on_floors([0, 0, 0, 0]),
+    lanes: [lane(0, 1, 2), lane(1, 2, 8), lane(2, 1, 4), lane(2, 3, 2)],
+    bays,
+    entrance: 0,
+    exit: 3,
+  }
+}
+
+// Floor 0 is `one_loop`. Ramp 4 goes up from the end of its aisle. On floor 1, aisles 5 and 6 run
+// side by side, lane 7 leads back to their start, and ramp 8 goes down from their end.
+pub fn two_floors(bays: [Bay]) -> Plan {
+  ground = one_loop(bays)
+  upper = [lane(2, 4, 5), lane(4, 5, 8), lane(4, 5, 8), lane(5, 4, 4), lane(5, 1, 5)]
+  Plan { ..ground, junctions: on_floors([0, 0, 0, 0, 1, 1]), lanes: ground.lanes + upper }
+}
