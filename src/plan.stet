@@ -54,6 +54,8 @@ BadPlan is Shown {
   }
 }
 
+pub fn Plan.floor_count(self) -> Size { Set.of(@junctions.map(junction => junction.floor)).size }
+
 // Returns the floor that a lane ends on.
 pub fn Plan.floor_of(self, lane: Int) -> Int { @junctions[@lanes[lane].to].floor }
 
@@ -63,9 +65,9 @@ pub fn Plan.is_ramp(self, lane: Int) -> Bool {
 
 // Fails unless every index names something, and a car can get to every lane and out again.
 pub fn Plan.check(self) fails BadPlan {
-  floors = Set.of(@junctions.map(junction => junction.floor))
+  floor_count = @floor_count()
   for index, junction in @junctions {
-    if not 0 <= junction.floor < floors.size { fail :junction_on_bad_floor(index) }
+    if not 0 <= junction.floor < floor_count { fail :junction_on_bad_floor(index) }
   }
 
   for index, lane in @lanes {

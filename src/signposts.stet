@@ -1,0 +1,77 @@
+// The painted signs at each junction. They're worked out from the plan alone, so they can't give
+// away which bays are vacant.
+
+import ./plan { Plan }
+
+// A lane that leaves a junction, with the junction and the floor where it ends.
+pub data Turn { lane: Int, to: Int, floor: Int }
+
+pub type Direction = here | along(Int) | no_way
+
+pub data Signpost {
+  junction: Int,
+  // The turns that lead to bays sooner or later. The others are marked as exit only.
+  turns: List<Turn>,
+  // For each floor, the lane that's the shortest way to an aisle with bays there.
+  to_floor: List<Direction>,
+  // The lane that's the shortest way out.
+  to_exit: Int,
+}
+
+// Returns a signpost for each junction of a plan that has passed its check.
+pub fn for_plan(plan: Plan) -> List<Signpost> {
+  aisles_with_bays = Set.of(plan.bays.map(bay => bay.spot.lane))
+  var starts_by_floor = List.filled(plan.floor_count(), List<Int>())
+  for aisle in aisles_with_bays {
+    starts_by_floor[plan.floor_of(aisle)].push(plan.lanes[aisle].from)
+  }
+
+  to_floors = starts_by_floor.map(starts => directions_to(starts, plan))
+  to_exit = directions_to([plan.lanes[plan.exit].from], plan)
+
+  var signposts = List.filled_by(plan.junctions.size, junction => Signpost {
+    junction,
+    turns: [],
+    to_floor: to_floors.map(directions => directions[junction]),
+    to_exit: if to_exit[junction] is :along(lane) { lane } else { plan.exit },
+  })
+
+  for index, lane in plan.lanes {
+    leads_to_bays = to_floors.any(directions => directions[lane.to] is not :no_way)
+    if aisles_with_bays.has(index) or leads_to_bays {
+      signposts[lane.from].turns.push(Turn {
+        lane: index,
+        to: lane.to,
+        floor: plan.floor_of(index),
+      })
+    }
+  }
+
+  signposts
+}
+
+type Route { distance: Int, junction: Int, direction: Direction }
+
+fn is_shorter(a: Route, b: Route) -> Bool { a.distance < b.distance }
+
+// Returns each junction's direction to the nearest goal, by Dijkstra's algorithm run backward.
+fn directions_to(goals: [Int], plan: Plan) -> List<Direction> {
+  var lanes_into = List.filled(plan.junctions.size, List<Int>())
+  for index, lane in plan.lanes { lanes_into[lane.to].push(index) }
+
+  var directions = List.filled(plan.junctions.size, Direction.no_way)
+  var routes =
+    Heap.of(goals.map(junction => Route { distance: 0, junction, direction: :here }), is_shorter)
+
+  while routes.pop(is_shorter) is some(route) {
+    if directions[route.junction] is not :no_way { continue }
+    directions[route.junction] = route.direction
+    for index in lanes_into[route.junction] {
+      lane = plan.lanes[index]
+      distance = route.distance + lane.length
+      routes.push(Route { distance, junction: lane.from, direction: :along(index) }, is_shorter)
+    }
+  }
+
+  directions
+}
