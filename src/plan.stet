@@ -11,6 +11,8 @@ pub data Lane { from: Int, to: Int, length: u16 }
 // One car length of a lane. Positions count from 0, in the direction of travel.
 pub data Spot { lane: Int, position: Int }
 
+pub fn Spot.next(self) -> Spot { Spot { lane: @lane, position: @position + 1 } }
+
 pub type BayKind = standard | compact | accessible
 
 // A car blocks the bay's spot while it pulls in or backs out. Several bays can share a spot.
