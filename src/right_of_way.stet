@@ -1,0 +1,50 @@
+// Which cars are waiting for which spots. A spot goes to the car that has waited longest for it,
+// so that a steady stream can't keep a car from merging or backing out.
+
+import ./occupancy { Occupancy }
+import ./plan { Spot }
+
+type Wait { car: Int, since: Int }
+
+pub type RightOfWay {
+  waits_by_spot: Map<Spot, List<Wait>> = Map(),
+  wanted_by_car: Map<Int, Spot> = Map(),
+}
+
+pub fn RightOfWay.new() -> RightOfWay { RightOfWay {} }
+
+pub fn RightOfWay.wait(edit self, car: Int, spot: Spot, now: Int) {
+  @waits_by_spot.get_or_insert(spot, []).push(Wait { car, since: now })
+  @wanted_by_car[car] = spot
+}
+
+// Returns the car that's next in line for a spot.
+pub fn RightOfWay.next_for(self, spot: Spot) -> Int? {
+  waits = try @waits_by_spot.get(spot)
+  waits.first()?.car
+}
+
+// Ends a car's wait, and returns when it began.
+pub fn RightOfWay.stop_waiting(edit self, car: Int) -> Int {
+  spot = @wanted_by_car.swap_remove(car) else panic("the car isn't waiting")
+  edit waits = @waits_by_spot[spot]
+  index = waits.find_where(wait => wait.car == car) else panic("both maps have every wait")
+  waits.remove(index).since
+}
+
+// If a waiting car closes a ring, in which each car waits for the spot of the next, returns those
+// cars in that order. None of them would ever get a gap, so they have to move up together.
+//
+// The caller clears each ring as it closes. So the cars ahead can't be in a ring without this one.
+pub fn RightOfWay.ring_closed_by(self, car: Int, occupancy: Occupancy) -> List<Int>? {
+  // This saves walking the length of a jam for each car that joins its tail.
+  own_spot = try occupancy.spot_of(car)
+  if @next_for(own_spot) is none { return none }
+
+  var ring: List<Int> = [car], last = car
+  loop {
+    last = try occupancy.car_on(try @wanted_by_car.get(last))
+    if last == car { return ring }
+    ring.push(last)
+  }
+}
