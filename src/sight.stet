@@ -1,0 +1,44 @@
+// What a driver can see. This is the only way that the state of a bay reaches one.
+
+import ./driver { Vacancy }
+import ./layout { Layout }
+import ./occupancy { Occupancy }
+import ./plan { Spot }
+
+// Returns the vacant bays that are in sight from a spot.
+pub fn vacancies(layout: Layout, occupancy: Occupancy, spot: Spot, sight: Int) -> List<Vacancy> {
+  claim every seen in result {
+    0 <= seen.bay < occupancy.bays.size
+      and occupancy.is_vacant(seen.bay)
+      and seen.kind == occupancy.bays[seen.bay].kind
+  }
+
+  vacant = layout.bays_in_sight(spot, sight).filter(ahead => occupancy.is_vacant(ahead.bay))
+  vacant.map(ahead => Vacancy {
+    bay: ahead.bay,
+    kind: occupancy.bays[ahead.bay].kind,
+    lane: ahead.lane,
+    distance: ahead.distance,
+  })
+}
+
+// Two garages that differ only in bays that are out of sight look the same.
+pub proof fn hidden_bays_look_the_same(
+  layout: Layout,
+  first: Occupancy,
+  second: Occupancy,
+  spot: Spot,
+  sight: Int,
+) {
+  require first.bays == second.bays
+  require every ahead in layout.bays_in_sight(spot, sight) {
+    first.is_vacant(ahead.bay) == second.is_vacant(ahead.bay)
+  }
+
+  claim if vacancies(layout, first, spot, sight) returns in_first {
+    if vacancies(layout, second, spot, sight) returns in_second { in_first == in_second }
+  }
+
+  spec in_sight = layout.bays_in_sight(spot, sight)
+  filter_same(in_sight, ahead => first.is_vacant(ahead.bay), ahead => second.is_vacant(ahead.bay))
+}
