@@ -1,6 +1,94 @@
-// Simulates drivers hunting for spaces in a hospital garage.
+// Simulates drivers hunting for spaces in a hospital garage. This file is what a caller sees, and
+// traffic.stet moves the cars. A visitor is known by their index in the list of arrivals.
 
-import ./src/plan { BadPlan, Plan }
+part traffic
 
-// Says whether a plan can be simulated.
-export fn check_plan(plan: Plan) fails BadPlan { plan.check() }
+import random
+import ./src/calendar { Calendar }
+import ./src/driver { Driver, View }
+import ./src/layout { Layout }
+import ./src/occupancy { Occupancy, Place }
+import ./src/plan { BadPlan, Plan, Spot }
+import ./src/right_of_way { RightOfWay }
+import ./src/sight
+import ./src/visit { Arrival, Visit }
+
+pub data Settings {
+  // The time to drive one car length. It can't be 0.
+  seconds_per_length: u16 = 2,
+  // How long a car blocks the aisle as it parks.
+  pull_in_seconds: u16 = 15,
+  // How long a car blocks the aisle as it reverses out.
+  back_out_seconds: u16 = 20,
+  // The shortest time between two cars at the entrance.
+  barrier_seconds: u16 = 6,
+  // How many car lengths ahead a driver can tell that a bay is vacant.
+  sight: u16 = 4,
+  // Decides between turns that look equally good. The same inputs always give the same run.
+  seed: u64 = 0,
+}
+
+export fn default_settings() -> Settings { Settings {} }
+
+pub type Refusal = bad_plan(BadPlan) | no_driving_time
+
+// Returns a sentence that says what's wrong.
+export fn Refusal.message(self) -> Text {
+  match self {
+    :bad_plan(problem) => "{problem}"
+    :no_driving_time => "seconds_per_length has to be at least 1"
+  }
+}
+
+// A simulation in progress.
+pub type Garage {
+  layout: Layout,
+  settings: Settings,
+  arrivals: List<Arrival>,
+  occupancy: Occupancy,
+  visits: List<Visit>,
+  calendar: Calendar,
+  now: Int = 0,
+  street: Deque<Int> = Deque(),
+  is_barrier_ready: Bool = true,
+  searchers: Map<Int, Driver> = Map(),
+  // Where each car on the road goes next. A car with no entry is about to drive out of the exit.
+  next_spots: Map<Int, Spot> = Map(),
+  right_of_way: RightOfWay = RightOfWay(),
+}
+
+// Starts with an empty garage at time 0. The arrivals can be in any order.
+export fn Garage.new(plan: Plan, arrivals: [Arrival], settings: Settings) -> Garage fails Refusal {
+  // Otherwise a driver could circle forever without the clock moving.
+  if settings.seconds_per_length == 0 { fail :no_driving_time }
+  layout = Layout(plan) catch problem { fail Refusal.bad_plan(problem) }
+
+  var calendar = Calendar()
+  for car, arrival in arrivals { calendar.add(arrival.at, :reaches_street(car)) }
+
+  Garage {
+    layout,
+    settings,
+    arrivals,
+    occupancy: Occupancy(plan.bays, arrivals.map(arrival => arrival.car)),
+    visits: List.filled(arrivals.size, Visit {}),
+    calendar,
+  }
+}
+
+// Simulates everything up to and including the second `time`. The clock never goes back.
+export fn Garage.run_until(edit self, time: Int) {
+  while @calendar.next_time() is some(next) and next <= time { @run_second(next) }
+  @now = max(@now, time)
+}
+
+// Simulates until every visitor has come and gone.
+export fn Garage.run_to_end(edit self) {
+  while @calendar.next_time() is some(next) { @run_second(next) }
+}
+
+// Returns where each visitor's car is now, for a display. It's valid until the next run.
+export fn Garage.places(self) -> [Place] { @occupancy.places }
+
+// Returns what has become of each visitor so far. It's valid until the next run.
+export fn Garage.visits(self) -> [Visit] { @visits }

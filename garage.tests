@@ -1,0 +1,87 @@
+import ./src/occupancy { Car }
+import ./src/samples { bay, one_loop, spot }
+
+// With the default settings, a car reaches position n of `one_loop`'s aisle 4 + 2n seconds after
+// the barrier, and a lap takes 24 seconds.
+
+fn visitor(at: u32, stay: u32 = 1000, car: Car = Car {}) -> Arrival {
+  Arrival { at, car, stay, search_patience: 100 }
+}
+
+fn finished(plan: Plan, arrivals: [Arrival], settings: Settings = Settings {}) -> Garage {
+  var garage = Garage(plan, arrivals, settings)
+  garage.run_to_end()
+  garage
+}
+
+test "a visitor drives in, parks, stays, backs out and leaves" {
+  var garage = Garage(one_loop([bay(1, 3)]), [visitor(10)], Settings {})
+  for (time, place) in [
+    (9, Place.outside),
+    (10, :driving(spot(0, 0))),
+    (19, :driving(spot(1, 2))),
+    (20, :pulling_in(0)),
+    (35, :parked(0)),
+    (1035, :backing_out(0)),
+    (1055, :driving(spot(1, 3))),
+    (1068, :driving(spot(3, 1))),
+    (1069, :outside),
+  ] {
+    garage.run_until(time)
+    expect garage.places() == [place]
+  }
+
+  expect garage.visits()[0] == Visit {
+    stage: :parked,
+    entered_at: 10,
+    search_seconds: 10,
+    bay: 0,
+    parked_at: 35,
+    left_at: 1069,
+  }
+}
+
+test "a car that's parking holds up the ones behind it" {
+  plan = one_loop([bay(1, 3), bay(1, 6), bay(1, 7)])
+  visits = finished(plan, [visitor(0), visitor(6, stay: 2000), visitor(12, stay: 3000)]).visits
+
+  // The second is ready for the first one's spot at 16, and gets it at 25.
+  expect visits[1].held_up_seconds == 9 and visits[1].search_seconds == 16 + 9
+
+  // The third waits behind the second from 20 to 25, and again from 33 to 46 while that one parks.
+  expect visits[2].held_up_seconds == 5 + 13
+}
+
+test "a car that's backing out holds up the next, which then takes its bay" {
+  visits = finished(one_loop([bay(1, 3), bay(2, 3)]), [visitor(0, stay: 75), visitor(100)]).visits
+
+  // The first blocks the aisle from 100 to 120, and drives on at 122. The second is ready at 110.
+  expect visits[1].held_up_seconds == 12 and visits[1].bay == 0
+}
+
+test "a ring that's full of cars keeps moving" {
+  plan = one_loop([bay(1, 3, :compact)])
+  large = Arrival { ..visitor(0, car: Car { is_large: true }), search_patience: 500 }
+  var garage = Garage(plan, List.filled(30, large), Settings { barrier_seconds: 0 })
+  garage.run_until(100)
+  expect garage.occupancy.entries == 12 + 2
+
+  before = copy garage.places()
+  garage.run_until(102)
+  moved = garage.places()
+  expect List.filled_by(30, car => moved[car] != before[car]).count(has_moved => has_moved) == 12
+
+  garage.run_to_end()
+  expect garage.visits.all(visit => visit.stage is :gave_up and visit.left_at is not none)
+}
+
+test "arrivals are taken in order of time, and then of the list" {
+  visits = finished(one_loop([bay(1, 7)]), [visitor(3), visitor(0), visitor(0)]).visits
+  expect visits.map(visit => visit.entered_at) == [12, 0, 6]
+}
+
+test "bad input is refused with a reason" {
+  expect Garage(one_loop([]), [], Settings { seconds_per_length: 0 }) fails :no_driving_time
+  expect Garage(one_loop([bay(1, 8)]), [], Settings {}) fails :bad_plan(:bay_off_lane(0))
+  expect Refusal.bad_plan(:bay_off_lane(0)).message() == "bay 0 isn't beside any lane"
+}

@@ -1,0 +1,157 @@
+// Moves the cars. The clock jumps from one event to the next. A car chooses its next step as it
+// reaches a spot, and takes that step once it has driven the spot's length and the way is clear.
+
+part of garage
+
+fn Garage.run_second(edit self, second: Int) {
+  @now = second
+  loop {
+    while @calendar.pop_due(@now) is some(event) {
+      match event {
+        :reaches_street(car) => @join_street(car)
+        :is_ready(car) => @take_next_step(car)
+        :barrier_ready => @is_barrier_ready = true
+      }
+    }
+
+    // This comes last, since cars that are inside have the right of way.
+    if not @admit_next() { return }
+  }
+}
+
+fn Garage.join_street(edit self, car: Int) {
+  @street.push_back(car)
+  @visits[car].stage = :in_street
+}
+
+// Lets in the first car in the street, and returns false if it can't.
+fn Garage.admit_next(edit self) -> Bool {
+  entrance = @layout.entrance()
+  if not @is_barrier_ready or @occupancy.car_on(entrance) is not none { return false }
+  car = @street.pop_front() else return false
+
+  @is_barrier_ready = false
+  @calendar.add(@now + @settings.barrier_seconds, :barrier_ready)
+  @occupancy.enter(car, entrance)
+  @visits[car].stage = :searching
+  @visits[car].entered_at = @now
+  deadline = @now + @arrivals[car].search_patience
+  @searchers[car] = Driver(random.stream(@settings.seed, car), deadline)
+  @reach(car, entrance)
+  true
+}
+
+// Decides what a car does at a spot that it has just reached.
+fn Garage.reach(edit self, car: Int, spot: Spot) {
+  edit driver = @searchers.get(car) else return @head_for_exit(car, spot)
+  view = View {
+    vacancies: sight.vacancies(@layout, @occupancy, spot, @settings.sight),
+    signpost: @layout.signpost_at(spot),
+  }
+
+  match driver.choose(@occupancy.cars[car], view, @now) {
+    :carry_on => @head_for(car, spot.next())
+    :turn(lane) => @head_for(car, Spot { lane, position: 0 })
+    :park(vacancy) => {
+      @occupancy.start_pulling_in(car, vacancy.bay)
+      @end_search(car, vacancy.bay)
+      @busy_for(car, @settings.pull_in_seconds)
+    }
+    :give_up => {
+      @end_search(car, none)
+      @head_for_exit(car, spot)
+    }
+  }
+}
+
+fn Garage.end_search(edit self, car: Int, bay: Int?) {
+  _ = @searchers.swap_remove(car)
+  edit visit = @visits[car]
+  entered_at = visit.entered_at else panic("a search begins at the barrier")
+  visit.search_seconds = @now - entered_at
+  visit.bay = bay
+  visit.stage = if bay is none { :gave_up } else { :parked }
+}
+
+fn Garage.head_for_exit(edit self, car: Int, spot: Spot) {
+  @head_for(car, @layout.toward_exit(spot))
+}
+
+fn Garage.head_for(edit self, car: Int, next: Spot?) {
+  if next is some(spot) { @next_spots[car] = spot }
+  @busy_for(car, @settings.seconds_per_length)
+}
+
+fn Garage.busy_for(edit self, car: Int, seconds: Int) {
+  @calendar.add(@now + seconds, :is_ready(car))
+}
+
+fn Garage.take_next_step(edit self, car: Int) {
+  match @occupancy.places[car] {
+    :driving(spot) => if @next_spots.swap_remove(car) is some(next) {
+      @ask_for(car, next)
+    } else {
+      @occupancy.exit(car)
+      @visits[car].left_at = @now
+      @hand_on(spot)
+    }
+    :pulling_in(bay) => {
+      @occupancy.finish_pulling_in(car)
+      @visits[car].parked_at = @now
+      @busy_for(car, @arrivals[car].stay)
+      @hand_on(@occupancy.bays[bay].spot)
+    }
+    :parked(bay) => @ask_for(car, @occupancy.bays[bay].spot)
+    :backing_out(bay) => {
+      @occupancy.finish_backing_out(car)
+      @reach(car, @occupancy.bays[bay].spot)
+    }
+    :outside => panic("a car that's outside has no next step")
+  }
+}
+
+// Moves a car onto a spot if that's clear, and otherwise has it wait its turn.
+fn Garage.ask_for(edit self, car: Int, spot: Spot) {
+  if @occupancy.car_on(spot) is none {
+    if @move_onto(car, spot) is some(freed) { @hand_on(freed) }
+  } else {
+    @right_of_way.wait(car, spot, @now)
+    if @right_of_way.ring_closed_by(car, @occupancy) is some(ring) { @move_up_together(ring) }
+  }
+}
+
+// Returns the spot that the car has left, or none if it's backing out of a bay.
+fn Garage.move_onto(edit self, car: Int, spot: Spot) -> Spot? {
+  freed = @occupancy.spot_of(car)
+  if freed is none {
+    @occupancy.start_backing_out(car)
+    @busy_for(car, @settings.back_out_seconds)
+  } else {
+    @occupancy.drive(car, spot)
+    @reach(car, spot)
+  }
+
+  freed
+}
+
+// Gives a spot that has just cleared to the next car in line, and that car's spot to the next.
+fn Garage.hand_on(edit self, cleared: Spot) {
+  var spot = cleared
+  while @right_of_way.next_for(spot) is some(car) {
+    @stop_waiting(car)
+    spot = @move_onto(car, spot) else return
+  }
+}
+
+// Moves each car of a ring onto the spot of the next, and the last onto that of the first.
+fn Garage.move_up_together(edit self, ring: [Int]) {
+  for index in 1..ring.size { @occupancy.exchange(ring[index - 1], ring[index]) }
+  for car in ring {
+    @stop_waiting(car)
+    @reach(car, @occupancy.spot_of(car) else panic("the cars of a ring are on the road"))
+  }
+}
+
+fn Garage.stop_waiting(edit self, car: Int) {
+  @visits[car].held_up_seconds += @now - @right_of_way.stop_waiting(car)
+}
