@@ -1,0 +1,90 @@
+// Tests the library through its C interface. The model's own tests are in the .tests files.
+#include <stdio.h>
+#include <stdlib.h>
+#include <string.h>
+#include "garage.h"
+
+#define COUNT(array) (sizeof(array) / sizeof *(array))
+#define LIST(array) {array, COUNT(array), 0}
+#define EXPECT(condition) expect(condition, #condition, __LINE__)
+
+static void expect(bool is_true, const char *text, int line) {
+  if (is_true) return;
+  fprintf(stderr, "tests.c:%d: expected %s\n", line, text);
+  exit(1);
+}
+
+static bool is(garage_IntOrNone number, int64_t value) {
+  return number.is_some && number.value == value;
+}
+
+// Lane 0 comes in, lane 1 is an aisle, lane 2 leads back to its start, and lane 3 goes out.
+static garage_Junction junctions[] = {{0}, {0}, {0}, {0}};
+static garage_Lane lanes[] = {
+  {.from = 0, .to = 1, .length = 2},
+  {.from = 1, .to = 2, .length = 8},
+  {.from = 2, .to = 1, .length = 4},
+  {.from = 2, .to = 3, .length = 2},
+};
+static garage_Bay bays[] = {
+  {.spot = {.lane = 1, .position = 1}, .kind = garage_BayKind_accessible},
+  {.spot = {.lane = 1, .position = 3}, .kind = garage_BayKind_standard},
+};
+static const garage_Plan loop = {
+  .junctions = LIST(junctions), .lanes = LIST(lanes), .bays = LIST(bays), .entrance = 0, .exit = 3,
+};
+
+static garage_Arrival visitor(uint32_t at, bool has_permit) {
+  return (garage_Arrival){
+    .at = at, .car = {.has_permit = has_permit}, .stay = 1000, .search_patience = 100,
+  };
+}
+
+static garage_Garage start(const garage_Arrival *arrivals, size_t count) {
+  garage_Settings settings = garage_default_settings();
+  garage_ArrivalSlice slice = {arrivals, count};
+  garage_GarageOrRefusal made = garage_Garage_new(&loop, slice, &settings);
+  EXPECT(made.kind == garage_GarageOrRefusal_ok);
+  return made.ok;
+}
+
+static void test_only_a_permit_holder_gets_the_accessible_bay(void) {
+  garage_Arrival arrivals[] = {visitor(0, false), visitor(6, true)};
+  garage_Garage garage = start(arrivals, COUNT(arrivals));
+  memset(arrivals, 0, sizeof arrivals);  // The library has its own copy.
+
+  garage_Garage_run_until(&garage, 10);
+  garage_PlaceSlice places = garage_Garage_places(&garage);
+  EXPECT(places.size == 2);
+  EXPECT(places.data[0].kind == garage_Place_pulling_in && places.data[0].pulling_in == 1);
+  EXPECT(places.data[1].kind == garage_Place_driving && places.data[1].driving.lane == 1);
+
+  garage_Garage_run_to_end(&garage);
+  const garage_Visit *visits = garage_Garage_visits(&garage).data;
+  EXPECT(is(visits[0].bay, 1) && is(visits[0].search_seconds, 10));
+  EXPECT(is(visits[1].bay, 0) && is(visits[1].search_seconds, 6) && visits[1].left_at.is_some);
+  garage_drop_Garage(&garage);
+}
+
+static void test_a_bad_plan_is_refused_with_a_message(void) {
+  garage_Bay stray[] = {{.spot = {.lane = 1, .position = 8}}};
+  garage_Plan plan = loop;
+  plan.bays = (garage_BayList)LIST(stray);
+  garage_Settings settings = garage_default_settings();
+
+  garage_GarageOrRefusal made = garage_Garage_new(&plan, (garage_ArrivalSlice){0}, &settings);
+  EXPECT(made.kind == garage_GarageOrRefusal_failed);
+  EXPECT(made.failed.kind == garage_Refusal_bad_plan);
+  EXPECT(made.failed.bad_plan.kind == garage_BadPlan_bay_off_lane);
+
+  const char *wanted = "bay 0 isn't beside any lane";
+  garage_Text message = garage_Refusal_message(&made.failed);
+  EXPECT(message.size == strlen(wanted) && memcmp(message.data, wanted, message.size) == 0);
+  garage_drop_Text(&message);
+}
+
+int main(void) {
+  test_only_a_permit_holder_gets_the_accessible_bay();
+  test_a_bad_plan_is_refused_with_a_message();
+  puts("The C tests passed.");
+}
