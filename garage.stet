@@ -11,6 +11,7 @@ import ./src/occupancy { Occupancy, Place }
 import ./src/plan { BadPlan, Plan, Spot }
 import ./src/right_of_way { RightOfWay }
 import ./src/sight
+import ./src/street { Street, StreetQueue }
 import ./src/visit { Arrival, Visit }
 
 pub data Settings {
@@ -49,7 +50,8 @@ pub type Garage {
   visits: List<Visit>,
   calendar: Calendar,
   now: Int = 0,
-  street: Deque<Int> = Deque(),
+  street: Street = Street(),
+  drove_away: Int = 0,
   is_barrier_ready: Bool = true,
   searchers: Map<Int, Driver> = Map(),
   // Where each car on the road goes next. A car with no entry is about to drive out of the exit.
@@ -84,7 +86,9 @@ export fn Garage.run_until(edit self, time: Int) {
 
 // Simulates until every visitor has come and gone.
 export fn Garage.run_to_end(edit self) {
-  while @calendar.next_time() is some(next) { @run_second(next) }
+  while @occupancy.exits + @drove_away < @arrivals.size {
+    @run_second(@calendar.next_time() else panic("traffic never locks solid"))
+  }
 }
 
 // Returns where each visitor's car is now, for a display. It's valid until the next run.
@@ -92,3 +96,6 @@ export fn Garage.places(self) -> [Place] { @occupancy.places }
 
 // Returns what has become of each visitor so far. It's valid until the next run.
 export fn Garage.visits(self) -> [Visit] { @visits }
+
+// Returns each period so far in which cars queued in the street. It's valid until the next run.
+export fn Garage.street_queues(self) -> [StreetQueue] { @street.queues }

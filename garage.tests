@@ -5,7 +5,7 @@ import ./src/samples { bay, one_loop, spot }
 // the barrier, and a lap takes 24 seconds.
 
 fn visitor(at: u32, stay: u32 = 1000, car: Car = Car {}) -> Arrival {
-  Arrival { at, car, stay, search_patience: 100 }
+  Arrival { at, car, stay, street_patience: 2000, search_patience: 100 }
 }
 
 fn finished(plan: Plan, arrivals: [Arrival], settings: Settings = Settings {}) -> Garage {
@@ -33,6 +33,7 @@ test "a visitor drives in, parks, stays, backs out and leaves" {
 
   expect garage.visits()[0] == Visit {
     stage: :parked,
+    street_seconds: 0,
     entered_at: 10,
     search_seconds: 10,
     bay: 0,
@@ -78,6 +79,24 @@ test "a ring that's full of cars keeps moving" {
 test "arrivals are taken in order of time, and then of the list" {
   visits = finished(one_loop([bay(1, 7)]), [visitor(3), visitor(0), visitor(0)]).visits
   expect visits.map(visit => visit.entered_at) == [12, 0, 6]
+}
+
+test "a queue is recorded from when a car has to wait until the street is clear" {
+  arrivals = [visitor(0), visitor(50), visitor(51), visitor(52), visitor(90), visitor(90)]
+  var garage = Garage(one_loop(List.filled(6, bay(1, 7))), arrivals, Settings {})
+  garage.run_until(90)
+  expect garage.street_queues() == [
+    StreetQueue { began_at: 51, ended_at: 62, longest: 2 },
+    StreetQueue { began_at: 90, ended_at: none, longest: 1 },
+  ]
+  expect garage.visits.map(visit => visit.street_seconds) == [0, 0, 5, 10, 0, none]
+}
+
+test "a driver waits in the street for exactly as long as their patience" {
+  arrivals = [0, 5, 6].map(seconds => Arrival { ..visitor(0), street_patience: u32(seconds) })
+  visits = finished(one_loop(List.filled(3, bay(1, 7))), arrivals).visits
+  expect visits.map(visit => visit.stage) == [:parked, :drove_away, :parked]
+  expect visits.map(visit => visit.street_seconds) == [0, 5, 6]
 }
 
 test "bad input is refused with a reason" {

@@ -5,31 +5,51 @@ part of garage
 
 fn Garage.run_second(edit self, second: Int) {
   @now = second
+  var tired = Deque<Int>()
   loop {
     while @calendar.pop_due(@now) is some(event) {
       match event {
         :reaches_street(car) => @join_street(car)
+        :tires_of_street(car) => tired.push_back(car)
         :is_ready(car) => @take_next_step(car)
         :barrier_ready => @is_barrier_ready = true
       }
     }
 
-    // This comes last, since cars that are inside have the right of way.
-    if not @admit_next() { return }
+    // Cars that are inside have the right of way, and nobody drives away from a barrier that would
+    // open for them this second.
+    if @admit_next() { continue }
+    car = tired.pop_front() else break
+    if @street.has(car) { @drive_away(car) }
   }
+
+  @street.record(@now)
 }
 
 fn Garage.join_street(edit self, car: Int) {
-  @street.push_back(car)
+  @street.join(car)
   @visits[car].stage = :in_street
+  @calendar.add(@now + @arrivals[car].street_patience, :tires_of_street(car))
+}
+
+fn Garage.leave_street(edit self, car: Int) {
+  @street.leave(car)
+  @visits[car].street_seconds = @now - @arrivals[car].at
+}
+
+fn Garage.drive_away(edit self, car: Int) {
+  @leave_street(car)
+  @visits[car].stage = :drove_away
+  @drove_away += 1
 }
 
 // Lets in the first car in the street, and returns false if it can't.
 fn Garage.admit_next(edit self) -> Bool {
   entrance = @layout.entrance()
   if not @is_barrier_ready or @occupancy.car_on(entrance) is not none { return false }
-  car = @street.pop_front() else return false
+  car = @street.first() else return false
 
+  @leave_street(car)
   @is_barrier_ready = false
   @calendar.add(@now + @settings.barrier_seconds, :barrier_ready)
   @occupancy.enter(car, entrance)

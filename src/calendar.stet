@@ -3,6 +3,7 @@
 // A number is a visitor's index.
 pub type Event =
   | reaches_street(Int)
+  | tires_of_street(Int)
   // The car has finished whatever it was doing, which its place shows.
   | is_ready(Int)
   | barrier_ready

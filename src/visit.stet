@@ -11,16 +11,28 @@ pub data Arrival {
   car: Car = Car {},
   // How long it stays parked.
   stay: Seconds,
+  // How long the driver will wait in the street before driving away.
+  street_patience: Seconds,
   // How long the driver will search inside before giving up.
   search_patience: Seconds,
 }
 
-pub type Stage = expected | in_street | searching | parked | gave_up
+pub type Stage =
+  | expected
+  | in_street
+  // They tired of the street, and never came in.
+  | drove_away
+  | searching
+  | parked
+  // They came in, and stopped searching without a bay.
+  | gave_up
 
 // A field is none until it's known, and stays none if the visit never gets that far.
 pub data Visit {
   // It stays `parked` or `gave_up` after the car has left.
   stage: Stage = :expected,
+  // From reaching the street until coming in or driving away.
+  street_seconds: Int? = none,
   entered_at: Int? = none,
   // From the barrier until the driver began to pull into a bay, or gave up.
   search_seconds: Int? = none,

@@ -36,7 +36,8 @@ static const garage_Plan loop = {
 
 static garage_Arrival visitor(uint32_t at, bool has_permit) {
   return (garage_Arrival){
-    .at = at, .car = {.has_permit = has_permit}, .stay = 1000, .search_patience = 100,
+    .at = at, .car = {.has_permit = has_permit}, .stay = 1000,
+    .street_patience = 2000, .search_patience = 100,
   };
 }
 
