@@ -6,6 +6,7 @@ part traffic
 import random
 import ./src/calendar { Calendar }
 import ./src/driver { Driver, View }
+import ./src/floor_signs { FloorSign, FloorSigns }
 import ./src/layout { Layout }
 import ./src/occupancy { Occupancy, Place }
 import ./src/plan { BadPlan, Plan, Spot }
@@ -47,6 +48,7 @@ pub type Garage {
   settings: Settings,
   arrivals: List<Arrival>,
   occupancy: Occupancy,
+  signs: FloorSigns,
   visits: List<Visit>,
   calendar: Calendar,
   now: Int = 0,
@@ -73,6 +75,7 @@ export fn Garage.new(plan: Plan, arrivals: [Arrival], settings: Settings) -> Gar
     settings,
     arrivals,
     occupancy: Occupancy(plan.bays, arrivals.map(arrival => arrival.car)),
+    signs: FloorSigns(plan),
     visits: List.filled(arrivals.size, Visit {}),
     calendar,
   }
@@ -93,6 +96,9 @@ export fn Garage.run_to_end(edit self) {
 
 // Returns where each visitor's car is now, for a display. It's valid until the next run.
 export fn Garage.places(self) -> [Place] { @occupancy.places }
+
+// Returns what each floor's sign shows now. It's valid until the next run.
+export fn Garage.floor_signs(self) -> [FloorSign] { @signs.board }
 
 // Returns what has become of each visitor so far. It's valid until the next run.
 export fn Garage.visits(self) -> [Visit] { @visits }

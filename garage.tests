@@ -99,6 +99,26 @@ test "a driver waits in the street for exactly as long as their patience" {
   expect visits.map(visit => visit.street_seconds) == [0, 5, 6]
 }
 
+test "a sign counts a bay until a car is fully in it, and again once that's fully out" {
+  var garage = Garage(one_loop([bay(1, 3)]), [visitor(0, stay: 75)], Settings {})
+  for (time, shown) in [(24, 1), (25, 0), (119, 0), (120, 1)] {
+    garage.run_until(time)
+    expect garage.floor_signs() == [FloorSign { general: shown }]
+  }
+}
+
+test "the barrier stays down until the signs show room" {
+  visits = finished(one_loop([bay(1, 3)]), [visitor(0, stay: 75), visitor(30)]).visits
+  expect visits[1].entered_at == 120 and visits[1].street_seconds == 90
+}
+
+test "a permit holder can't pass a car in the street, but comes in when that drives away" {
+  first = Arrival { ..visitor(0), street_patience: 60 }
+  second = visitor(1, car: Car { has_permit: true })
+  visits = finished(one_loop([bay(1, 3, :accessible)]), [first, second]).visits
+  expect visits[0].stage == :drove_away and visits[1].entered_at == 60 and visits[1].bay == 0
+}
+
 test "bad input is refused with a reason" {
   expect Garage(one_loop([]), [], Settings { seconds_per_length: 0 }) fails :no_driving_time
   expect Garage(one_loop([bay(1, 8)]), [], Settings {}) fails :bad_plan(:bay_off_lane(0))

@@ -48,6 +48,7 @@ fn Garage.admit_next(edit self) -> Bool {
   entrance = @layout.entrance()
   if not @is_barrier_ready or @occupancy.car_on(entrance) is not none { return false }
   car = @street.first() else return false
+  if not @signs.show_room_for(@arrivals[car].car) { return false }
 
   @leave_street(car)
   @is_barrier_ready = false
@@ -117,6 +118,7 @@ fn Garage.take_next_step(edit self, car: Int) {
     }
     :pulling_in(bay) => {
       @occupancy.finish_pulling_in(car)
+      @signs.bay_filled(bay)
       @visits[car].parked_at = @now
       @busy_for(car, @arrivals[car].stay)
       @hand_on(@occupancy.bays[bay].spot)
@@ -124,6 +126,7 @@ fn Garage.take_next_step(edit self, car: Int) {
     :parked(bay) => @ask_for(car, @occupancy.bays[bay].spot)
     :backing_out(bay) => {
       @occupancy.finish_backing_out(car)
+      @signs.bay_emptied(bay)
       @reach(car, @occupancy.bays[bay].spot)
     }
     :outside => panic("a car that's outside has no next step")
