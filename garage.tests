@@ -1,5 +1,5 @@
 import ./src/occupancy { Car }
-import ./src/samples { bay, one_loop, spot }
+import ./src/samples { bay, one_loop, spot, two_floors }
 
 // With the default settings, a car reaches position n of `one_loop`'s aisle 4 + 2n seconds after
 // the barrier, and a lap takes 24 seconds.
@@ -117,6 +117,12 @@ test "a permit holder can't pass a car in the street, but comes in when that dri
   second = visitor(1, car: Car { has_permit: true })
   visits = finished(one_loop([bay(1, 3, :accessible)]), [first, second]).visits
   expect visits[0].stage == :drove_away and visits[1].entered_at == 60 and visits[1].bay == 0
+}
+
+test "a driver follows the signs straight up to the floor that has room" (seed: u64) {
+  plan = two_floors([bay(1, 0, :accessible), bay(6, 2)])
+  visits = finished(plan, [visitor(0)], Settings { seed }).visits
+  expect visits[0].search_seconds == (2 + 8 + 5 + 2) * 2
 }
 
 test "bad input is refused with a reason" {

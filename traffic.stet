@@ -65,9 +65,13 @@ fn Garage.admit_next(edit self) -> Bool {
 // Decides what a car does at a spot that it has just reached.
 fn Garage.reach(edit self, car: Int, spot: Spot) {
   edit driver = @searchers.get(car) else return @head_for_exit(car, spot)
+  signpost = @layout.signpost_at(spot)
+  sees_board = spot == @layout.entrance() or signpost?.has_board == true
   view = View {
+    floor: @layout.plan.floor_of(spot.lane),
     vacancies: sight.vacancies(@layout, @occupancy, spot, @settings.sight),
-    signpost: @layout.signpost_at(spot),
+    signpost,
+    board: if sees_board { @signs.board[..] } else { none },
   }
 
   match driver.choose(@occupancy.cars[car], view, @now) {

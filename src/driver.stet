@@ -2,6 +2,7 @@
 // their own random numbers, so nothing that's hidden can affect a choice.
 
 import random
+import ./floor_signs { FloorSign }
 import ./occupancy { Car }
 import ./plan { BayKind }
 import ./signposts { Signpost, Turn }
@@ -10,12 +11,24 @@ import ./signposts { Signpost, Turn }
 pub data Vacancy { bay: Int, kind: BayKind, lane: Int, distance: Int }
 
 pub data View {
+  floor: Int,
   vacancies: List<Vacancy>,
   // There's one only at the end of a lane.
   signpost: read Signpost?,
+  // The floor signs, if they can be read from here.
+  board: [FloorSign]?,
 }
 
 pub type Choice = park(Vacancy) | carry_on | turn(Int) | give_up
+
+// A floor that the driver is trying because of its sign.
+type Goal {
+  floor: Int,
+  // What the sign showed when they last saw it.
+  room: Int,
+  // Whether they have stopped following signposts to it, and are searching it.
+  is_reached: Bool = false,
+}
 
 pub type Driver {
   rng: random.Rng,
@@ -25,6 +38,10 @@ pub type Driver {
   turns_seen: Map<Int, List<Turn>> = Map(),
   // The lanes that they've driven on this lap.
   searched: Set<Turn> = Set(),
+  goal: Goal? = none,
+  // For each floor that they tried in vain, the lowest count that its sign has shown since. They
+  // believe that sign again when it shows more.
+  doubts: Map<Int, Int> = Map(),
 }
 
 pub fn Driver.new(rng: random.Rng, deadline: Int) -> Driver { Driver { rng, deadline } }
@@ -39,11 +56,17 @@ pub fn Driver.choose(edit self, car: Car, view: View, now: Int) -> Choice {
   if wanted is some(vacancy) and vacancy.distance == 0 { return :park(vacancy) }
   if wanted is none and now >= @deadline { return :give_up }
 
-  signpost = view.signpost else return :carry_on
-  if signpost.turns.is_empty() { return :give_up }
-  if not @turns_seen.has(signpost.junction) { @turns_seen[signpost.junction] = signpost.turns }
+  if view.signpost is some(signpost) {
+    if signpost.turns.is_empty() { return :give_up }
+    @note_junction(signpost)
+  }
 
-  lane = if wanted is some(vacancy) { vacancy.lane } else { @explore(signpost.junction) }
+  if view.board is some(board) { @read_board(car, board) }
+  if wanted is none { @drop_hopeless_goal(view) }
+  if @goal is none and view.board is some(board) { @take_goal(car, board, view) }
+
+  signpost = view.signpost else return :carry_on
+  lane = if wanted is some(vacancy) { vacancy.lane } else { @pick_lane(signpost) }
   turn = signpost.turns.first_where(each_turn => each_turn.lane == lane)
   @searched.add(turn else panic("a driver only takes a turn that's on the signpost"))
   :turn(lane)
@@ -55,26 +78,77 @@ fn best_vacancy(car: Car, vacancies: [Vacancy]) -> Vacancy? {
   usable.min_by(vacancy => (vacancy.kind is not :accessible, vacancy.distance))
 }
 
-// Heads for a lane that hasn't been searched, and starts a new lap when there are none left.
-fn Driver.explore(edit self, junction: Int) -> Int {
-  if @toward_unsearched(junction) is some(lane) { return lane }
-  @searched.clear()
-  @toward_unsearched(junction) else panic("the junction has a turn, and none has been searched")
+fn Driver.note_junction(edit self, signpost: Signpost) {
+  if not @turns_seen.has(signpost.junction) { @turns_seen[signpost.junction] = signpost.turns }
+  if edit @goal is some(goal) and signpost.to_floor[goal.floor] is :here { goal.is_reached = true }
 }
 
-// Picks an unsearched turn at random. If this junction has none, it returns the first lane on the
-// way to the nearest one that the driver remembers, along lanes that they have driven.
-fn Driver.toward_unsearched(edit self, junction: Int) -> Int? {
-  turns = @turns_seen[junction]
+fn Driver.read_board(edit self, car: Car, board: [FloorSign]) {
+  if edit @goal is some(goal) { goal.room = board[goal.floor].room_for(car) }
+  for floor, edit lowest in @doubts { lowest = min(lowest, board[floor].room_for(car)) }
+}
+
+fn Driver.drop_hopeless_goal(edit self, view: View) {
+  if @goal is some(goal) and @is_hopeless(goal, view) {
+    @doubts[goal.floor] = goal.room
+    @goal = none
+  }
+}
+
+fn Driver.is_hopeless(self, goal: Goal, view: View) -> Bool {
+  if goal.room == 0 { return true }
+  signpost = view.signpost else return false
+  if not goal.is_reached { return signpost.to_floor[goal.floor] is :no_way }
+  @toward_unsearched(signpost.junction, goal.floor).is_empty()
+}
+
+// Sets out for the nearest floor whose sign they believe, or the lower of two.
+fn Driver.take_goal(edit self, car: Car, board: [FloorSign], view: View) {
+  offers = List.filled_by(board.size, floor => Goal { floor, room: board[floor].room_for(car) })
+  believed = offers.filter(offer => {
+    is_cut_off = view.signpost is some(signpost) and signpost.to_floor[offer.floor] is :no_way
+    not is_cut_off and offer.room > (@doubts.get(offer.floor) else 0)
+  })
+
+  goal = believed.min_by(offer => ((offer.floor - view.floor).abs(), offer.floor)) else return
+  @goal = goal
+  @searched.retain(turn => turn.floor != goal.floor)
+  if view.signpost is some(signpost) { @note_junction(signpost) }
+}
+
+// Follows the signposts to the goal, and then searches that floor. With no goal, it searches the
+// whole garage, and starts a new lap when there's no lane left to try.
+fn Driver.pick_lane(edit self, signpost: Signpost) -> Int {
+  if @goal is some(goal) and not goal.is_reached and signpost.to_floor[goal.floor] is :along(lane) {
+    return lane
+  }
+
+  var lanes = @toward_unsearched(signpost.junction, @goal?.floor)
+  if lanes.is_empty() {
+    @searched.clear()
+    lanes = signpost.turns.map(turn => turn.lane)
+  }
+
+  @rng.choice(lanes) else panic("a driver with no turn to take has given up")
+}
+
+// Returns the junction's unsearched turns. If it has none, returns the first lane on the way to the
+// nearest one that the driver remembers, if any. Given a floor, it keeps to that floor.
+fn Driver.toward_unsearched(self, junction: Int, floor: Int?) -> List<Int> {
+  turns = @turns_at(junction, floor)
   unsearched = turns.filter(turn => not @searched.has(turn))
-  if @rng.choice(unsearched) is some(turn) { return turn.lane }
+  if not unsearched.is_empty() { return unsearched.map(turn => turn.lane) }
 
   var reached = Set.of([junction]), ways = Deque.of(turns.map(turn => (turn.lane, turn)))
   while ways.pop_front() is some((first_lane, turn)) {
-    if not @searched.has(turn) { return first_lane }
+    if not @searched.has(turn) { return [first_lane] }
     if not reached.add(turn.to) { continue }
-    for next in @turns_seen[turn.to] { ways.push_back((first_lane, next)) }
+    for next in @turns_at(turn.to, floor) { ways.push_back((first_lane, next)) }
   }
 
-  none
+  []
+}
+
+fn Driver.turns_at(self, junction: Int, floor: Int?) -> List<Turn> {
+  @turns_seen[junction].filter(turn => floor is none or floor == turn.floor)
 }

@@ -11,19 +11,25 @@ fn vacancy(kind: BayKind, distance: Int, lane: Int = 1) -> Vacancy {
 
 fn mid_aisle(car: Car, vacancies: List<Vacancy>, now: Int = 0) -> Choice {
   var searcher = driver()
-  searcher.choose(car, View { vacancies, signpost: none }, now)
+  searcher.choose(car, View { floor: 0, board: none, vacancies, signpost: none }, now)
 }
 
-// Returns the lanes that a driver takes from junction 1 when no bay is ever in sight.
-fn lanes_taken(seed: Int, count: Int) -> List<Int> {
+// A driver in `two_floors` who never sees a vacancy.
+type Tour { driver: Driver, junction: Int = 1 }
+
+// Returns the next lanes that they take, while the boards show these counts for floors 0 and 1.
+fn Tour.lanes(edit self, count: Int, shown: [Int] = [0, 0]) -> List<Int> {
   plan = two_floors([bay(1, 0), bay(5, 0), bay(6, 0)])
   posts = signposts.for_plan(plan)
-  var searcher = driver(seed), junction = 1, lanes = List<Int>()
+  signs = shown.map(general => FloorSign { general })
+  var lanes = List<Int>()
   for _ in 0..count {
-    view = View { vacancies: [], signpost: posts[junction] }
-    :turn(lane) = searcher.choose(Car {}, view, 0) else panic("the driver should turn")
+    signpost = posts[@junction]
+    board = if signpost.has_board { some(signs[..]) } else { none }
+    view = View { floor: plan.junctions[@junction].floor, vacancies: [], signpost, board }
+    :turn(lane) = @driver.choose(Car {}, view, 0) else panic("the driver should turn")
     lanes.push(lane)
-    junction = plan.lanes[lane].to
+    @junction = plan.lanes[lane].to
   }
 
   lanes
@@ -51,7 +57,13 @@ test "a driver gives up at the deadline, unless a bay is in sight" {
 test "a driver turns toward a vacancy that they can see" {
   posts = signposts.for_plan(two_floors([bay(5, 0), bay(6, 0)]))
   lane = each(5, 6)
-  view = View { vacancies: [vacancy(:standard, 1, lane)], signpost: posts[4] }
+  view = View {
+    floor: 0,
+    board: none,
+    vacancies: [vacancy(:standard, 1, lane)],
+    signpost: posts[4],
+  }
+
   var searcher = driver(each(0..4))
   expect searcher.choose(Car {}, view, 0) == :turn(lane)
 }
@@ -59,11 +71,45 @@ test "a driver turns toward a vacancy that they can see" {
 test "a driver whose only way on is the exit gives up" {
   posts = signposts.for_plan(two_floors([]))
   var searcher = driver()
-  expect searcher.choose(Car {}, View { vacancies: [], signpost: posts[2] }, 0) == :give_up
+  expect searcher.choose(
+    Car {},
+    View { floor: 0, board: none, vacancies: [], signpost: posts[2] },
+    0,
+  ) == :give_up
 }
 
 test "a driver who finds nothing tries every lane but the exit, lap after lap" (seed: Int) {
-  lanes = lanes_taken(seed, 45)
+  var tour = Tour { driver: driver(seed) }
+  lanes = tour.lanes(45)
   every_lane = Set.of([1, 2, 4, 5, 6, 7, 8])
   expect Set.of(lanes[..15]) == every_lane and Set.of(lanes[15..]) == every_lane
+}
+
+test "a driver goes to the floor that shows room, and tries each of its aisles" (seed: Int) {
+  var tour = Tour { driver: driver(seed) }
+  lanes = tour.lanes(5, [0, 1])
+  expect lanes == [1, 4, 5, 7, 6] or lanes == [1, 4, 6, 7, 5]
+}
+
+test "a driver tries the nearest floor first, and the next when that has nothing" (seed: Int) {
+  var tour = Tour { driver: driver(seed) }
+  expect tour.lanes(4, [1, 9]) == [1, 2, 1, 4]
+}
+
+test "a driver leaves a floor as soon as its sign shows that it's full" (seed: Int) {
+  var tour = Tour { driver: driver(seed) }
+  _ = tour.lanes(3, [0, 1])
+  expect tour.lanes(1, [1, 0]) == [8]
+}
+
+test "after a fruitless search, a driver believes a sign again only when it goes up" (seed: Int) {
+  var tour = Tour { driver: driver(seed) }
+  _ = tour.lanes(5, [0, 3])
+  for shown in [3, 2] {
+    _ = tour.lanes(4, [0, shown])
+    expect tour.driver.goal is none
+  }
+
+  _ = tour.lanes(2, [0, 3])
+  expect tour.driver.goal?.floor == 1
 }

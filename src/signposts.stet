@@ -16,6 +16,8 @@ pub data Signpost {
   to_floor: List<Direction>,
   // The lane that's the shortest way out.
   to_exit: Int,
+  // Whether the floor signs can be read here, as they can wherever a ramp begins.
+  has_board: Bool = false,
 }
 
 // Returns a signpost for each junction of a plan that has passed its check.
@@ -37,6 +39,7 @@ pub fn for_plan(plan: Plan) -> List<Signpost> {
   })
 
   for index, lane in plan.lanes {
+    if plan.is_ramp(index) { signposts[lane.from].has_board = true }
     leads_to_bays = to_floors.any(directions => directions[lane.to] is not :no_way)
     if aisles_with_bays.has(index) or leads_to_bays {
       signposts[lane.from].turns.push(Turn {

@@ -23,3 +23,9 @@ test "a lane that leads only to the exit isn't offered as a turn" {
   expect for_plan(one_loop([bay(1, 0)]))[2].turns == [Turn { lane: 2, to: 1, floor: 0 }]
   expect for_plan(one_loop([bay(3, 0)]))[2].turns.map(turn => turn.lane) == [2, 3]
 }
+
+test "there's a board wherever a ramp begins" {
+  signposts = for_plan(two_floors([]))
+  expect signposts.filter(signpost => signpost.has_board).map(signpost => signpost.junction)
+    == [2, 5]
+}
