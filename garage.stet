@@ -6,7 +6,7 @@ part traffic
 import random
 import ./src/calendar { Calendar }
 import ./src/driver { Driver, View }
-import ./src/floor_signs { FloorSign, FloorSigns }
+import ./src/floor_signs { Cause, FloorSign, FloorSigns, Promise }
 import ./src/layout { Layout }
 import ./src/occupancy { Occupancy, Place }
 import ./src/plan { BadPlan, Plan, Spot }
@@ -42,6 +42,10 @@ export fn Refusal.message(self) -> Text {
   }
 }
 
+// An occasion when a sign misled someone. They set out for its floor and gave up on it, and by then
+// none of the spaces that it had counted was left for them.
+pub data Misled { visitor: Int, promise: Promise, gave_up_at: Int, cause: Cause }
+
 // A simulation in progress.
 pub type Garage {
   layout: Layout,
@@ -50,6 +54,7 @@ pub type Garage {
   occupancy: Occupancy,
   signs: FloorSigns,
   visits: List<Visit>,
+  misled: List<Misled> = [],
   calendar: Calendar,
   now: Int = 0,
   street: Street = Street(),
@@ -105,3 +110,6 @@ export fn Garage.visits(self) -> [Visit] { @visits }
 
 // Returns each period so far in which cars queued in the street. It's valid until the next run.
 export fn Garage.street_queues(self) -> [StreetQueue] { @street.queues }
+
+// Returns each occasion so far when a sign misled someone. It's valid until the next run.
+export fn Garage.misled(self) -> [Misled] { @misled }

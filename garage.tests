@@ -125,6 +125,35 @@ test "a driver follows the signs straight up to the floor that has room" (seed: 
   expect visits[0].search_seconds == (2 + 8 + 5 + 2) * 2
 }
 
+test "a sign misleads a driver by counting the bay that the car in front is pulling into" {
+  garage = finished(one_loop([bay(1, 3)]), [visitor(0), visitor(20)])
+  promise = Promise { floor: 0, spaces: 1, read_at: 20 }
+
+  // They find out when they have been all the way round, and circle until their patience is gone.
+  expect garage.misled() == [Misled { visitor: 1, promise, gave_up_at: 46, cause: :taken }]
+  expect garage.visits[1].stage == :gave_up and garage.visits[1].search_seconds == 100
+}
+
+test "a sign misleads a large car by counting a compact bay" {
+  garage = finished(one_loop([bay(1, 3, :compact)]), [visitor(0, car: Car { is_large: true })])
+  expect garage.misled().map(misled => misled.cause) == [:too_small]
+}
+
+test "a driver whose patience ends first was misled only if the space is gone" {
+  hasty = Arrival { ..visitor(20), search_patience: 1 }
+  gone = finished(one_loop([bay(1, 3)]), [visitor(0), hasty])
+  expect gone.misled().map(misled => misled.gave_up_at) == [22]
+
+  still_there = finished(one_loop([bay(1, 3), bay(2, 3)]), [visitor(0), hasty])
+  expect still_there.visits[1].stage == :gave_up and still_there.misled().is_empty()
+}
+
+test "a driver who is misled about one floor tries another" {
+  garage = finished(two_floors([bay(1, 3), bay(5, 0)]), [visitor(0), visitor(20)])
+  expect garage.misled().map(misled => (misled.promise.floor, misled.gave_up_at)) == [(0, 38)]
+  expect garage.visits[1].bay == 1
+}
+
 test "bad input is refused with a reason" {
   expect Garage(one_loop([]), [], Settings { seconds_per_length: 0 }) fails :no_driving_time
   expect Garage(one_loop([bay(1, 8)]), [], Settings {}) fails :bad_plan(:bay_off_lane(0))

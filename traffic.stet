@@ -74,7 +74,13 @@ fn Garage.reach(edit self, car: Int, spot: Spot) {
     board: if sees_board { @signs.board[..] } else { none },
   }
 
-  match driver.choose(@occupancy.cars[car], view, @now) {
+  trusted = driver.promise()
+  choice = driver.choose(@occupancy.cars[car], view, @now)
+  if trusted is some(promise) and (choice is :give_up or driver.promise() != promise) {
+    @judge(car, promise)
+  }
+
+  match choice {
     :carry_on => @head_for(car, spot.next())
     :turn(lane) => @head_for(car, Spot { lane, position: 0 })
     :park(vacancy) => {
@@ -87,6 +93,12 @@ fn Garage.reach(edit self, car: Int, spot: Spot) {
       @head_for_exit(car, spot)
     }
   }
+}
+
+// Records a promise that a driver has given up on, if the sign was to blame.
+fn Garage.judge(edit self, car: Int, promise: Promise) {
+  cause = @signs.why_broken(promise, @arrivals[car].car, @occupancy) else return
+  @misled.push(Misled { visitor: car, promise, gave_up_at: @now, cause })
 }
 
 fn Garage.end_search(edit self, car: Int, bay: Int?) {
@@ -130,7 +142,7 @@ fn Garage.take_next_step(edit self, car: Int) {
     :parked(bay) => @ask_for(car, @occupancy.bays[bay].spot)
     :backing_out(bay) => {
       @occupancy.finish_backing_out(car)
-      @signs.bay_emptied(bay)
+      @signs.bay_emptied(bay, @now)
       @reach(car, @occupancy.bays[bay].spot)
     }
     :outside => panic("a car that's outside has no next step")

@@ -2,7 +2,7 @@
 // their own random numbers, so nothing that's hidden can affect a choice.
 
 import random
-import ./floor_signs { FloorSign }
+import ./floor_signs { FloorSign, Promise }
 import ./occupancy { Car }
 import ./plan { BayKind }
 import ./signposts { Signpost, Turn }
@@ -23,12 +23,14 @@ pub type Choice = park(Vacancy) | carry_on | turn(Int) | give_up
 
 // A floor that the driver is trying because of its sign.
 type Goal {
-  floor: Int,
+  promise: Promise,
   // What the sign showed when they last saw it.
   room: Int,
   // Whether they have stopped following signposts to it, and are searching it.
   is_reached: Bool = false,
 }
+
+fn Goal.floor(self) -> Int { @promise.floor }
 
 pub type Driver {
   rng: random.Rng,
@@ -45,6 +47,9 @@ pub type Driver {
 }
 
 pub fn Driver.new(rng: random.Rng, deadline: Int) -> Driver { Driver { rng, deadline } }
+
+// Returns the sign's promise that the driver is acting on. It changes when they give up on it.
+pub fn Driver.promise(self) -> Promise? { @goal?.promise }
 
 // Chooses what to do at a spot that the driver has just reached.
 pub fn Driver.choose(edit self, car: Car, view: View, now: Int) -> Choice {
@@ -63,7 +68,7 @@ pub fn Driver.choose(edit self, car: Car, view: View, now: Int) -> Choice {
 
   if view.board is some(board) { @read_board(car, board) }
   if wanted is none { @drop_hopeless_goal(view) }
-  if @goal is none and view.board is some(board) { @take_goal(car, board, view) }
+  if @goal is none and view.board is some(board) { @take_goal(car, board, view, now) }
 
   signpost = view.signpost else return :carry_on
   lane = if wanted is some(vacancy) { vacancy.lane } else { @pick_lane(signpost) }
@@ -80,17 +85,19 @@ fn best_vacancy(car: Car, vacancies: [Vacancy]) -> Vacancy? {
 
 fn Driver.note_junction(edit self, signpost: Signpost) {
   if not @turns_seen.has(signpost.junction) { @turns_seen[signpost.junction] = signpost.turns }
-  if edit @goal is some(goal) and signpost.to_floor[goal.floor] is :here { goal.is_reached = true }
+  if edit @goal is some(goal) and signpost.to_floor[goal.floor()] is :here {
+    goal.is_reached = true
+  }
 }
 
 fn Driver.read_board(edit self, car: Car, board: [FloorSign]) {
-  if edit @goal is some(goal) { goal.room = board[goal.floor].room_for(car) }
+  if edit @goal is some(goal) { goal.room = board[goal.floor()].room_for(car) }
   for floor, edit lowest in @doubts { lowest = min(lowest, board[floor].room_for(car)) }
 }
 
 fn Driver.drop_hopeless_goal(edit self, view: View) {
   if @goal is some(goal) and @is_hopeless(goal, view) {
-    @doubts[goal.floor] = goal.room
+    @doubts[goal.floor()] = goal.room
     @goal = none
   }
 }
@@ -98,32 +105,39 @@ fn Driver.drop_hopeless_goal(edit self, view: View) {
 fn Driver.is_hopeless(self, goal: Goal, view: View) -> Bool {
   if goal.room == 0 { return true }
   signpost = view.signpost else return false
-  if not goal.is_reached { return signpost.to_floor[goal.floor] is :no_way }
-  @toward_unsearched(signpost.junction, goal.floor).is_empty()
+  if not goal.is_reached { return signpost.to_floor[goal.floor()] is :no_way }
+  @toward_unsearched(signpost.junction, goal.floor()).is_empty()
 }
 
 // Sets out for the nearest floor whose sign they believe, or the lower of two.
-fn Driver.take_goal(edit self, car: Car, board: [FloorSign], view: View) {
-  offers = List.filled_by(board.size, floor => Goal { floor, room: board[floor].room_for(car) })
-  believed = offers.filter(offer => {
-    is_cut_off = view.signpost is some(signpost) and signpost.to_floor[offer.floor] is :no_way
-    not is_cut_off and offer.room > (@doubts.get(offer.floor) else 0)
+fn Driver.take_goal(edit self, car: Car, board: [FloorSign], view: View, now: Int) {
+  offers = List.filled_by(board.size, floor => Promise {
+    floor,
+    spaces: board[floor].room_for(car),
+    read_at: now,
   })
 
-  goal = believed.min_by(offer => ((offer.floor - view.floor).abs(), offer.floor)) else return
-  @goal = goal
-  @searched.retain(turn => turn.floor != goal.floor)
+  believed = offers.filter(offer => {
+    is_cut_off = view.signpost is some(signpost) and signpost.to_floor[offer.floor] is :no_way
+    not is_cut_off and offer.spaces > (@doubts.get(offer.floor) else 0)
+  })
+
+  promise = believed.min_by(offer => ((offer.floor - view.floor).abs(), offer.floor)) else return
+  @goal = Goal { promise, room: promise.spaces }
+  @searched.retain(turn => turn.floor != promise.floor)
   if view.signpost is some(signpost) { @note_junction(signpost) }
 }
 
 // Follows the signposts to the goal, and then searches that floor. With no goal, it searches the
 // whole garage, and starts a new lap when there's no lane left to try.
 fn Driver.pick_lane(edit self, signpost: Signpost) -> Int {
-  if @goal is some(goal) and not goal.is_reached and signpost.to_floor[goal.floor] is :along(lane) {
+  if @goal is some(goal)
+      and not goal.is_reached
+      and signpost.to_floor[goal.floor()] is :along(lane) {
     return lane
   }
 
-  var lanes = @toward_unsearched(signpost.junction, @goal?.floor)
+  var lanes = @toward_unsearched(signpost.junction, @promise()?.floor)
   if lanes.is_empty() {
     @searched.clear()
     lanes = signpost.turns.map(turn => turn.lane)

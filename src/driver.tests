@@ -107,9 +107,9 @@ test "after a fruitless search, a driver believes a sign again only when it goes
   _ = tour.lanes(5, [0, 3])
   for shown in [3, 2] {
     _ = tour.lanes(4, [0, shown])
-    expect tour.driver.goal is none
+    expect tour.driver.promise() is none
   }
 
   _ = tour.lanes(2, [0, 3])
-  expect tour.driver.goal?.floor == 1
+  expect tour.driver.promise()?.floor == 1
 }

@@ -1,7 +1,7 @@
 // The electronic signs, which count each floor's spaces from sensors in the bays. A sensor sees a
 // car only once it's fully in, so a sign goes on counting a space that someone is about to take.
 
-import ./occupancy { Car }
+import ./occupancy { Car, Occupancy }
 import ./plan { BayKind, Plan }
 
 pub data FloorSign {
@@ -19,7 +19,17 @@ fn FloorSign.add(edit self, kind: BayKind, change: Int) {
   if kind is :accessible { @accessible += change } else { @general += change }
 }
 
-type Sensor { floor: Int, kind: BayKind }
+// What a driver read on a sign before they set out for its floor.
+pub data Promise { floor: Int, spaces: Int, read_at: Int }
+
+// Why none of the spaces that a sign counted was left for a driver.
+pub type Cause =
+  // Other cars got to all of them first.
+  | taken
+  // Those that were left were compact bays, and the car is large.
+  | too_small
+
+type Sensor { floor: Int, kind: BayKind, emptied_at: Int = 0 }
 
 pub type FloorSigns {
   // A sign for each floor. Every board shows all of them.
@@ -44,7 +54,22 @@ pub fn FloorSigns.bay_filled(edit self, bay: Int) {
   @board[sensor.floor].add(sensor.kind, -1)
 }
 
-pub fn FloorSigns.bay_emptied(edit self, bay: Int) {
-  sensor = @sensors[bay]
+pub fn FloorSigns.bay_emptied(edit self, bay: Int, now: Int) {
+  edit sensor = @sensors[bay]
+  sensor.emptied_at = now
   @board[sensor.floor].add(sensor.kind, 1)
+}
+
+// Judges a promise that a driver has given up on. Returns none if a space that the sign counted is
+// still there for them, since then the sign was right and the driver missed it.
+pub fn FloorSigns.why_broken(self, promise: Promise, car: Car, occupancy: Occupancy) -> Cause? {
+  var cause = Cause.taken
+  for bay, sensor in @sensors {
+    was_counted = sensor.floor == promise.floor and sensor.emptied_at <= promise.read_at
+    if not was_counted or not occupancy.is_vacant(bay) { continue }
+    if car.may_use(sensor.kind) { return none }
+    if sensor.kind is :compact { cause = :too_small }
+  }
+
+  cause
 }
