@@ -13,7 +13,7 @@ import ./src/plan { BadPlan, Plan, Spot }
 import ./src/right_of_way { RightOfWay }
 import ./src/sight
 import ./src/street { Street, StreetQueue }
-import ./src/visit { Arrival, Visit }
+import ./src/visit { Arrival, SearchTimes, Visit, search_times }
 
 pub data Settings {
   // The time to drive one car length. It can't be 0.
@@ -45,6 +45,24 @@ export fn Refusal.message(self) -> Text {
 // An occasion when a sign misled someone. They set out for its floor and gave up on it, and by then
 // none of the spaces that it had counted was left for them.
 pub data Misled { visitor: Int, promise: Promise, gave_up_at: Int, cause: Cause }
+
+// The totals so far.
+pub data Summary {
+  now: Int,
+  entries: Int,
+  exits: Int,
+  cars_inside: Int,
+  cars_in_street: Int,
+  longest_street_queue: Int,
+  // The visitors who found a bay, whether or not they're still in it.
+  parked: Int,
+  // Those of them who missed the start of visiting hours.
+  parked_late: Int,
+  gave_up: Int,
+  drove_away: Int,
+  times_misled: Int,
+  search_times: SearchTimes?,
+}
 
 // A simulation in progress.
 pub type Garage {
@@ -113,3 +131,23 @@ export fn Garage.street_queues(self) -> [StreetQueue] { @street.queues }
 
 // Returns each occasion so far when a sign misled someone. It's valid until the next run.
 export fn Garage.misled(self) -> [Misled] { @misled }
+
+export fn Garage.summary(self) -> Summary {
+  claim result.cars_inside == @places().count(place => place is not :outside)
+  claim result.cars_inside == result.entries - result.exits
+
+  Summary {
+    now: @now,
+    entries: @occupancy.entries,
+    exits: @occupancy.exits,
+    cars_inside: @occupancy.places.count(place => place is not :outside),
+    cars_in_street: @street.length(),
+    longest_street_queue: @street.queues.map(queue => queue.longest).max() else 0,
+    parked: @visits.count(visit => visit.stage is :parked),
+    parked_late: @visits.count(visit => visit.seconds_late is some(seconds) and seconds > 0),
+    gave_up: @visits.count(visit => visit.stage is :gave_up),
+    drove_away: @drove_away,
+    times_misled: @misled.size,
+    search_times: search_times(@visits),
+  }
+}

@@ -5,7 +5,7 @@ import ./src/samples { bay, one_loop, spot, two_floors }
 // the barrier, and a lap takes 24 seconds.
 
 fn visitor(at: u32, stay: u32 = 1000, car: Car = Car {}) -> Arrival {
-  Arrival { at, car, stay, street_patience: 2000, search_patience: 100 }
+  Arrival { at, car, due: 30, stay, street_patience: 2000, search_patience: 100 }
 }
 
 fn finished(plan: Plan, arrivals: [Arrival], settings: Settings = Settings {}) -> Garage {
@@ -38,6 +38,7 @@ test "a visitor drives in, parks, stays, backs out and leaves" {
     search_seconds: 10,
     bay: 0,
     parked_at: 35,
+    seconds_late: 5,
     left_at: 1069,
   }
 }
@@ -152,6 +153,35 @@ test "a driver who is misled about one floor tries another" {
   garage = finished(two_floors([bay(1, 3), bay(5, 0)]), [visitor(0), visitor(20)])
   expect garage.misled().map(misled => (misled.promise.floor, misled.gave_up_at)) == [(0, 38)]
   expect garage.visits[1].bay == 1
+}
+
+test "a visitor who is parked at the due second isn't late" {
+  for (at, late) in [(0, 0), (5, 0), (6, 1)] {
+    garage = finished(one_loop([bay(1, 3)]), [visitor(u32(at))])
+    expect garage.visits[0].seconds_late == late and garage.summary().parked_late == late
+  }
+}
+
+test "the summary counts each visitor, and its clock never goes back" {
+  impatient = Arrival { ..visitor(40), street_patience: 10 }
+  arrivals = [visitor(0), visitor(20), impatient, visitor(45), visitor(5000)]
+  var garage = Garage(one_loop([bay(1, 3)]), arrivals, Settings {})
+  garage.run_until(500)
+  garage.run_until(-1)
+  expect garage.summary() == Summary {
+    now: 500,
+    entries: 2,
+    exits: 1,
+    cars_inside: 1,
+    cars_in_street: 1,
+    longest_street_queue: 2,
+    parked: 1,
+    parked_late: 0,
+    gave_up: 1,
+    drove_away: 1,
+    times_misled: 1,
+    search_times: SearchTimes { median: 10, percentile_90: 100, longest: 100 },
+  }
 }
 
 test "bad input is refused with a reason" {

@@ -9,6 +9,8 @@ pub data Arrival {
   // When the car reaches the street outside the entrance.
   at: Seconds,
   car: Car = Car {},
+  // When it has to be parked by, for the visitor to make the start of visiting hours.
+  due: Seconds,
   // How long it stays parked.
   stay: Seconds,
   // How long the driver will wait in the street before driving away.
@@ -39,7 +41,29 @@ pub data Visit {
   bay: Int? = none,
   // When the car was fully in its bay.
   parked_at: Int? = none,
+  // How long after the arrival's `due` that was, or 0 if it was in time.
+  seconds_late: Int? = none,
   left_at: Int? = none,
   // The time spent waiting for other cars inside the garage, on the way in and on the way out.
   held_up_seconds: Int = 0,
+}
+
+// The searches that have ended, with a bay or without one. Each figure is a real search's seconds.
+pub data SearchTimes {
+  // At least half took no longer than this.
+  median: Int,
+  // At least nine in ten took no longer than this.
+  percentile_90: Int,
+  longest: Int,
+}
+
+// Returns none if no search has ended.
+pub fn search_times(visits: [Visit]) -> SearchTimes? {
+  times = visits.filter_map(visit => visit.search_seconds).sorted()
+  longest = try times.last()
+  SearchTimes { median: percentile(times, 50), percentile_90: percentile(times, 90), longest }
+}
+
+fn percentile(sorted: [Int], percent: Int) -> Int {
+  sorted[(sorted.size * percent).ceil_div(100) - 1]
 }

@@ -36,7 +36,7 @@ static const garage_Plan loop = {
 
 static garage_Arrival visitor(uint32_t at, bool has_permit) {
   return (garage_Arrival){
-    .at = at, .car = {.has_permit = has_permit}, .stay = 1000,
+    .at = at, .car = {.has_permit = has_permit}, .due = 30, .stay = 1000,
     .street_patience = 2000, .search_patience = 100,
   };
 }
@@ -67,6 +67,41 @@ static void test_only_a_permit_holder_gets_the_accessible_bay(void) {
   garage_drop_Garage(&garage);
 }
 
+static void test_a_sign_counts_a_bay_that_is_being_taken(void) {
+  garage_Arrival arrivals[] = {visitor(0, false), visitor(20, false), visitor(30, false)};
+  garage_Garage garage = start(arrivals, COUNT(arrivals));
+
+  garage_Garage_run_until(&garage, 20);
+  EXPECT(garage_Garage_floor_signs(&garage).data[0].general == 1);
+  garage_Garage_run_until(&garage, 60);
+  EXPECT(garage_Garage_floor_signs(&garage).data[0].general == 0);
+
+  garage_MisledSlice misled = garage_Garage_misled(&garage);
+  EXPECT(misled.size == 1 && misled.data[0].visitor == 1);
+  EXPECT(misled.data[0].promise.read_at == 20 && misled.data[0].cause == garage_Cause_taken);
+
+  garage_StreetQueueSlice queues = garage_Garage_street_queues(&garage);
+  EXPECT(queues.size == 1 && queues.data[0].began_at == 30 && !queues.data[0].ended_at.is_some);
+
+  garage_Summary summary = garage_Garage_summary(&garage);
+  EXPECT(summary.entries == 2 && summary.cars_inside == 2 && summary.cars_in_street == 1);
+
+  garage_Garage_run_to_end(&garage);
+  summary = garage_Garage_summary(&garage);
+  EXPECT(summary.exits == 3 && summary.cars_inside == 0 && summary.gave_up == 1);
+  EXPECT(summary.parked == 2 && summary.parked_late == 1);
+  garage_drop_Garage(&garage);
+}
+
+static void test_a_day_with_no_visitors(void) {
+  garage_Garage garage = start(NULL, 0);
+  garage_Garage_run_until(&garage, INT64_MAX);
+  garage_Garage_run_to_end(&garage);
+  garage_Summary summary = garage_Garage_summary(&garage);
+  EXPECT(summary.entries == 0 && !summary.search_times.is_some);
+  garage_drop_Garage(&garage);
+}
+
 static void test_a_bad_plan_is_refused_with_a_message(void) {
   garage_Bay stray[] = {{.spot = {.lane = 1, .position = 8}}};
   garage_Plan plan = loop;
@@ -86,6 +121,8 @@ static void test_a_bad_plan_is_refused_with_a_message(void) {
 
 int main(void) {
   test_only_a_permit_holder_gets_the_accessible_bay();
+  test_a_sign_counts_a_bay_that_is_being_taken();
+  test_a_day_with_no_visitors();
   test_a_bad_plan_is_refused_with_a_message();
   puts("The C tests passed.");
 }

@@ -1,0 +1,11 @@
+fn times_of(seconds: [Int?]) -> SearchTimes? {
+  search_times(seconds.map(search_seconds => Visit { search_seconds }))
+}
+
+test "search times leave out the searches that haven't ended" {
+  expect times_of([none]) is none
+  expect times_of([none, 7]) == SearchTimes { median: 7, percentile_90: 7, longest: 7 }
+  expect times_of([10, 9, 8, 7, 6, none, 5, 4, 3, 2, 1])
+    == SearchTimes { median: 5, percentile_90: 9, longest: 10 }
+  expect times_of([3, 1, 2]) == SearchTimes { median: 2, percentile_90: 3, longest: 3 }
+}
