@@ -8,7 +8,7 @@ import ./src/calendar { Calendar }
 import ./src/driver { Driver, View }
 import ./src/floor_signs { Cause, FloorSign, FloorSigns, Promise }
 import ./src/layout { Layout }
-import ./src/occupancy { Occupancy, Place }
+import ./src/occupancy { Occupancy, Place, bay_held, blocks }
 import ./src/plan { BadPlan, Plan, Spot }
 import ./src/right_of_way { RightOfWay }
 import ./src/sight
@@ -83,9 +83,17 @@ pub type Garage {
   next_spots: Map<Int, Spot> = Map(),
   right_of_way: RightOfWay = RightOfWay(),
 }
+  // The rules that Occupancy keeps are about the caller's own bays and cars.
+  claim @occupancy.bays == @layout.plan.bays
+  claim @occupancy.cars == @arrivals.map(arrival => arrival.car)
+  claim every method {
+    @layout.plan == old @layout.plan and @arrivals == old @arrivals
+  }
 
 // Starts with an empty garage at time 0. The arrivals can be in any order.
 export fn Garage.new(plan: Plan, arrivals: [Arrival], settings: Settings) -> Garage fails Refusal {
+  claim if succeeds { result.layout.plan == plan and result.arrivals == arrivals }
+
   // Otherwise a driver could circle forever without the clock moving.
   if settings.seconds_per_length == 0 { fail :no_driving_time }
   layout = Layout(plan) catch problem { fail Refusal.bad_plan(problem) }
@@ -118,7 +126,39 @@ export fn Garage.run_to_end(edit self) {
 }
 
 // Returns where each visitor's car is now, for a display. It's valid until the next run.
-export fn Garage.places(self) -> [Place] { @occupancy.places }
+export fn Garage.places(self) -> [Place] {
+  spec bays = @layout.plan.bays
+
+  claim result.size == @arrivals.size
+
+  // A bay holds at most one car, and so does a spot.
+  claim every car, place in result {
+    every other, other_place in result {
+      if bay_held(place) is some(bay) and bay_held(other_place) == bay { car == other }
+    }
+  }
+
+  claim every car, place in result {
+    every other, other_place in result {
+      every spot: Spot {
+        if blocks(place, spot, bays) and blocks(other_place, spot, bays) { car == other }
+      }
+    }
+  }
+
+  // A car in an accessible bay has a permit, and one in a compact bay isn't large.
+  claim every car, place in result {
+    if bay_held(place) is some(bay) {
+      match bays[bay].kind {
+        :standard => true
+        :compact => not @arrivals[car].car.is_large
+        :accessible => @arrivals[car].car.has_permit
+      }
+    }
+  }
+
+  @occupancy.places
+}
 
 // Returns what each floor's sign shows now. It's valid until the next run.
 export fn Garage.floor_signs(self) -> [FloorSign] { @signs.board }
