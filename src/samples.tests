@@ -1,5 +1,6 @@
 // Small garages that the tests share.
 
+import random
 import ./plan { Bay, BayKind, Junction, Lane, Plan, Spot }
 
 pub fn lane(from: Int, to: Int, length: u16) -> Lane { Lane { from, to, length } }
@@ -30,4 +31,35 @@ pub fn two_floors(bays: [Bay]) -> Plan {
   ground = one_loop(bays)
   upper = [lane(2, 4, 5), lane(4, 5, 8), lane(4, 5, 8), lane(5, 4, 4), lane(5, 1, 5)]
   Plan { ..ground, junctions: on_floors([0, 0, 0, 0, 1, 1]), lanes: ground.lanes + upper }
+}
+
+// Returns a small garage of up to three floors. A chain of lanes runs from the entrance to the exit
+// through every junction, and more lanes join junctions at random. With `has_way_back`, one more
+// leads from the end of the chain to its start, so that no turn is final.
+pub fn random_plan(edit rng: random.Rng, has_way_back: Bool) -> Plan {
+  last = rng.between(1, 6)
+  var floors: List<Int> = [0]
+  for _ in 0..last { floors.push(rng.below(min((floors.max() else 0) + 2, 3))) }
+
+  var links = List.filled_by(last, junction => (junction, junction + 1))
+  if has_way_back { links.push((last, 0)) }
+
+  // Without a way back, a lane from the first junction or into the last could be cut off, and the
+  // plan would be refused.
+  margin = if has_way_back { 0 } else { 1 }
+  for _ in 0..rng.below(6) {
+    links.push((rng.between(margin, last), rng.between(0, last - margin)))
+  }
+
+  lanes = links.map(((from, to)) => lane(from, to, u16(rng.between(1, 4))))
+
+  var bays = List<Bay>()
+  for index, road in lanes {
+    if floors[road.from] != floors[road.to] { continue }
+    for _ in 0..rng.below(4) {
+      bays.push(bay(index, rng.below(road.length), BayKind.all[rng.below(3)]))
+    }
+  }
+
+  Plan { junctions: on_floors(floors), lanes, bays, entrance: 0, exit: last - 1 }
 }

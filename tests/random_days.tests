@@ -1,0 +1,179 @@
+// Runs cramped, crowded garages of random shapes, and watches each one from outside, as a caller
+// could. The checks are written from the rules in NOTES.md, and share no code with the simulation.
+
+import random
+import /garage { Garage, Misled, Settings }
+import /src/floor_signs { FloorSign }
+import /src/occupancy { Car, Place }
+import /src/plan { BayKind, Plan, Spot }
+import /src/samples { random_plan }
+import /src/visit { Arrival }
+
+type Day { plan: Plan, arrivals: List<Arrival>, settings: Settings }
+
+fn random_day(seed: u64) -> Day {
+  var rng = random.new(seed)
+  has_way_back = rng.chance(0.7)
+  plan = random_plan(edit rng, has_way_back)
+  arrivals = List.filled_by(rng.below(30), _ => Arrival {
+    at: u32(rng.below(60)),
+    car: Car { has_permit: rng.chance(0.3), is_large: rng.chance(0.3) },
+    due: 60,
+    stay: u32(rng.below(60)),
+    street_patience: u32(rng.below(100)),
+    search_patience: u32(rng.below(80)),
+  })
+
+  settings = Settings {
+    seconds_per_length: u16(rng.between(1, 2)),
+    pull_in_seconds: u16(rng.between(1, 9)),
+    back_out_seconds: u16(rng.between(1, 9)),
+    barrier_seconds: u16(rng.below(4)),
+    sight: u16(rng.below(4)),
+    seed,
+  }
+
+  Day { plan, arrivals, settings }
+}
+
+fn Day.start(self) -> Garage { Garage(@plan, @arrivals, @settings) }
+
+fn Day.floor_of(self, bay: Int) -> Int {
+  @plan.junctions[@plan.lanes[@plan.bays[bay].spot.lane].from].floor
+}
+
+// Counts the bays that have no car in them, or only one that's still pulling in.
+fn Day.recount(self, places: [Place], floor: Int) -> FloorSign {
+  var sign = FloorSign {}
+  for index, bay in @plan.bays {
+    is_filled = places.has(:parked(index)) or places.has(:backing_out(index))
+    if is_filled or @floor_of(index) != floor { continue }
+    if bay.kind is :accessible { sign.accessible += 1 } else { sign.general += 1 }
+  }
+
+  sign
+}
+
+fn Day.is_end(self, spot: Spot) -> Bool { spot.position == @plan.lanes[spot.lane].length - 1 }
+
+fn Day.follows(self, from: Spot, to: Spot) -> Bool {
+  if not @is_end(from) {
+    return to == Spot { lane: from.lane, position: from.position + 1 }
+  }
+
+  to.position == 0 and @plan.lanes[to.lane].from == @plan.lanes[from.lane].to
+}
+
+// Whether a car could go from one place to the other, after `seconds` in the first.
+fn Day.is_step(self, car: Int, from: Place, to: Place, seconds: Int) -> Bool {
+  entrance = Spot { lane: @plan.entrance, position: 0 }
+  has_driven = seconds >= @settings.seconds_per_length
+  stay = @arrivals[car].stay
+  match (from, to) {
+    (:outside, :driving(spot)) => spot == entrance
+    (:outside, :pulling_in(bay)) => @plan.bays[bay].spot == entrance
+    (:driving(spot), :driving(next)) => has_driven and @follows(spot, next)
+    (:driving(spot), :pulling_in(bay)) => has_driven and @follows(spot, @plan.bays[bay].spot)
+    (:driving(spot), :outside) => has_driven and spot.lane == @plan.exit and @is_end(spot)
+    (:pulling_in(bay), :parked(same)) => bay == same and seconds == @settings.pull_in_seconds
+    (:pulling_in(bay), :backing_out(same)) => bay == same and stay == 0
+    (:parked(bay), :backing_out(same)) => bay == same and seconds >= stay
+    (:backing_out(bay), :driving(spot)) =>
+      spot == @plan.bays[bay].spot and seconds == @settings.back_out_seconds
+    else => false
+  }
+}
+
+// Returns every car's place at the end of each second, until the last visitor has gone.
+fn Day.watch(self, edit garage: Garage) -> List<List<Place>> {
+  var history = List<List<Place>>()
+  loop {
+    garage.run_until(history.size)
+    history.push(garage.places())
+    summary = garage.summary()
+    if summary.exits + summary.drove_away == @arrivals.size { return history }
+    if history.size > 10_000 { panic("the garage should have emptied long ago") }
+  }
+}
+
+test "cars move a step at a time, and the signs and counts match what can be seen" (seed: u64) {
+  day = random_day(seed)
+  var garage = day.start(), entries = 0, exits = 0
+  var places = List.filled(day.arrivals.size, Place.outside)
+  var since = List.filled(day.arrivals.size, 0)
+
+  for now in 0..300 {
+    garage.run_until(now)
+    for car, place in garage.places() {
+      if place == places[car] { continue }
+      expect day.is_step(car, places[car], place, now - since[car])
+      if places[car] is :outside { entries += 1 }
+      if place is :outside { exits += 1 }
+      places[car] = place
+      since[car] = now
+    }
+
+    summary = garage.summary()
+    expect summary.entries == entries and summary.exits == exits
+    expect summary.cars_in_street
+      == day.arrivals.count(arrival => arrival.at <= now) - entries - summary.drove_away
+    for floor, sign in garage.floor_signs() { expect sign == day.recount(places, floor) }
+  }
+}
+
+// Returns the kinds of the floor's bays that were empty from the reading until the driver gave up.
+fn Day.kinds_left(self, misled: Misled, history: [List<Place>]) -> List<BayKind> {
+  period = history[misled.promise.read_at..misled.gave_up_at + 1]
+  left = List.filled_by(@plan.bays.size, bay => bay).filter(bay => {
+    uses: [Place; 3] = [:pulling_in(bay), :parked(bay), :backing_out(bay)]
+    is_used = period.any(places => places.any(place => uses.has(place)))
+    @floor_of(bay) == misled.promise.floor and not is_used
+  })
+
+  left.map(bay => @plan.bays[bay].kind)
+}
+
+test "a sign is never blamed while a bay that the driver could use stood empty" (seed: u64) {
+  day = random_day(seed)
+  var garage = day.start()
+  history = day.watch(edit garage)
+  for misled in garage.misled() {
+    car = day.arrivals[misled.visitor].car
+    left = day.kinds_left(misled, history)
+    expect misled.promise.spaces > 0 and not left.has(:standard)
+    expect not (left.has(:accessible) and car.has_permit)
+    if left.has(:compact) { expect misled.cause is :too_small }
+    if misled.cause is :too_small { expect car.is_large }
+  }
+}
+
+test "every visit ends, and the same way however the caller steps the clock" (seed: u64) {
+  day = random_day(seed)
+  var stepped = day.start(), at_once = day.start()
+  _ = day.watch(edit stepped)
+  at_once.run_to_end()
+
+  summary = at_once.summary()
+  expect summary.cars_inside == 0
+  expect summary.parked + summary.gave_up + summary.drove_away == day.arrivals.size
+  expect stepped.summary() == summary and stepped.visits() == at_once.visits()
+  expect stepped.misled() == at_once.misled() and stepped.street_queues() == at_once.street_queues()
+}
+
+test "every visit ends when parking takes no time" (seed: u64) {
+  day = random_day(seed)
+  settings = Settings { ..day.settings, pull_in_seconds: 0, back_out_seconds: 0 }
+  var garage = Day { ..day, settings }.start()
+  garage.run_to_end()
+  expect garage.summary().cars_inside == 0
+}
+
+test "a lone, patient driver finds a bay if there's one, and can always drive back" (seed: u64) {
+  var rng = random.new(seed)
+  plan = random_plan(edit rng, has_way_back: true)
+  car = Car { is_large: true }
+  arrival = Arrival { at: 0, car, due: 0, stay: 0, street_patience: 0, search_patience: 2000 }
+  var garage = Garage(plan, [arrival], Settings { seed })
+  garage.run_to_end()
+  expect (garage.visits()[0].stage is :parked) == plan.bays.any(bay => bay.kind is :standard)
+}
