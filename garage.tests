@@ -1,5 +1,5 @@
 import ./src/occupancy { Car }
-import ./src/samples { bay, one_loop, spot, two_floors }
+import ./src/samples { bay, one_loop, random_plan, spot, two_floors }
 
 // With the default settings, a car reaches position n of `one_loop`'s aisle 4 + 2n seconds after
 // the barrier, and a lap takes 24 seconds.
@@ -188,4 +188,52 @@ test "bad input is refused with a reason" {
   expect Garage(one_loop([]), [], Settings { seconds_per_length: 0 }) fails :no_driving_time
   expect Garage(one_loop([bay(1, 8)]), [], Settings {}) fails :bad_plan(:bay_off_lane(0))
   expect Refusal.bad_plan(:bay_off_lane(0)).message() == "bay 0 isn't beside any lane"
+}
+
+// Returns a garage in which every bay but one is filled, and visitor 0 is about to arrive.
+fn full_except(vacant: Int, plan: Plan, settings: Settings) -> Garage {
+  permit_holder = Car { has_permit: true }
+  residents = List.filled(plan.bays.size, visitor(1_000_000, car: permit_holder))
+  var garage = Garage(plan, [visitor(0, car: permit_holder)] + residents, settings)
+  for index, filled in plan.bays {
+    if index == vacant { continue }
+    garage.occupancy.enter(index + 1, filled.spot)
+    garage.occupancy.start_pulling_in(index + 1, index)
+    garage.occupancy.finish_pulling_in(index + 1)
+    garage.signs.bay_filled(index)
+  }
+
+  garage
+}
+
+// This is written apart from Layout's own rule.
+fn can_see(from: Spot, target: Spot, plan: Plan, sight: Int) -> Bool {
+  lane = plan.lanes[from.lane]
+  is_ahead = target.lane == from.lane and 0 <= target.position - from.position <= sight
+  is_at_corner = from.position == lane.length - 1 and plan.lanes[target.lane].from == lane.to
+  is_ahead or (is_at_corner and target.position < sight)
+}
+
+test "moving a floor's one vacancy doesn't change a driver's route until it's in sight" (
+  seed: u64,
+) {
+  var rng = random.new(seed)
+  plan = random_plan(edit rng, has_way_back: true)
+  settings = Settings { sight: u16(rng.below(3)), seed }
+  if plan.bays.is_empty() { return }
+  first = rng.below(plan.bays.size)
+
+  for second in 0..plan.bays.size {
+    spots = [plan.bays[first].spot, plan.bays[second].spot]
+    if plan.floor_of(spots[0].lane) != plan.floor_of(spots[1].lane) { continue }
+
+    var one = full_except(first, plan, settings), other = full_except(second, plan, settings)
+    for now in 0..100 {
+      one.run_until(now)
+      other.run_until(now)
+      here = one.occupancy.spot_of(0) else panic("the driver is on the road")
+      expect other.occupancy.spot_of(0) == here
+      if spots.any(target => can_see(here, target, plan, settings.sight)) { break }
+    }
+  }
 }
