@@ -1,5 +1,5 @@
 #!/bin/sh
-# Builds the library for C, and runs the C tests. It runs in the package's folder.
+# Builds the library for C, and runs the C tests and the demo. It runs in the package's folder.
 set -eu
 
 stet build --lib c garage.stet -o dist/c
@@ -10,3 +10,12 @@ compile() {
 
 compile -o dist/tests hosts/c/tests.c
 dist/tests
+
+# The demo's afternoon is busy enough for a queue and for misleading signs. A lone visitor meets neither.
+compile -o dist/planner hosts/c/planner.c
+dist/planner > dist/busy.txt
+grep -q '^Street queue from' dist/busy.txt
+grep -q '^Signs misled a driver [1-9]' dist/busy.txt
+dist/planner 1 > dist/quiet.txt
+grep -q '^1 parked, and 0 of them were late' dist/quiet.txt
+grep -q '^Signs misled a driver 0 times' dist/quiet.txt
