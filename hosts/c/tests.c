@@ -41,17 +41,17 @@ static garage_Arrival visitor(uint32_t at, bool has_permit) {
   };
 }
 
-static garage_Garage start(const garage_Arrival *arrivals, size_t count) {
+static garage_Garage start(const garage_Plan *plan, const garage_Arrival *arrivals, size_t count) {
   garage_Settings settings = garage_default_settings();
   garage_ArrivalSlice slice = {arrivals, count};
-  garage_GarageOrRefusal made = garage_Garage_new(&loop, slice, &settings);
+  garage_GarageOrRefusal made = garage_Garage_new(plan, slice, &settings);
   EXPECT(made.kind == garage_GarageOrRefusal_ok);
   return made.ok;
 }
 
 static void test_only_a_permit_holder_gets_the_accessible_bay(void) {
   garage_Arrival arrivals[] = {visitor(0, false), visitor(6, true)};
-  garage_Garage garage = start(arrivals, COUNT(arrivals));
+  garage_Garage garage = start(&loop, arrivals, COUNT(arrivals));
   memset(arrivals, 0, sizeof arrivals);  // The library has its own copy.
 
   garage_Garage_run_until(&garage, 10);
@@ -69,7 +69,7 @@ static void test_only_a_permit_holder_gets_the_accessible_bay(void) {
 
 static void test_a_sign_counts_a_bay_that_is_being_taken(void) {
   garage_Arrival arrivals[] = {visitor(0, false), visitor(20, false), visitor(30, false)};
-  garage_Garage garage = start(arrivals, COUNT(arrivals));
+  garage_Garage garage = start(&loop, arrivals, COUNT(arrivals));
 
   garage_Garage_run_until(&garage, 20);
   EXPECT(garage_Garage_floor_signs(&garage).data[0].general == 1);
@@ -94,7 +94,7 @@ static void test_a_sign_counts_a_bay_that_is_being_taken(void) {
 }
 
 static void test_a_day_with_no_visitors(void) {
-  garage_Garage garage = start(NULL, 0);
+  garage_Garage garage = start(&loop, NULL, 0);
   garage_Garage_run_until(&garage, INT64_MAX);
   garage_Garage_run_to_end(&garage);
   garage_Summary summary = garage_Garage_summary(&garage);
@@ -119,10 +119,70 @@ static void test_a_bad_plan_is_refused_with_a_message(void) {
   garage_drop_Text(&message);
 }
 
+// Ten floors of ten aisles, with 5,000 bays, and more visitors in a week than they can hold.
+static void test_a_crowded_week_in_a_large_garage(void) {
+  enum { FLOORS = 10, AISLES = 10, LENGTH = 25, BAYS = FLOORS * AISLES * LENGTH * 2 };
+  enum { VISITORS = 70000, DAY = 24 * 3600 };
+  static garage_Junction floors[2 * FLOORS + 2];
+  static garage_Lane roads[FLOORS * (AISLES + 3)];
+  static garage_Bay spaces[BAYS];
+  static garage_Arrival arrivals[VISITORS];
+
+  int lane = 0, bay = 0;
+  for (int floor = 0; floor < FLOORS; floor++) {
+    int west = 2 * floor, east = west + 1;
+    floors[west].floor = floors[east].floor = floor;
+    for (int aisle = 0; aisle < AISLES; aisle++, lane++) {
+      roads[lane] = (garage_Lane){west, east, LENGTH};
+      for (int index = 0; index < 2 * LENGTH; index++, bay++) {
+        spaces[bay].spot = (garage_Spot){lane, index / 2};
+        spaces[bay].kind = bay % 20 == 0 ? garage_BayKind_accessible : garage_BayKind_standard;
+      }
+    }
+    roads[lane++] = (garage_Lane){east, west, LENGTH};
+    roads[lane++] = floor ? (garage_Lane){east - 2, west, 8} : (garage_Lane){2 * FLOORS, west, 3};
+    roads[lane++] = (garage_Lane){east, floor ? east - 2 : 2 * FLOORS + 1, 8};
+  }
+  for (int index = 0; index < VISITORS; index++) {
+    uint32_t at = index % 7 * DAY + index / 7 * 6;
+    arrivals[index] = (garage_Arrival){
+      .at = at, .car = {.has_permit = index % 19 == 0}, .due = at + 900,
+      .stay = 36000 + index % 1009 * 20, .street_patience = 1800, .search_patience = 1800,
+    };
+  }
+
+  garage_Plan plan = {LIST(floors), LIST(roads), LIST(spaces), AISLES + 1, AISLES + 2};
+  garage_Garage garage = start(&plan, arrivals, VISITORS);
+  int64_t most_inside = 0;
+  for (int64_t now = 0; now < 7 * DAY; now += 3600) {
+    garage_Garage_run_until(&garage, now);
+    garage_Summary summary = garage_Garage_summary(&garage);
+    EXPECT(summary.cars_inside == summary.entries - summary.exits);
+    if (summary.cars_inside > most_inside) most_inside = summary.cars_inside;
+
+    bool is_taken[BAYS] = {false};
+    garage_PlaceSlice places = garage_Garage_places(&garage);
+    for (size_t car = 0; car < places.size; car++) {
+      if (places.data[car].kind != garage_Place_parked) continue;
+      int64_t held = places.data[car].parked;
+      EXPECT(!is_taken[held]);
+      EXPECT(spaces[held].kind != garage_BayKind_accessible || arrivals[car].car.has_permit);
+      is_taken[held] = true;
+    }
+  }
+
+  garage_Garage_run_to_end(&garage);
+  garage_Summary summary = garage_Garage_summary(&garage);
+  EXPECT(most_inside > BAYS * 9 / 10 && summary.times_misled > 0 && summary.cars_inside == 0);
+  EXPECT(summary.parked + summary.gave_up + summary.drove_away == VISITORS);
+  garage_drop_Garage(&garage);
+}
+
 int main(void) {
   test_only_a_permit_holder_gets_the_accessible_bay();
   test_a_sign_counts_a_bay_that_is_being_taken();
   test_a_day_with_no_visitors();
   test_a_bad_plan_is_refused_with_a_message();
+  test_a_crowded_week_in_a_large_garage();
   puts("The C tests passed.");
 }
