@@ -23,3 +23,48 @@ The spec is a short brief, so these were decided here. The owner may want them o
 5. Nobody drives through another car, so a car that parks or backs out holds up those behind it.
 6. A sign is blamed only if it showed room, and none of that room was left for the driver.
 7. Traffic never locks solid. Every visitor parks or gives up, and the garage empties in the end.
+
+## Other rules that a user would notice
+The plan
+- A plan is refused if a lane can't be reached from the entrance, or doesn't lead to the exit.
+- Bays can't be on a ramp. Give a sloping deck as an aisle followed by a short ramp.
+- A bay is reached from one lane only, and parking there doesn't block the opposite lane.
+- The garage starts empty. Cars that are there all day are early arrivals with long stays.
+
+The street
+- It's a single line, so a permit holder waits behind a car for which the signs show no room.
+- Cars that arrive in the same second line up in the order of the list.
+- A car that drives straight in doesn't count as a queue. There's no barrier at the exit.
+
+Signs and sight
+- The counts for all floors can be read at the entrance, and wherever a ramp begins.
+- A sign shows accessible bays apart, and counts standard and compact bays together.
+- A bay is counted again once its car has finished backing out.
+- Signposts at each junction show the way to each floor and to the exit, and mark exit-only lanes.
+- A driver sees bays alongside and ahead in their lane, and into the next lanes only from its end.
+  Other cars don't block the view.
+
+Drivers
+- They take the nearest usable bay in sight, on any floor. A permit holder prefers an accessible one.
+- They make for the nearest floor that shows room, or the lower of two, and try each of its lanes.
+- They give up on a floor when they've tried it all, or see its sign at 0. They believe that sign
+  again once its count goes up. One visitor can therefore be misled several times.
+- With no sign to believe, they circle the whole garage, trying lanes that they haven't yet driven.
+- They give up when their patience has ended and no bay is in sight, or when the only way on is the
+  exit. They then take the shortest way out, and pass any bays on it.
+- Patience has no special value for "forever". A driver who has years of it, in a garage with no bay
+  that fits, circles for all of them, which takes minutes to simulate.
+
+Traffic
+- Lanes are single file, and ramps are driven at the same speed as aisles.
+- A spot goes to the car that has waited longest for it, whether that's driving or backing out. Cars
+  that are inside go before one at the barrier.
+- A loop that's completely full moves up all at once. Cars waiting to join it, or to back out into
+  it, wait until one leaves it.
+
+Results
+- A search runs from the barrier until the driver starts to pull in or gives up. The summary's times
+  include the searches that failed.
+- A visitor is late if their car is fully in its bay after `due`. The walk to the ward isn't modeled,
+  and those who never park are counted apart.
+- A driver who parks before giving up on a floor wasn't misled, even if it's in a bay freed later.
