@@ -93,6 +93,13 @@ test "a queue is recorded from when a car has to wait until the street is clear"
   expect garage.visits.map(visit => visit.street_seconds) == [0, 0, 5, 10, 0, none]
 }
 
+test "the summary has the longest queue, wherever that comes in the day" {
+  arrivals = [0, 0, 100, 100, 100, 100, 200, 200, 200].map(at => visitor(u32(at)))
+  garage = finished(one_loop(List.filled(9, bay(1, 7))), arrivals)
+  expect garage.street_queues().map(queue => queue.longest) == [1, 3, 2]
+  expect garage.summary().longest_street_queue == 3
+}
+
 test "a driver waits in the street for exactly as long as their patience" {
   arrivals = [0, 5, 6].map(seconds => Arrival { ..visitor(0), street_patience: u32(seconds) })
   visits = finished(one_loop(List.filled(3, bay(1, 7))), arrivals).visits
@@ -126,6 +133,20 @@ test "a driver follows the signs straight up to the floor that has room" (seed: 
   expect visits[0].search_seconds == (2 + 8 + 5 + 2) * 2
 }
 
+// Returns the aisle that each of 16 visitors picks, when both have room that's out of sight.
+fn aisles_picked(seed: u64) -> List<Int?> {
+  arrivals = List.filled_by(16, index => visitor(u32(200 * index), stay: 0))
+  garage = finished(two_floors([bay(5, 7), bay(6, 7)]), arrivals, Settings { seed })
+  garage.visits.map(visit => visit.bay)
+}
+
+test "the seed decides between equal turns, for each driver apart, and the same way each time" {
+  days = List.filled_by(8, seed => aisles_picked(u64(seed)))
+  expect Set.of(days).size == 8
+  expect days.all(bays => bays.has(0) and bays.has(1))
+  expect aisles_picked(3) == days[3]
+}
+
 test "a sign misleads a driver by counting the bay that the car in front is pulling into" {
   garage = finished(one_loop([bay(1, 3)]), [visitor(0), visitor(20)])
   promise = Promise { floor: 0, spaces: 1, read_at: 20 }
@@ -153,6 +174,24 @@ test "a driver who is misled about one floor tries another" {
   garage = finished(two_floors([bay(1, 3), bay(5, 0)]), [visitor(0), visitor(20)])
   expect garage.misled().map(misled => (misled.promise.floor, misled.gave_up_at)) == [(0, 38)]
   expect garage.visits[1].bay == 1
+}
+
+test "a driver whom two signs mislead is reported twice" {
+  garage = finished(two_floors([bay(1, 3), bay(5, 0)]), [visitor(0), visitor(12), visitor(18)])
+
+  // The first takes the bay on floor 0, and the second gets to the one on floor 1 before the third.
+  occasions = garage.misled().map(misled => (misled.visitor, misled.promise.floor))
+  expect occasions == [(1, 0), (2, 0), (2, 1)]
+}
+
+test "a bay that's freed after the sign was read doesn't excuse the sign" {
+  // The third reads the sign at 46, as the second makes for the last bay, and gives up on the
+  // floor at 75. The first backs out behind them, from 54 to 74.
+  arrivals = [visitor(0, stay: 33), visitor(34), visitor(46)]
+  garage = finished(one_loop([bay(1, 1), bay(1, 5)]), arrivals, Settings { sight: 0 })
+  promise = Promise { floor: 0, spaces: 1, read_at: 46 }
+  expect garage.misled() == [Misled { visitor: 2, promise, gave_up_at: 75, cause: :taken }]
+  expect garage.visits[2].bay == 0
 }
 
 test "a visitor who is parked at the due second isn't late" {

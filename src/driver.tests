@@ -96,6 +96,22 @@ test "a driver tries the nearest floor first, and the next when that has nothing
   expect tour.lanes(4, [1, 9]) == [1, 2, 1, 4]
 }
 
+// Returns the floor that a driver on `floor` sets out for, when the board shows these counts.
+fn goal_from(floor: Int, shown: [Int]) -> Int? {
+  signs = shown.map(general => FloorSign { general })
+  var searcher = driver()
+  _ = searcher.choose(Car {}, View { floor, vacancies: [], signpost: none, board: signs[..] }, 0)
+  searcher.promise()?.floor
+}
+
+test "a driver makes for the nearest floor that shows room, or the lower of two" {
+  expect goal_from(2, [9, 9, 1, 9]) == 2
+  expect goal_from(2, [9, 0, 0, 1]) == 3
+  expect goal_from(2, [9, 1, 0, 0, 9]) == 1
+  expect goal_from(2, [0, 1, 0, 9]) == 1
+  expect goal_from(2, [0, 0, 0, 0]) is none
+}
+
 test "a driver leaves a floor as soon as its sign shows that it's full" (seed: Int) {
   var tour = Tour { driver: driver(seed) }
   _ = tour.lanes(3, [0, 1])
