@@ -1,0 +1,56 @@
+// Cramped, crowded garages of random shapes, for the tests in this folder.
+
+import random
+import /garage { Garage, Settings }
+import /src/floor_signs { FloorSign }
+import /src/occupancy { Car, Place }
+import /src/plan { Plan, Spot }
+import /src/samples { random_plan }
+import /src/visit { Arrival }
+
+pub data Day { plan: Plan, arrivals: List<Arrival>, settings: Settings }
+
+pub fn random_day(seed: u64) -> Day {
+  var rng = random.new(seed)
+  has_way_back = rng.chance(0.7)
+  plan = random_plan(edit rng, has_way_back)
+  arrivals = List.filled_by(rng.below(30), _ => Arrival {
+    at: u32(rng.below(60)),
+    car: Car { has_permit: rng.chance(0.3), is_large: rng.chance(0.3) },
+    due: 60,
+    stay: u32(rng.below(60)),
+    street_patience: u32(rng.below(100)),
+    search_patience: u32(rng.below(80)),
+  })
+
+  settings = Settings {
+    seconds_per_length: u16(rng.between(1, 2)),
+    pull_in_seconds: u16(rng.between(1, 9)),
+    back_out_seconds: u16(rng.between(1, 9)),
+    barrier_seconds: u16(rng.below(4)),
+    sight: u16(rng.below(4)),
+    seed,
+  }
+
+  Day { plan, arrivals, settings }
+}
+
+pub fn Day.start(self) -> Garage { Garage(@plan, @arrivals, @settings) }
+
+pub fn Day.floor_of(self, bay: Int) -> Int {
+  @plan.junctions[@plan.lanes[@plan.bays[bay].spot.lane].from].floor
+}
+
+// Counts the bays that have no car in them, or only one that's still pulling in.
+pub fn Day.recount(self, places: [Place], floor: Int) -> FloorSign {
+  var sign = FloorSign {}
+  for index, bay in @plan.bays {
+    is_filled = places.has(:parked(index)) or places.has(:backing_out(index))
+    if is_filled or @floor_of(index) != floor { continue }
+    if bay.kind is :accessible { sign.accessible += 1 } else { sign.general += 1 }
+  }
+
+  sign
+}
+
+pub fn Day.is_end(self, spot: Spot) -> Bool { spot.position == @plan.lanes[spot.lane].length - 1 }

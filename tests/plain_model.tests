@@ -1,0 +1,332 @@
+// A slow, plain version of the traffic and the reports, which the library has to match exactly. It
+// ticks every second, and finds things out by searching lists. It uses the real Driver and
+// signposts, which have their own tests. Don't have it share any other code with the library.
+
+import random
+import /garage { Misled, Summary }
+import /src/driver { Driver, Vacancy, View }
+import /src/floor_signs { FloorSign, Promise }
+import /src/occupancy { Place }
+import /src/plan { Spot }
+import /src/signposts { Signpost }
+import /src/street { StreetQueue }
+import /src/visit { SearchTimes, Visit }
+import ./days { Day, random_day }
+
+type Busy { car: Int, until: Int }
+type Wait { car: Int, spot: Spot, since: Int }
+
+type Model {
+  day: Day,
+  signposts: List<Signpost>,
+  places: List<Place>,
+  visits: List<Visit>,
+  now: Int = -1,
+  misled: List<Misled> = [],
+  street: List<Int> = [],
+  // The number of cars in the street at the end of each second.
+  street_lengths: List<Int> = [],
+  barrier_ready_at: Int = 0,
+  // These two are oldest first.
+  busy: List<Busy> = [],
+  waits: List<Wait> = [],
+  drivers: Map<Int, Driver> = Map(),
+  next_spots: Map<Int, Spot?> = Map(),
+  // For each driver, the bays that their sign counted and that nobody has begun to take.
+  bays_left: Map<Int, List<Int>> = Map(),
+}
+
+fn Model.new(day: Day) -> Model {
+  Model {
+    day,
+    signposts: signposts.for_plan(day.plan),
+    places: List.filled(day.arrivals.size, Place.outside),
+    visits: List.filled(day.arrivals.size, Visit {}),
+  }
+}
+
+fn Model.car_on(self, spot: Spot) -> Int? {
+  @places.find_where(place => match place {
+    :outside | :parked(_) => false
+    :driving(at) => at == spot
+    :pulling_in(bay) | :backing_out(bay) => @day.plan.bays[bay].spot == spot
+  })
+}
+
+fn Model.vacant_bays(self) -> List<Int> {
+  List.filled_by(@day.plan.bays.size, bay => bay).filter(bay => {
+    uses: [Place; 3] = [:pulling_in(bay), :parked(bay), :backing_out(bay)]
+    not @places.any(place => uses.has(place))
+  })
+}
+
+fn Model.board(self) -> List<FloorSign> {
+  top = @day.plan.junctions.map(junction => junction.floor).max() else 0
+  List.filled_by(top + 1, floor => @day.recount(@places, floor))
+}
+
+// Returns the vacancies in sight, lane by lane with the driver's own first, and nearest first.
+fn Model.vacancies_from(self, spot: Spot) -> List<Vacancy> {
+  plan = @day.plan
+  var ahead = List<Vacancy>(), around_corner = List<Vacancy>()
+  for bay in @vacant_bays() {
+    (at, kind) = (plan.bays[bay].spot, plan.bays[bay].kind)
+    if at.lane == spot.lane and at.position >= spot.position {
+      ahead.push(Vacancy { bay, kind, lane: at.lane, distance: at.position - spot.position })
+    }
+
+    if @day.is_end(spot) and plan.lanes[at.lane].from == plan.lanes[spot.lane].to {
+      around_corner.push(Vacancy { bay, kind, lane: at.lane, distance: at.position + 1 })
+    }
+  }
+
+  ahead.sort_by(seen => seen.distance)
+  around_corner.sort_by(seen => (seen.lane, seen.distance))
+  (ahead + around_corner).filter(seen => seen.distance <= @day.settings.sight)
+}
+
+fn Model.tick(edit self) {
+  @now += 1
+  for car, arrival in @day.arrivals {
+    if arrival.at != @now { continue }
+    @street.push(car)
+    @visits[car].stage = :in_street
+  }
+
+  loop {
+    if @busy.find_where(busy => busy.until == @now) is some(index) {
+      @take_step(@busy.remove(index).car)
+    } else if @barrier_opens() {
+      @enter(@leave_street(0))
+    } else {
+      index = @street.find_where(car => @is_tired_of_street(car)) else break
+      car = @leave_street(index)
+      @visits[car].stage = :drove_away
+    }
+  }
+
+  @street_lengths.push(@street.size)
+}
+
+fn Model.entrance(self) -> Spot { Spot { lane: @day.plan.entrance, position: 0 } }
+
+fn Model.barrier_opens(self) -> Bool {
+  car = @street.first() else return false
+  has_permit = @day.arrivals[car].car.has_permit
+  @now >= @barrier_ready_at
+    and @car_on(@entrance()) is none
+    and @board().any(sign => sign.general > 0 or (has_permit and sign.accessible > 0))
+}
+
+fn Model.is_tired_of_street(self, car: Int) -> Bool {
+  @now - @day.arrivals[car].at >= @day.arrivals[car].street_patience
+}
+
+fn Model.leave_street(edit self, index: Int) -> Int {
+  car = @street.remove(index)
+  @visits[car].street_seconds = @now - @day.arrivals[car].at
+  car
+}
+
+fn Model.enter(edit self, car: Int) {
+  @barrier_ready_at = @now + @day.settings.barrier_seconds
+  @visits[car].stage = :searching
+  @visits[car].entered_at = @now
+  rng = random.stream(@day.settings.seed, car)
+  @drivers[car] = Driver(rng, @now + @day.arrivals[car].search_patience)
+  @places[car] = :driving(@entrance())
+  @decide(car, @entrance())
+}
+
+fn Model.decide(edit self, car: Int, spot: Spot) {
+  junction = @day.plan.lanes[spot.lane].to
+  var next: Spot? = Spot { lane: spot.lane, position: spot.position + 1 }
+  if @day.is_end(spot) {
+    way_out = Spot { lane: @signposts[junction].to_exit, position: 0 }
+    next = if spot.lane == @day.plan.exit { none } else { way_out }
+  }
+
+  if @visits[car].stage is :searching {
+    match @ask_driver(car, spot) {
+      :carry_on => {}
+      :turn(lane) => next = Spot { lane, position: 0 }
+      :give_up => @end_search(car, :gave_up)
+      :park(vacancy) => return @park(car, vacancy.bay)
+    }
+  }
+
+  @next_spots[car] = next
+  @keep_busy(car, @day.settings.seconds_per_length)
+}
+
+fn Model.ask_driver(edit self, car: Int, spot: Spot) -> driver.Choice {
+  plan = @day.plan
+  junction = plan.lanes[spot.lane].to
+  floor = plan.junctions[junction].floor
+  at_ramp = @day.is_end(spot)
+    and plan.lanes.any(lane => lane.from == junction and plan.junctions[lane.to].floor != floor)
+  board = @board()
+  view = View {
+    floor,
+    vacancies: @vacancies_from(spot),
+    signpost: if @day.is_end(spot) { @signposts[junction] } else { none },
+    board: if at_ramp or spot == @entrance() { board[..] } else { none },
+  }
+
+  before = @drivers[car].promise()
+  choice = @drivers[car].choose(@day.arrivals[car].car, view, @now)
+  after = if choice is :give_up { none } else { @drivers[car].promise() }
+  if after != before {
+    if before is some(promise) { @judge(car, promise) }
+    @bays_left[car] = @vacant_bays().filter(bay => @day.floor_of(bay) == after?.floor)
+  }
+
+  choice
+}
+
+fn Model.judge(edit self, visitor: Int, promise: Promise) {
+  car = @day.arrivals[visitor].car
+  left = @bays_left[visitor].map(bay => @day.plan.bays[bay].kind)
+  if left.has(:standard) or (left.has(:accessible) and car.has_permit) { return }
+  if left.has(:compact) and not car.is_large { return }
+  cause = if left.has(:compact) { floor_signs.Cause.too_small } else { :taken }
+  @misled.push(Misled { visitor, promise, gave_up_at: @now, cause })
+}
+
+fn Model.end_search(edit self, car: Int, stage: visit.Stage) {
+  @visits[car].stage = stage
+  @visits[car].search_seconds = @visits[car].entered_at.map(entered_at => @now - entered_at)
+}
+
+fn Model.park(edit self, car: Int, bay: Int) {
+  @end_search(car, :parked)
+  @visits[car].bay = bay
+  @places[car] = :pulling_in(bay)
+  for _, edit bays in @bays_left { bays.retain(left => left != bay) }
+  @keep_busy(car, @day.settings.pull_in_seconds)
+}
+
+fn Model.keep_busy(edit self, car: Int, seconds: Int) {
+  @busy.push(Busy { car, until: @now + seconds })
+}
+
+fn Model.take_step(edit self, car: Int) {
+  match @places[car] {
+    :driving(_) => if @next_spots[car] is some(spot) {
+      @waits.push(Wait { car, spot, since: @now })
+    } else {
+      @places[car] = :outside
+      @visits[car].left_at = @now
+    }
+    :pulling_in(bay) => {
+      @places[car] = :parked(bay)
+      @visits[car].parked_at = @now
+      @visits[car].seconds_late = max(@now - @day.arrivals[car].due, 0)
+      @keep_busy(car, @day.arrivals[car].stay)
+    }
+    :parked(bay) => @waits.push(Wait { car, spot: @day.plan.bays[bay].spot, since: @now })
+    :backing_out(bay) => {
+      @places[car] = :driving(@day.plan.bays[bay].spot)
+      @decide(car, @day.plan.bays[bay].spot)
+    }
+    :outside => panic("a car that's outside is never busy")
+  }
+
+  while @waits.first_where(wait => @car_on(wait.spot) is none) is some(wait) { @move([wait]) }
+  @move(@ring_from(car))
+}
+
+// Returns the waits of the full loop that a car is in, starting with its own. There may be none.
+fn Model.ring_from(self, first: Int) -> List<Wait> {
+  var ring = List<Wait>(), car = first
+  for _ in 0..@waits.size {
+    wait = @waits.first_where(each_wait => each_wait.car == car) else break
+    ring.push(wait)
+    car = @car_on(wait.spot) else break
+    if car == first { return ring }
+  }
+
+  []
+}
+
+// Gives each of these cars the spot that it's waiting for, all at once.
+fn Model.move(edit self, waits: [Wait]) {
+  for wait in waits {
+    @waits.retain(other => other != wait)
+    @visits[wait.car].held_up_seconds += @now - wait.since
+    place = @places[wait.car]
+    @places[wait.car] = if place is :parked(bay) { :backing_out(bay) } else { :driving(wait.spot) }
+  }
+
+  for wait in waits {
+    if @places[wait.car] is :backing_out(_) {
+      @keep_busy(wait.car, @day.settings.back_out_seconds)
+    } else {
+      @decide(wait.car, wait.spot)
+    }
+  }
+}
+
+fn Model.street_queues(self) -> List<StreetQueue> {
+  var queues = List<StreetQueue>(), began_at = 0
+  for period in @street_lengths.chunks_by(length => length > 0) {
+    end = began_at + period.size
+    if period.max() is some(longest) and longest > 0 {
+      queues.push(StreetQueue { began_at, ended_at: if end > @now { none } else { end }, longest })
+    }
+
+    began_at = end
+  }
+
+  queues
+}
+
+// Returns the least of the times that at least `percent` of them are within.
+fn covering(times: [Int], percent: Int) -> Int {
+  enough = times.filter(limit => 100 * times.count(time => time <= limit) >= percent * times.size)
+  enough.min() else panic("the longest covers them all")
+}
+
+fn Model.summary(self) -> Summary {
+  times = @visits.filter_map(each_visit => each_visit.search_seconds)
+  Summary {
+    now: @now,
+    entries: @visits.count(each_visit => each_visit.entered_at is not none),
+    exits: @visits.count(each_visit => each_visit.left_at is not none),
+    cars_inside: @places.count(place => place is not :outside),
+    cars_in_street: @street.size,
+    longest_street_queue: @street_lengths.max() else 0,
+    parked: @visits.count(each_visit => each_visit.bay is not none),
+    parked_late: @visits.count(each_visit => (each_visit.seconds_late else 0) > 0),
+    gave_up: @visits.count(each_visit => each_visit.stage is :gave_up),
+    drove_away: @visits.count(each_visit => each_visit.stage is :drove_away),
+    times_misled: @misled.size,
+    search_times: times.max().map(longest => SearchTimes {
+      median: covering(times, 50),
+      percentile_90: covering(times, 90),
+      longest,
+    }),
+  }
+}
+
+fn Model.is_over(self) -> Bool {
+  @visits.all(each_visit => each_visit.left_at is not none or each_visit.stage is :drove_away)
+}
+
+fn expect_same_as_model(day: Day) {
+  var garage = day.start(), model = Model(day)
+  while not model.is_over() {
+    if model.now > 10_000 { panic("the garage should have emptied long ago") }
+    model.tick()
+    garage.run_until(model.now)
+    expect garage.places() == model.places and garage.visits() == model.visits
+    expect garage.floor_signs() == model.board()
+    expect garage.misled() == model.misled
+    expect garage.street_queues() == model.street_queues()
+    expect garage.summary() == model.summary()
+  }
+}
+
+test "each second, all that a caller can see is what the plain version gives" (seed: u64) {
+  expect_same_as_model(random_day(seed))
+}
