@@ -6,7 +6,7 @@ part traffic
 import random
 import ./src/calendar { Calendar }
 import ./src/driver { Driver, View }
-import ./src/floor_signs { Cause, FloorSign, FloorSigns, Promise }
+import ./src/floor_signs { Cause, FloorSign, FloorSigns, Mark, Promise }
 import ./src/layout { Layout }
 import ./src/occupancy { Occupancy, Place, bay_held, blocks }
 import ./src/plan { BadPlan, Plan, Spot }
@@ -64,6 +64,10 @@ pub data Summary {
   search_times: SearchTimes?,
 }
 
+// A driver who is looking for a bay. `reading` is when they read the sign that they're acting on.
+// It's kept outside Driver, since it would tell them of bays that were emptied out of sight.
+type Searcher { driver: Driver, reading: Mark = Mark {} }
+
 // A simulation in progress.
 pub type Garage {
   layout: Layout,
@@ -78,7 +82,7 @@ pub type Garage {
   street: Street = Street(),
   drove_away: Int = 0,
   is_barrier_ready: Bool = true,
-  searchers: Map<Int, Driver> = Map(),
+  searchers: Map<Int, Searcher> = Map(),
   // Where each car on the road goes next. A car with no entry is about to drive out of the exit.
   next_spots: Map<Int, Spot> = Map(),
   right_of_way: RightOfWay = RightOfWay(),

@@ -194,6 +194,24 @@ test "a bay that's freed after the sign was read doesn't excuse the sign" {
   expect garage.visits[2].bay == 0
 }
 
+// The first car finishes backing out on floor 1 at 142, which is when the second reads that floor's
+// sign. Two seconds later, the second's patience ends. Returns what's reported of that sign.
+fn reading_as_bay_is_freed(back_out_seconds: u16) -> List<(Promise, Cause)> {
+  car = Car { is_large: true }
+  plan = two_floors([bay(1, 3, :compact), bay(5, 0), bay(6, 0, :compact)])
+  first = visitor(0, stay: 142 - 69 - back_out_seconds, car: car)
+  second = Arrival { ..visitor(100, car: car), search_patience: 44 }
+  garage = finished(plan, [first, second], Settings { back_out_seconds })
+  upstairs = garage.misled().filter(misled => misled.promise.floor == 1)
+  upstairs.map(misled => (misled.promise, misled.cause))
+}
+
+test "a bay that's freed in the second of the reading excuses the sign only if it was counted" {
+  // Within a second, whatever began first ends first, and a car length takes two seconds.
+  expect reading_as_bay_is_freed(3) == []
+  expect reading_as_bay_is_freed(1) == [(Promise { floor: 1, spaces: 1, read_at: 142 }, :too_small)]
+}
+
 test "a visitor who is parked at the due second isn't late" {
   for (at, late) in [(0, 0), (5, 0), (6, 1)] {
     garage = finished(one_loop([bay(1, 3)]), [visitor(u32(at))])

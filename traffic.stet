@@ -57,14 +57,14 @@ fn Garage.admit_next(edit self) -> Bool {
   @visits[car].stage = :searching
   @visits[car].entered_at = @now
   deadline = @now + @arrivals[car].search_patience
-  @searchers[car] = Driver(random.stream(@settings.seed, car), deadline)
+  @searchers[car] = Searcher { driver: Driver(random.stream(@settings.seed, car), deadline) }
   @reach(car, entrance)
   true
 }
 
 // Decides what a car does at a spot that it has just reached.
 fn Garage.reach(edit self, car: Int, spot: Spot) {
-  edit driver = @searchers.get(car) else return @head_for_exit(car, spot)
+  edit searcher = @searchers.get(car) else return @head_for_exit(car, spot)
   signpost = @layout.signpost_at(spot)
   sees_board = spot == @layout.entrance() or signpost?.has_board == true
   view = View {
@@ -74,10 +74,11 @@ fn Garage.reach(edit self, car: Int, spot: Spot) {
     board: if sees_board { @signs.board[..] } else { none },
   }
 
-  trusted = driver.promise()
-  choice = driver.choose(@occupancy.cars[car], view, @now)
-  if trusted is some(promise) and (choice is :give_up or driver.promise() != promise) {
-    @judge(car, promise)
+  trusted = searcher.driver.promise()
+  choice = searcher.driver.choose(@occupancy.cars[car], view, @now)
+  if choice is :give_up or searcher.driver.promise() != trusted {
+    reading = replace(edit searcher.reading, @signs.mark)
+    if trusted is some(promise) { @judge(car, promise, reading) }
   }
 
   match choice {
@@ -96,8 +97,8 @@ fn Garage.reach(edit self, car: Int, spot: Spot) {
 }
 
 // Records a promise that a driver has given up on, if the sign was to blame.
-fn Garage.judge(edit self, car: Int, promise: Promise) {
-  cause = @signs.why_broken(promise, @arrivals[car].car, @occupancy) else return
+fn Garage.judge(edit self, car: Int, promise: Promise, reading: Mark) {
+  cause = @signs.why_broken(promise, reading, @arrivals[car].car, @occupancy) else return
   @misled.push(Misled { visitor: car, promise, gave_up_at: @now, cause })
 }
 
@@ -143,7 +144,7 @@ fn Garage.take_next_step(edit self, car: Int) {
     :parked(bay) => @ask_for(car, @occupancy.bays[bay].spot)
     :backing_out(bay) => {
       @occupancy.finish_backing_out(car)
-      @signs.bay_emptied(bay, @now)
+      @signs.bay_emptied(bay)
       @reach(car, @occupancy.bays[bay].spot)
     }
     :outside => panic("a car that's outside has no next step")

@@ -29,11 +29,16 @@ pub type Cause =
   // Those that were left were compact bays, and the car is large.
   | too_small
 
-type Sensor { floor: Int, kind: BayKind, emptied_at: Int = 0 }
+// A point in the run, as the number of times that a bay had been emptied by then. The clock is too
+// coarse to say what a sign counted, since a bay can be emptied in the same second as it's read.
+pub data Mark { emptyings: Int = 0 }
+
+type Sensor { floor: Int, kind: BayKind, emptied: Mark = Mark {} }
 
 pub type FloorSigns {
   // A sign for each floor. Every board shows all of them.
   pub readonly board: List<FloorSign>,
+  pub readonly mark: Mark = Mark {},
   sensors: List<Sensor>,
 }
 
@@ -54,18 +59,25 @@ pub fn FloorSigns.bay_filled(edit self, bay: Int) {
   @board[sensor.floor].add(sensor.kind, -1)
 }
 
-pub fn FloorSigns.bay_emptied(edit self, bay: Int, now: Int) {
+pub fn FloorSigns.bay_emptied(edit self, bay: Int) {
+  @mark.emptyings += 1
   edit sensor = @sensors[bay]
-  sensor.emptied_at = now
+  sensor.emptied = @mark
   @board[sensor.floor].add(sensor.kind, 1)
 }
 
-// Judges a promise that a driver has given up on. Returns none if a space that the sign counted is
-// still there for them, since then the sign was right and the driver missed it.
-pub fn FloorSigns.why_broken(self, promise: Promise, car: Car, occupancy: Occupancy) -> Cause? {
+// Judges a promise that a driver read at a mark, and has given up on. Returns none if a space that
+// the sign counted is still there for them, since then the sign was right and the driver missed it.
+pub fn FloorSigns.why_broken(
+  self,
+  promise: Promise,
+  reading: Mark,
+  car: Car,
+  occupancy: Occupancy,
+) -> Cause? {
   var cause = Cause.taken
   for bay, sensor in @sensors {
-    was_counted = sensor.floor == promise.floor and sensor.emptied_at <= promise.read_at
+    was_counted = sensor.floor == promise.floor and sensor.emptied.emptyings <= reading.emptyings
     if not was_counted or not occupancy.is_vacant(bay) { continue }
     if car.may_use(sensor.kind) { return none }
     if sensor.kind is :compact { cause = :too_small }

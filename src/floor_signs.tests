@@ -10,7 +10,7 @@ test "each floor's sign counts its empty bays, with accessible ones apart" {
   expect signs.show_room_for(Car { has_permit: true }) and not signs.show_room_for(Car {})
 
   signs.bay_filled(0)
-  signs.bay_emptied(1, 0)
+  signs.bay_emptied(1)
   expect signs.board == [FloorSign {}, FloorSign { general: 1 }]
 }
 
@@ -21,17 +21,18 @@ test "a promise is broken only if no space that it counted is left for the car" 
   var signs = FloorSigns(plan), garage = Occupancy.new(plan.bays, [Car {}, Car {}])
 
   signs.bay_filled(0)
-  signs.bay_emptied(0, 50)
-  expect signs.why_broken(promise, large, garage) is none
+  signs.bay_emptied(0)
+  reading = signs.mark
+  expect signs.why_broken(promise, reading, large, garage) is none
 
   // A bay that was emptied later wasn't one of those promised.
   signs.bay_filled(0)
-  signs.bay_emptied(0, 51)
-  expect signs.why_broken(promise, large, garage) == :too_small
-  expect signs.why_broken(promise, Car {}, garage) is none
+  signs.bay_emptied(0)
+  expect signs.why_broken(promise, reading, large, garage) == :too_small
+  expect signs.why_broken(promise, reading, Car {}, garage) is none
 
   garage.enter(0, spot(5, 1))
   garage.start_pulling_in(0, 1)
-  expect signs.why_broken(promise, large, garage) == :taken
-  expect signs.why_broken(promise, Car { has_permit: true }, garage) is none
+  expect signs.why_broken(promise, reading, large, garage) == :taken
+  expect signs.why_broken(promise, reading, Car { has_permit: true }, garage) is none
 }

@@ -327,6 +327,10 @@ fn expect_same_as_model(day: Day) {
   }
 }
 
+test "days on which a bay is freed just after its floor's sign is read, in the same second" {
+  expect_same_as_model(random_day(each(3862243341925020786, 9008763777830037417)))
+}
+
 test "each second, all that a caller can see is what the plain version gives" (seed: u64) {
   expect_same_as_model(random_day(seed))
 }

@@ -75,8 +75,10 @@ test "cars move a step at a time, and the signs and counts match what can be see
 }
 
 // Returns the kinds of the floor's bays that were empty from the reading until the driver gave up.
+// A watcher can't tell if a bay that's freed in the second of the reading was counted, so that's
+// left to plain_model.tests.
 fn Day.kinds_left(self, misled: Misled, history: [List<Place>]) -> List<BayKind> {
-  period = history[misled.promise.read_at..misled.gave_up_at + 1]
+  period = history[max(misled.promise.read_at - 1, 0)..misled.gave_up_at + 1]
   left = List.filled_by(@plan.bays.size, bay => bay).filter(bay => {
     uses: [Place; 3] = [:pulling_in(bay), :parked(bay), :backing_out(bay)]
     is_used = period.any(places => places.any(place => uses.has(place)))
