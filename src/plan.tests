@@ -1,4 +1,5 @@
-import ./samples { bay, lane, on_floors, one_loop, two_floors }
+import random
+import ./samples { bay, lane, on_floors, one_loop, tangle, two_floors }
 
 // Returns `one_loop` with one more junction, which is 4, and one more lane, which is 4 too.
 fn with_lane(extra: Lane) -> Plan {
@@ -42,4 +43,34 @@ test "a lane that cars can't get to, or would be trapped in, is refused" {
 
 test "any plan is accepted or refused, with no panic" (plan: Plan) {
   plan.check() catch _ {}
+}
+
+// Returns the lanes that a car can get to from the first, by trying every lane again and again.
+fn Plan.lanes_from(self, first: Int) -> Set<Int> {
+  var reached = Set.of([first])
+  for _ in @lanes {
+    for index, next in @lanes {
+      if reached.any(earlier => @lanes[earlier].to == next.from) { reached.add(index) }
+    }
+  }
+
+  reached
+}
+
+test "a tangle is refused just when a lane has no way in or no way out" (seed: u64) {
+  var rng = random.new(seed)
+  plan = tangle(edit rng)
+  for index in 0..plan.lanes.size {
+    if not plan.lanes_from(plan.entrance).has(index) {
+      expect plan.check() fails :lane_without_way_in(named) and named == index
+      return
+    }
+
+    if not plan.lanes_from(index).has(plan.exit) {
+      expect plan.check() fails :lane_without_way_out(named) and named == index
+      return
+    }
+  }
+
+  expect plan.check() succeeds
 }

@@ -52,7 +52,41 @@ pub fn random_plan(edit rng: random.Rng, has_way_back: Bool) -> Plan {
   }
 
   lanes = links.map(((from, to)) => lane(from, to, u16(rng.between(1, 4))))
+  bays = random_bays(edit rng, floors, lanes)
+  Plan { junctions: on_floors(floors), lanes, bays, entrance: 0, exit: last - 1 }
+}
 
+// Returns up to seven lanes that join up to five junctions at random, with the entrance and the
+// exit anywhere. Its indexes, floors and bays are sound, but it may have no way in or out.
+pub fn tangle(edit rng: random.Rng) -> Plan {
+  var floors: List<Int> = [0]
+  for _ in 0..rng.below(5) { floors.push(rng.below((floors.max() else 0) + 2)) }
+  rng.shuffle(edit floors)
+
+  lanes = List.filled_by(rng.between(1, 7), _ => {
+    lane(rng.below(floors.size), rng.below(floors.size), u16(rng.between(1, 4)))
+  })
+
+  Plan {
+    junctions: on_floors(floors),
+    bays: random_bays(edit rng, floors, lanes),
+    entrance: rng.below(lanes.size),
+    exit: rng.below(lanes.size),
+    lanes,
+  }
+}
+
+// Returns a tangle that the library accepts. It can have what `random_plan` never does, such as an
+// entrance upstairs, one lane that's both the entrance and the exit, or a floor that's cut off.
+pub fn odd_plan(edit rng: random.Rng) -> Plan {
+  loop {
+    plan = tangle(edit rng)
+    plan.check() catch _ { continue }
+    return plan
+  }
+}
+
+fn random_bays(edit rng: random.Rng, floors: [Int], lanes: [Lane]) -> List<Bay> {
   var bays = List<Bay>()
   for index, road in lanes {
     if floors[road.from] != floors[road.to] { continue }
@@ -61,5 +95,5 @@ pub fn random_plan(edit rng: random.Rng, has_way_back: Bool) -> Plan {
     }
   }
 
-  Plan { junctions: on_floors(floors), lanes, bays, entrance: 0, exit: last - 1 }
+  bays
 }

@@ -5,7 +5,7 @@ import /garage { Garage, Settings }
 import /src/floor_signs { FloorSign }
 import /src/occupancy { Car, Place }
 import /src/plan { Plan, Spot }
-import /src/samples { random_plan }
+import /src/samples { odd_plan, random_plan }
 import /src/visit { Arrival }
 
 pub data Day { plan: Plan, arrivals: List<Arrival>, settings: Settings }
@@ -29,6 +29,32 @@ pub fn random_day(seed: u64) -> Day {
     back_out_seconds: u16(rng.between(1, 9)),
     barrier_seconds: u16(rng.below(4)),
     sight: u16(rng.below(4)),
+    seed,
+  }
+
+  Day { plan, arrivals, settings }
+}
+
+// Returns a day with an odd plan, on which parking may take no time and each visitor has their own
+// due time. Its times are short, so that much happens in the same second.
+pub fn odd_day(seed: u64) -> Day {
+  var rng = random.new(seed)
+  plan = odd_plan(edit rng)
+  arrivals = List.filled_by(rng.below(30), _ => Arrival {
+    at: u32(rng.below(30)),
+    car: Car { has_permit: rng.chance(0.3), is_large: rng.chance(0.3) },
+    due: u32(rng.below(60)),
+    stay: u32(rng.below(20)),
+    street_patience: u32(rng.below(30)),
+    search_patience: u32(rng.below(40)),
+  })
+
+  settings = Settings {
+    seconds_per_length: u16(rng.between(1, 3)),
+    pull_in_seconds: u16(rng.below(5)),
+    back_out_seconds: u16(rng.below(5)),
+    barrier_seconds: u16(rng.below(3)),
+    sight: u16(rng.below(6)),
     seed,
   }
 

@@ -11,7 +11,7 @@ import /src/plan { Spot }
 import /src/signposts { Signpost }
 import /src/street { StreetQueue }
 import /src/visit { SearchTimes, Visit }
-import ./days { Day, random_day }
+import ./days { Day, odd_day, random_day }
 
 type Busy { car: Int, until: Int }
 type Wait { car: Int, spot: Spot, since: Int }
@@ -333,4 +333,8 @@ test "days on which a bay is freed just after its floor's sign is read, in the s
 
 test "each second, all that a caller can see is what the plain version gives" (seed: u64) {
   expect_same_as_model(random_day(seed))
+}
+
+test "the same goes for odd plans, and for parking that takes no time" (seed: u64) {
+  expect_same_as_model(odd_day(seed))
 }
