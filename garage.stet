@@ -8,7 +8,7 @@ import ./src/calendar { Calendar }
 import ./src/driver { Driver, View }
 import ./src/floor_signs { Cause, FloorSign, FloorSigns, Mark, Promise }
 import ./src/layout { Layout }
-import ./src/occupancy { Occupancy, Place, bay_held, blocks }
+import ./src/occupancy { Car, Occupancy, Place, bay_held, blocks }
 import ./src/plan { BadPlan, Plan, Spot }
 import ./src/right_of_way { RightOfWay }
 import ./src/sight
@@ -93,6 +93,30 @@ pub type Garage {
   claim every method {
     @layout.plan == old @layout.plan and @arrivals == old @arrivals
   }
+  // The reports say what really happened.
+  claim @visits.size == @arrivals.size
+  claim every car, visit in @visits { visit.agrees_with(@occupancy.places[car]) }
+  claim every car, visit in @visits {
+    if visit.bay is some(bay) { is_allowed(@arrivals[car].car, bay, @layout.plan) }
+  }
+  claim @occupancy.entries == @visits.count(visit => visit.entered_at is not none)
+  claim @occupancy.exits == @visits.count(visit => visit.left_at is not none)
+  // A visitor takes one bay at most, and their report goes on naming it.
+  claim every car, _ in @searchers {
+    0 <= car < @visits.size and @visits[car].entered_at is not none and @visits[car].bay is none
+  }
+  claim every method {
+    every car, visit in old @visits { visit.bay is none or @visits[car].bay == visit.bay }
+  }
+
+// The plan has this bay, and the car may use it. This is written apart from `Car.may_use`.
+spec fn is_allowed(car: Car, bay: Int, plan: Plan) -> Bool {
+  0 <= bay < plan.bays.size and match plan.bays[bay].kind {
+    :standard => true
+    :compact => not car.is_large
+    :accessible => car.has_permit
+  }
+}
 
 // Starts with an empty garage at time 0. The arrivals can be in any order.
 export fn Garage.new(plan: Plan, arrivals: [Arrival], settings: Settings) -> Garage fails Refusal {
@@ -168,7 +192,20 @@ export fn Garage.places(self) -> [Place] {
 export fn Garage.floor_signs(self) -> [FloorSign] { @signs.board }
 
 // Returns what has become of each visitor so far. It's valid until the next run.
-export fn Garage.visits(self) -> [Visit] { @visits }
+export fn Garage.visits(self) -> [Visit] {
+  claim result.size == @arrivals.size
+
+  // A visit names the bay that its car is in, and no bay before the car begins to pull into one.
+  claim every car, visit in result { visit.agrees_with(@places()[car]) }
+
+  // Even after the car has gone, an accessible bay is named only for a permit holder, and a compact
+  // one only for a car that isn't large.
+  claim every car, visit in result {
+    if visit.bay is some(bay) { is_allowed(@arrivals[car].car, bay, @layout.plan) }
+  }
+
+  @visits
+}
 
 // Returns each period so far in which cars queued in the street. It's valid until the next run.
 export fn Garage.street_queues(self) -> [StreetQueue] { @street.queues }
@@ -179,6 +216,8 @@ export fn Garage.misled(self) -> [Misled] { @misled }
 export fn Garage.summary(self) -> Summary {
   claim result.cars_inside == @places().count(place => place is not :outside)
   claim result.cars_inside == result.entries - result.exits
+  claim result.entries == @visits().count(visit => visit.entered_at is not none)
+  claim result.exits == @visits().count(visit => visit.left_at is not none)
 
   Summary {
     now: @now,

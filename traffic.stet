@@ -54,8 +54,7 @@ fn Garage.admit_next(edit self) -> Bool {
   @is_barrier_ready = false
   @calendar.add(@now + @settings.barrier_seconds, :barrier_ready)
   @occupancy.enter(car, entrance)
-  @visits[car].stage = :searching
-  @visits[car].entered_at = @now
+  @visits[car].begin_search(@now)
   deadline = @now + @arrivals[car].search_patience
   @searchers[car] = Searcher { driver: Driver(random.stream(@settings.seed, car), deadline) }
   @reach(car, entrance)
@@ -85,12 +84,14 @@ fn Garage.reach(edit self, car: Int, spot: Spot) {
     :carry_on => @head_for(car, spot.next())
     :turn(lane) => @head_for(car, Spot { lane, position: 0 })
     :park(vacancy) => {
+      _ = @searchers.swap_remove(car)
       @occupancy.start_pulling_in(car, vacancy.bay)
-      @end_search(car, vacancy.bay)
+      @visits[car].end_search(vacancy.bay, @now)
       @busy_for(car, @settings.pull_in_seconds)
     }
     :give_up => {
-      @end_search(car, none)
+      _ = @searchers.swap_remove(car)
+      @visits[car].end_search(none, @now)
       @head_for_exit(car, spot)
     }
   }
@@ -100,15 +101,6 @@ fn Garage.reach(edit self, car: Int, spot: Spot) {
 fn Garage.judge(edit self, car: Int, promise: Promise, reading: Mark) {
   cause = @signs.why_broken(promise, reading, @arrivals[car].car, @occupancy) else return
   @misled.push(Misled { visitor: car, promise, gave_up_at: @now, cause })
-}
-
-fn Garage.end_search(edit self, car: Int, bay: Int?) {
-  _ = @searchers.swap_remove(car)
-  edit visit = @visits[car]
-  entered_at = visit.entered_at else panic("a search begins at the barrier")
-  visit.search_seconds = @now - entered_at
-  visit.bay = bay
-  visit.stage = if bay is none { :gave_up } else { :parked }
 }
 
 fn Garage.head_for_exit(edit self, car: Int, spot: Spot) {

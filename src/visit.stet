@@ -1,6 +1,6 @@
 // One visitor: what the planning tool says of them, and what became of them.
 
-import ./occupancy { Car }
+import ./occupancy { Car, Place }
 
 // A length of time, or a time of day counted from the start of the simulation.
 pub type Seconds = u32
@@ -46,6 +46,38 @@ pub data Visit {
   left_at: Int? = none,
   // The time spent waiting for other cars inside the garage, on the way in and on the way out.
   held_up_seconds: Int = 0,
+}
+
+// The visit is a true report of a car that's in this place.
+pub spec fn Visit.agrees_with(self, place: Place) -> Bool {
+  is_inside = @entered_at is not none and @left_at is none
+
+  // If the visit names a bay, the car has been fully in it.
+  has_used_bay = (@bay is none) == (@parked_at is none)
+  match place {
+    :outside => if @entered_at is none {
+      @bay is none and @parked_at is none and @left_at is none
+    } else {
+      @left_at is not none and has_used_bay
+    }
+    :driving(_) => is_inside and has_used_bay
+    :pulling_in(bay) => is_inside and @bay == bay and @parked_at is none
+    :parked(bay) | :backing_out(bay) => is_inside and @bay == bay and @parked_at is not none
+  }
+}
+
+pub fn Visit.begin_search(edit self, now: Int) {
+  require @entered_at is none, "a visitor comes in only once"
+
+  @stage = :searching
+  @entered_at = now
+}
+
+pub fn Visit.end_search(edit self, bay: Int?, now: Int) {
+  entered_at = @entered_at else panic("a search begins at the barrier")
+  @search_seconds = now - entered_at
+  @bay = bay
+  @stage = if bay is none { :gave_up } else { :parked }
 }
 
 // The searches that have ended, with a bay or without one. Each figure is a real search's seconds.
