@@ -69,6 +69,9 @@ pub data Summary {
 type Searcher { driver: Driver, reading: Mark = Mark {} }
 
 // A simulation in progress.
+//
+// The C header lists an `every method` claim as not proved, though a release is refused if any
+// method breaks it. So the two functions that run the garage state those claims again.
 pub type Garage {
   layout: Layout,
   settings: Settings,
@@ -142,12 +145,18 @@ export fn Garage.new(plan: Plan, arrivals: [Arrival], settings: Settings) -> Gar
 
 // Simulates everything up to and including the second `time`. The clock never goes back.
 export fn Garage.run_until(edit self, time: Int) {
+  claim @layout.plan == old @layout.plan and @arrivals == old @arrivals
+  claim every car, visit in old @visits { visit.bay is none or @visits[car].bay == visit.bay }
+
   while @calendar.next_time() is some(next) and next <= time { @run_second(next) }
   @now = max(@now, time)
 }
 
 // Simulates until every visitor has come and gone.
 export fn Garage.run_to_end(edit self) {
+  claim @layout.plan == old @layout.plan and @arrivals == old @arrivals
+  claim every car, visit in old @visits { visit.bay is none or @visits[car].bay == visit.bay }
+
   while @occupancy.exits + @drove_away < @arrivals.size {
     @run_second(@calendar.next_time() else panic("traffic never locks solid"))
   }
