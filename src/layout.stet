@@ -12,6 +12,35 @@ pub type Layout {
   // The bays beside each lane, in the order that a car passes them.
   bays_by_lane: List<List<Int>>,
 }
+  // The lookups agree with the plan.
+  claim every lane, bays in @bays_by_lane {
+    every bay in bays {
+      0 <= bay < @plan.bays.size and @plan.bays[bay].spot.lane == lane
+    }
+  }
+  claim every bay in @plan.bays { bay.spot.position >= 0 }
+  claim every bays in @bays_by_lane {
+    every later in 0..bays.size {
+      every earlier in 0..later {
+        @plan.bays[bays[earlier]].spot.position <= @plan.bays[bays[later]].spot.position
+      }
+    }
+  }
+  claim every junction, signpost in @signposts {
+    every turn in signpost.turns {
+      0 <= turn.lane < @plan.lanes.size and @plan.lanes[turn.lane].from == junction
+    }
+  }
+
+// The plan has this bay, and it's alongside the spot or up to `sight` car lengths ahead, in the
+// same lane or, from the end of that, in one that it leads into.
+pub spec fn is_in_sight(bay: Int, from: Spot, sight: Int, plan: Plan) -> Bool {
+  target = plan.bays.get(bay)?.spot else return false
+  own_lane = plan.lanes.get(from.lane) else return false
+  is_ahead = target.lane == from.lane and 0 <= target.position - from.position <= sight
+  is_next_lane = plan.lanes.get(target.lane)?.from == own_lane.to
+  is_ahead or (from.position == own_lane.length - 1 and is_next_lane and target.position < sight)
+}
 
 pub fn Layout.new(plan: Plan) -> Layout fails BadPlan {
   plan.check()
@@ -40,6 +69,8 @@ pub fn Layout.toward_exit(self, spot: Spot) -> Spot? {
 // Returns the bays that can be seen from a spot, vacant or not. They're the ones alongside it and
 // up to `sight` car lengths ahead. Only a driver at the end of a lane can see into the next ones.
 pub fn Layout.bays_in_sight(self, spot: Spot, sight: Int) -> List<BayAhead> {
+  claim every ahead in result { is_in_sight(ahead.bay, spot, sight, @plan) }
+
   var seen = List<BayAhead>()
   @look_along(spot, sight, edit seen)
   if @signpost_at(spot) is some(signpost) {

@@ -1,7 +1,7 @@
 // What a driver can see. This is the only way that the state of a bay reaches one.
 
 import ./driver { Vacancy }
-import ./layout { Layout }
+import ./layout { Layout, is_in_sight }
 import ./occupancy { Occupancy }
 import ./plan { Spot }
 
@@ -11,6 +11,17 @@ pub fn vacancies(layout: Layout, occupancy: Occupancy, spot: Spot, sight: Int) -
     0 <= seen.bay < occupancy.bays.size
       and occupancy.is_vacant(seen.bay)
       and seen.kind == occupancy.bays[seen.bay].kind
+  }
+
+  claim every seen in result { is_in_sight(seen.bay, spot, sight, layout.plan) }
+
+  // Nothing else about the garage affects what's shown, or its order.
+  spec shown = layout.bays_in_sight(spot, sight).filter(ahead => occupancy.is_vacant(ahead.bay))
+  claim result.size == shown.size
+  claim every index, ahead in shown {
+    result[index].bay == ahead.bay
+      and result[index].lane == ahead.lane
+      and result[index].distance == ahead.distance
   }
 
   vacant = layout.bays_in_sight(spot, sight).filter(ahead => occupancy.is_vacant(ahead.bay))
@@ -30,15 +41,12 @@ pub proof fn hidden_bays_look_the_same(
   spot: Spot,
   sight: Int,
 ) {
-  require first.bays == second.bays
-  require every ahead in layout.bays_in_sight(spot, sight) {
-    first.is_vacant(ahead.bay) == second.is_vacant(ahead.bay)
+  require first.bays == layout.plan.bays and second.bays == layout.plan.bays
+  require every bay in 0..first.bays.size {
+    if is_in_sight(bay, spot, sight, layout.plan) { first.is_vacant(bay) == second.is_vacant(bay) }
   }
 
   claim if vacancies(layout, first, spot, sight) returns in_first {
     if vacancies(layout, second, spot, sight) returns in_second { in_first == in_second }
   }
-
-  spec in_sight = layout.bays_in_sight(spot, sight)
-  filter_same(in_sight, ahead => first.is_vacant(ahead.bay), ahead => second.is_vacant(ahead.bay))
 }
