@@ -8,7 +8,7 @@ import ./plan { BayKind }
 import ./signposts { Signpost, Turn }
 
 // A vacant bay that's in sight, `distance` car lengths ahead, beside `lane`.
-pub data Vacancy { bay: Int, kind: BayKind, lane: Int, distance: Int }
+pub data Vacancy { bay: Int, kind: BayKind, lane: Int, distance: Int } where distance >= 0
 
 pub data View {
   floor: Int,
@@ -56,6 +56,18 @@ pub fn Driver.choose(edit self, car: Car, view: View, now: Int) -> Choice {
   claim if result is :park(vacancy) {
     view.vacancies.has(vacancy) and vacancy.distance == 0 and car.may_use(vacancy.kind)
   }
+
+  // They pass a bay that they may use only for an accessible one that's in sight.
+  spec usable = view.vacancies.filter(seen => car.may_use(seen.kind))
+  claim if usable.any(seen => seen.distance == 0) and result is not :park(_) {
+    usable.any(seen => seen.kind is :accessible and seen.distance > 0)
+  }
+
+  // They give up just when their patience has ended with no bay in sight, or the only way on is the
+  // exit and they aren't parking.
+  spec is_tired = now >= old @deadline and usable.is_empty()
+  spec is_at_exit = view.signpost is some(signpost) and signpost.turns.is_empty()
+  claim (result is :give_up) == (is_tired or (is_at_exit and result is not :park(_)))
 
   wanted = best_vacancy(car, view.vacancies)
   if wanted is some(vacancy) and vacancy.distance == 0 { return :park(vacancy) }
