@@ -47,8 +47,9 @@ Signs and sight
 Drivers
 - They take the nearest usable bay in sight, on any floor. A permit holder prefers an accessible one.
 - They make for the nearest floor that shows room, or the lower of two, and try each of its lanes.
-- They give up on a floor when they've tried it all, or see its sign at 0. They believe that sign
-  again once its count goes up. One visitor can therefore be misled several times.
+- They give up on a floor when they've tried it all, see its sign at 0, or find that there's no way
+  to it, but not while a usable bay is in sight. They believe that sign again once its count goes up.
+  One visitor can therefore be misled several times.
 - With no sign to believe, they circle the whole garage, trying lanes that they haven't yet driven.
 - They give up when their patience has ended and no bay is in sight, or when the only way on is the
   exit. They then take the shortest way out, and pass any bays on it.

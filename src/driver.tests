@@ -1,4 +1,4 @@
-import ./samples { bay, two_floors }
+import ./samples { bay, odd_plan, one_loop, random_plan, two_floors }
 import ./signposts
 
 const permit_holder = Car { has_permit: true }
@@ -68,6 +68,15 @@ test "a driver turns toward a vacancy that they can see" {
   expect searcher.choose(Car {}, view, 0) == :turn(lane)
 }
 
+test "a driver turns toward the nearer of two vacancies, compact or not" {
+  posts = signposts.for_plan(two_floors([bay(5, 0), bay(6, 0)]))
+  near = vacancy(each(BayKind.standard, :compact), 1, 6)
+  far = vacancy(each(BayKind.standard, :compact), 3, 5)
+  view = View { floor: 1, board: none, vacancies: [far, near], signpost: posts[4] }
+  var searcher = driver()
+  expect searcher.choose(Car {}, view, 0) == :turn(6)
+}
+
 test "a driver whose only way on is the exit gives up" {
   posts = signposts.for_plan(two_floors([]))
   var searcher = driver()
@@ -128,4 +137,140 @@ test "after a fruitless search, a driver believes a sign again only when it goes
 
   _ = tour.lanes(2, [0, 3])
   expect tour.driver.promise()?.floor == 1
+}
+
+// Shows a driver the sign of a one-floor garage, and returns the spaces in the promise that they're
+// then acting on.
+fn Driver.read_sign(
+  edit self,
+  sign: FloorSign,
+  car: Car = Car {},
+  vacancies: List<Vacancy> = [],
+) -> Int? {
+  board = [sign]
+  _ = @choose(car, View { floor: 0, vacancies, signpost: none, board: board[..] }, 0)
+  @promise()?.spaces
+}
+
+test "a driver keeps to a floor while its sign counts down, and believes it again after 0" {
+  var searcher = driver()
+  promised = [3, 1, 0, 0, 1].map(general => searcher.read_sign(FloorSign { general }))
+  expect promised == [3, 3, none, none, 1]
+}
+
+test "only a permit holder counts the accessible spaces on a sign" {
+  var holder = driver(), other = driver()
+  both = FloorSign { general: 2, accessible: 3 }
+  expect holder.read_sign(both, permit_holder) == 5 and other.read_sign(both) == 2
+
+  only_accessible = FloorSign { accessible: 3 }
+  expect holder.read_sign(only_accessible, permit_holder) == 5
+  expect other.read_sign(only_accessible) is none
+}
+
+test "a driver with a bay in sight takes a sign's promise, and doesn't give up on it yet" {
+  var searcher = driver()
+  expect searcher.read_sign(FloorSign { general: 1 }, vacancies: [vacancy(:standard, 2)]) == 1
+  expect searcher.read_sign(FloorSign {}, vacancies: [vacancy(:standard, 1)]) == 1
+  expect searcher.read_sign(FloorSign {}) is none
+}
+
+test "a driver who passes no board as they search doubts the count that they set out with" {
+  posts = signposts.for_plan(one_loop([bay(1, 0)]))
+  var searcher = driver()
+  expect searcher.read_sign(FloorSign { general: 3 }) == 3
+  for junction in [1, 2, 1] {
+    view = View { floor: 0, vacancies: [], signpost: posts[junction], board: none }
+    _ = searcher.choose(Car {}, view, 0)
+  }
+
+  expect searcher.read_sign(FloorSign { general: 3 }) is none
+  expect searcher.read_sign(FloorSign { general: 1, accessible: 9 }) is none
+  expect searcher.read_sign(FloorSign { general: 2, accessible: 9 }) == 2
+}
+
+test "a driver doesn't make for a floor once a signpost shows that there's no way to it" {
+  posts = signposts.for_plan(two_floors([bay(5, 0)]))
+  board = [FloorSign { general: 1 }, FloorSign {}]
+  var searcher = driver()
+  if each(false, true) { expect searcher.read_sign(board[0]) == 1 }
+  _ = searcher.choose(
+    Car {},
+    View { floor: 0, vacancies: [], signpost: posts[2], board: board[..] },
+    0,
+  )
+  expect searcher.promise() is none
+}
+
+// What a passenger notes of a search, to check the driver's turns against.
+type Notebook { posts: List<Signpost>, tried: Set<Turn> = Set() }
+
+// Returns the turns at a junction that begin a way with the fewest lanes to one that hasn't been
+// tried. Given a floor, it keeps to that.
+fn Notebook.best_turns(self, junction: Int, floor: Int?) -> List<Int> {
+  turns = @posts.map(post => post.turns.filter(turn => floor is none or turn.floor == floor))
+  var near = Set.of(turns.flat_map(some_turns => some_turns.filter(turn => not @tried.has(turn))))
+  for _ in 0..=@posts.size {
+    best = turns[junction].filter(turn => near.has(turn))
+    if not best.is_empty() { return best.map(turn => turn.lane) }
+    near = Set.of(
+      turns.flat_map(
+        some_turns => some_turns.filter(turn => turns[turn.to].any(next => near.has(next)))
+      )
+    )
+  }
+
+  []
+}
+
+test "in any garage, a driver heads for the nearest untried lane, and tries all of a floor" (
+  seed: u64,
+) {
+  var rng = random.new(seed)
+  plan = if rng.chance(0.5) {
+    odd_plan(edit rng)
+  } else {
+    random_plan(edit rng, has_way_back: true)
+  }
+
+  var notes = Notebook { posts: signposts.for_plan(plan) }, searcher = Driver(random.new(seed), 100)
+  var board = List.filled(plan.floor_count(), FloorSign {})
+  var junction = plan.lanes[plan.entrance].to, has_arrived = false
+
+  for now in 0..60 {
+    signpost = notes.posts[junction]
+    if signpost.turns.is_empty() { return }
+    if rng.chance(0.1) { board[rng.below(board.size)].general += 1 }
+
+    before = searcher.promise()
+    floor = plan.junctions[junction].floor
+    choice = searcher.choose(Car {}, View { floor, vacancies: [], signpost, board: board[..] }, now)
+    :turn(lane) = choice else panic("the driver should turn")
+    after = searcher.promise()
+
+    // No sign ever goes down, so they give up on a floor just when they've tried all of it.
+    if before is some(promise) {
+      has_arrived = has_arrived or signpost.to_floor[promise.floor] is :here
+      expect (after != before)
+        == (has_arrived and notes.best_turns(junction, promise.floor).is_empty())
+    }
+
+    if after is some(promise) and after != before {
+      notes.tried.retain(turn => turn.floor != promise.floor)
+      has_arrived = signpost.to_floor[promise.floor] is :here
+    }
+
+    best = notes.best_turns(junction, after?.floor)
+    if after is some(promise) and not has_arrived {
+      expect signpost.to_floor[promise.floor] == :along(lane)
+    } else if best.is_empty() {
+      expect after is none
+      notes.tried.clear()
+    } else {
+      expect best.has(lane)
+    }
+
+    junction = plan.lanes[lane].to
+    notes.tried.add(Turn { lane, to: junction, floor: plan.floor_of(lane) })
+  }
 }
