@@ -247,6 +247,37 @@ test "bad input is refused with a reason" {
   expect Refusal.bad_plan(:bay_off_lane(0)).message() == "bay 0 isn't beside any lane"
 }
 
+test Refusal.message {
+  :no_driving_time                     => "seconds_per_length has to be at least 1"
+  :bad_plan(:junction_on_bad_floor(2)) => "junction 2's floor isn't numbered from 0 with no gaps"
+  :bad_plan(:lane_without_junction(2)) => "lane 2 names a junction that doesn't exist"
+  :bad_plan(:lane_without_length(2))   => "lane 2 has no length"
+  :bad_plan(:bay_on_ramp(2))           => "bay 2 is on a ramp"
+  :bad_plan(:no_such_entrance)         => "the entrance isn't one of the lanes"
+  :bad_plan(:no_such_exit)             => "the exit isn't one of the lanes"
+  :bad_plan(:lane_without_way_in(2))   => "lane 2 can't be reached from the entrance"
+  :bad_plan(:lane_without_way_out(2))  => "lane 2 doesn't lead to the exit"
+}
+
+test "the largest times that a caller can give add up without overflow" {
+  most = u32.max_value()
+  slow = u16.max_value()
+  arrival = Arrival { at: most, due: 0, stay: most, street_patience: most, search_patience: most }
+  settings = Settings {
+    seconds_per_length: slow,
+    pull_in_seconds: slow,
+    back_out_seconds: slow,
+    barrier_seconds: slow,
+    sight: slow,
+    seed: u64.max_value(),
+  }
+
+  // It's five car lengths to the bay, and seven from there to the street.
+  visits = finished(one_loop([bay(1, 3)]), [arrival], settings).visits
+  expect visits[0].seconds_late == Int(most) + (5 + 1) * Int(slow)
+  expect visits[0].left_at == 2 * Int(most) + (5 + 1 + 1 + 7) * Int(slow)
+}
+
 // Returns a garage in which every bay but one is filled, and visitor 0 is about to arrive.
 fn full_except(vacant: Int, plan: Plan, settings: Settings) -> Garage {
   permit_holder = Car { has_permit: true }

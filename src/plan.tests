@@ -21,6 +21,8 @@ test "floors are numbered from 0 with no gaps" {
 test "a lane needs two junctions and a length" {
   expect with_lane(lane(1, 5, 1)).check() fails :lane_without_junction(4)
   expect with_lane(lane(-1, 1, 1)).check() fails :lane_without_junction(4)
+  expect with_lane(lane(5, 1, 1)).check() fails :lane_without_junction(4)
+  expect with_lane(lane(1, -1, 1)).check() fails :lane_without_junction(4)
   expect with_lane(lane(1, 2, 0)).check() fails :lane_without_length(4)
 }
 

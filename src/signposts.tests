@@ -1,4 +1,5 @@
-import ./samples { bay, lane, one_loop, two_floors }
+import random
+import ./samples { bay, lane, odd_plan, one_loop, random_plan, two_floors }
 
 test "signposts lead to each floor's bays and to the exit" {
   signposts = for_plan(two_floors([bay(1, 0), bay(6, 0)]))
@@ -28,4 +29,66 @@ test "there's a board wherever a ramp begins" {
   signposts = for_plan(two_floors([]))
   expect signposts.filter(signpost => signpost.has_board).map(signpost => signpost.junction)
     == [2, 5]
+}
+
+// Returns each junction's distance to the nearest goal, by trying every lane again and again.
+fn distances_to(goals: [Int], plan: Plan) -> List<Int?> {
+  var distances = List<Int?>.filled(plan.junctions.size, none)
+  for goal in goals { distances[goal] = 0 }
+  for _ in plan.junctions {
+    for road in plan.lanes {
+      distance = (distances[road.to] else continue) + road.length
+      distances[road.from] = min(distance, distances[road.from] else distance)
+    }
+  }
+
+  distances
+}
+
+fn is_shortest(direction: Direction, junction: Int, goals: [Int], plan: Plan) -> Bool {
+  distances = distances_to(goals, plan)
+  match direction {
+    :here => goals.has(junction)
+    :no_way => distances[junction] is none
+    :along(index) => {
+      road = plan.lanes[index]
+      rest = distances[road.to] else return false
+      road.from == junction and distances[junction] == rest + road.length
+    }
+  }
+}
+
+test "in any garage, signposts show the shortest ways, and each turn that leads to a bay" (
+  seed: u64,
+) {
+  var rng = random.new(seed)
+  plan = if rng.chance(0.5) {
+    odd_plan(edit rng)
+  } else {
+    random_plan(edit rng, has_way_back: false)
+  }
+
+  starts = plan.bays.map(each_bay => plan.lanes[each_bay.spot.lane].from)
+  to_bays = distances_to(starts, plan)
+  exit = plan.lanes[plan.exit]
+
+  for junction, signpost in for_plan(plan) {
+    for floor, direction in signpost.to_floor {
+      on_floor = starts.filter(start => plan.junctions[start].floor == floor)
+      expect is_shortest(direction, junction, on_floor, plan)
+    }
+
+    if junction == exit.from {
+      expect signpost.to_exit == plan.exit
+    } else if plan.lanes.any(road => road.from == junction) {
+      expect is_shortest(:along(signpost.to_exit), junction, [exit.from], plan)
+    }
+
+    for index, road in plan.lanes {
+      has_bays = plan.bays.any(each_bay => each_bay.spot.lane == index)
+      is_offered = road.from == junction and (has_bays or to_bays[road.to] is not none)
+      turn = Turn { lane: index, to: road.to, floor: plan.junctions[road.to].floor }
+      expect signpost.turns.has(turn) == is_offered
+    }
+  }
 }

@@ -9,3 +9,10 @@ test "search times leave out the searches that haven't ended" {
     == SearchTimes { median: 5, percentile_90: 9, longest: 10 }
   expect times_of([3, 1, 2]) == SearchTimes { median: 2, percentile_90: 3, longest: 3 }
 }
+
+test "the median and the 90th percentile are the least times that cover their share" {
+  count = each(1..=200)
+  times = times_of(List<Int?>.filled_by(count, index => count - index)) else panic("searches ended")
+  expect 2 * (times.median - 1) < count <= 2 * times.median
+  expect 10 * (times.percentile_90 - 1) < 9 * count <= 10 * times.percentile_90
+}

@@ -93,6 +93,14 @@ static void test_a_sign_counts_a_bay_that_is_being_taken(void) {
   garage_drop_Garage(&garage);
 }
 
+// A caller's results depend on these, so a change to one should be deliberate.
+static void test_the_default_settings(void) {
+  garage_Settings settings = garage_default_settings();
+  EXPECT(settings.seconds_per_length == 2 && settings.barrier_seconds == 6);
+  EXPECT(settings.pull_in_seconds == 15 && settings.back_out_seconds == 20);
+  EXPECT(settings.sight == 4 && settings.seed == 0);
+}
+
 static void test_a_day_with_no_visitors(void) {
   garage_Garage garage = start(&loop, NULL, 0);
   garage_Garage_run_until(&garage, INT64_MAX);
@@ -181,6 +189,7 @@ static void test_a_crowded_week_in_a_large_garage(void) {
 int main(void) {
   test_only_a_permit_holder_gets_the_accessible_bay();
   test_a_sign_counts_a_bay_that_is_being_taken();
+  test_the_default_settings();
   test_a_day_with_no_visitors();
   test_a_bad_plan_is_refused_with_a_message();
   test_a_crowded_week_in_a_large_garage();
