@@ -154,8 +154,8 @@ fn Driver.read_sign(
 
 test "a driver keeps to a floor while its sign counts down, and believes it again after 0" {
   var searcher = driver()
-  promised = [3, 1, 0, 0, 1].map(general => searcher.read_sign(FloorSign { general }))
-  expect promised == [3, 3, none, none, 1]
+  promised = [3, 1, 0, 1, 0, 0, 1].map(general => searcher.read_sign(FloorSign { general }))
+  expect promised == [3, 3, none, 1, none, none, 1]
 }
 
 test "only a permit holder counts the accessible spaces on a sign" {
