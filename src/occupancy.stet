@@ -88,7 +88,11 @@ pub fn Occupancy.new(take bays: List<Bay>, take cars: List<Car>) -> Occupancy {
   }
 }
 
-pub fn Occupancy.is_vacant(self, bay: Int) -> Bool { @car_in_bay[bay] is none }
+pub fn Occupancy.is_vacant(self, bay: Int) -> Bool {
+  claim result == not @places.any(place => bay_held(place) == bay)
+
+  @car_in_bay[bay] is none
+}
 
 pub fn Occupancy.car_on(self, spot: Spot) -> Int? { @car_on_spot.get(spot) }
 
