@@ -21,8 +21,10 @@ The spec is a short brief, so these were decided here. The owner may want them o
    number on a sign.
 4. The cars inside always equal entries minus exits.
 5. Nobody drives through another car, so a car that parks or backs out holds up those behind it.
-6. A sign is blamed only if it showed room, and none of that room was left for the driver.
+6. A sign is blamed only if it showed room, and none of that room was left for the driver. Every
+   such occasion is reported.
 7. Traffic never locks solid. Every visitor parks or gives up, and the garage empties in the end.
+8. A visit's report names the bay that its car really took.
 
 ## Other rules that a user would notice
 The plan
@@ -41,8 +43,8 @@ Signs and sight
 - A sign shows accessible bays apart, and counts standard and compact bays together.
 - A bay is counted again once its car has finished backing out.
 - Signposts at each junction show the way to each floor and to the exit, and mark exit-only lanes.
-- A driver sees bays alongside and ahead in their lane, and into the next lanes only from its end.
-  Other cars don't block the view.
+- A driver sees bays alongside and up to `sight` car lengths ahead in their lane, and into the next
+  lanes only from its end. Other cars don't block the view.
 
 Drivers
 - They take the nearest usable bay in sight, on any floor. A permit holder prefers an accessible one.
@@ -60,6 +62,7 @@ Traffic
 - Lanes are single file, and ramps are driven at the same speed as aisles.
 - A spot goes to the car that has waited longest for it, whether that's driving or backing out. Cars
   that are inside go before one at the barrier.
+- Things that end in the same second end in the order that they began.
 - A loop that's completely full moves up all at once. Cars waiting to join it, or to back out into
   it, wait until one leaves it.
 
@@ -68,4 +71,5 @@ Results
   include the searches that failed.
 - A visitor is late if their car is fully in its bay after `due`. The walk to the ward isn't modeled,
   and those who never park are counted apart.
+- A bay that's freed after a sign was read doesn't excuse the sign, even within the same second.
 - A driver who parks before giving up on a floor wasn't misled, even if it's in a bay freed later.

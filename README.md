@@ -72,20 +72,48 @@ default timings are guesses, so set them from your own garage. A crowded week of
 5,000-bay garage takes about 10 seconds and 30 MB.
 
 ## What's proved
-For every plan and list of arrivals, whenever you look:
+For every plan and list of arrivals that's accepted, whenever you look:
 - No two cars are in the same bay, or on the same car length of road. A car that's pulling in or
   backing out counts as being on both.
 - A car in an accessible bay has a permit, and a car in a compact bay isn't large.
-- The number of cars inside equals entries minus exits.
-- A driver chooses a bay only from the vacant ones that they were shown, and what they're shown of
-  bays doesn't depend on those out of sight. Which bays count as in sight is only tested.
+- A visit names the bay that its car holds. It names none before the car begins to pull in, and never
+  changes to another. That bay is one that the visitor may use, even after they've gone.
+- The number of cars inside equals entries minus exits, and those are the numbers of visits that
+  have an `entered_at` and a `left_at`.
+- Running the garage never changes the plan or the arrivals that these rules are about.
+
+And for each choice that a driver makes:
+- They're shown only vacant bays that are in sight, as NOTES.md defines that, and which ones doesn't
+  depend on the bays that are out of sight.
+- They park only in a bay that they were shown and may use. If they're shown one alongside, they
+  pass it only for an accessible one ahead.
+- They give up only if their patience has ended and they're shown no bay that they may use, or if the
+  signpost offers no way on but the exit.
+
+That each driver is given the view from their own spot, with your `sight` and their own patience, is
+only tested. The proofs are about calls that return, and don't say that a run ends or never aborts.
+
+out/garage.h lists two `every method` claims on `garage_Garage` as "not proved". They are proved, as
+`stet prove --list-claims` shows, and the header has both as proved on `run_until` and `run_to_end`.
 
 ## What's only tested
+Random, crowded garages are watched from outside, and compared each second with a slow, plain
+version in tests/plain_model.tests. That checks:
+- That a sign is blamed on every occasion when it misled someone, with the right cause, and on no
+  other, and that the signs' counts are right.
+- That cars move one spot at a time, who has the right of way, and that every visit ends.
+- That a driver is shown every vacancy in sight, and the floor signs only where they can be read.
+- The barrier, delays, queues, each visit's stage and times, and the rest of the summary.
+
+The plain version uses the real drivers and signposts. Other tests check:
 - That nothing else gives a vacancy away. In random garages, moving a floor's one vacancy doesn't
   change a driver's route until it comes into sight.
-- That cars move one spot at a time, that the signs' counts are right, that a sign isn't blamed while
-  a usable bay stood empty, and that every visit ends. These are checked in random, crowded garages.
-- Routes, delays, queues, the reported times, the refusal of bad plans, and the C interface.
+- Which floor and which turn a driver picks, when they give up on a floor or believe its sign again,
+  and that the seed decides between equal turns.
+- That signposts show the shortest ways, that bad plans are refused and sound ones accepted, and the
+  C interface.
 
-That a car moves only onto clear road is also checked on every move. A failed check, or running out
-of memory, aborts the process unless the call is inside `garage_TRY`.
+## What's checked as it runs
+That a car moves only onto clear road is checked on every move, and that a visitor comes in only
+once, on every entry. A failed check, or running out of memory, aborts the process unless the call is
+inside `garage_TRY`.
