@@ -62,7 +62,7 @@ Traffic
 - Lanes are single file, and ramps are driven at the same speed as aisles.
 - A spot goes to the car that has waited longest for it, whether that's driving or backing out. Cars
   that are inside go before one at the barrier.
-- Things that end in the same second end in the order that they began.
+- Moves that end in the same second are taken in the order that they began.
 - A loop that's completely full moves up all at once. Cars waiting to join it, or to back out into
   it, wait until one leaves it.
 
