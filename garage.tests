@@ -1,5 +1,5 @@
 import ./src/occupancy { Car }
-import ./src/samples { bay, one_loop, random_plan, spot, two_floors }
+import ./src/samples { bay, lobby, one_loop, random_plan, spot, two_floors }
 
 // With the default settings, a car reaches position n of `one_loop`'s aisle 4 + 2n seconds after
 // the barrier, and a lap takes 24 seconds.
@@ -131,6 +131,18 @@ test "a driver follows the signs straight up to the floor that has room" (seed: 
   plan = two_floors([bay(1, 0, :accessible), bay(6, 2)])
   visits = finished(plan, [visitor(0)], Settings { seed }).visits
   expect visits[0].search_seconds == (2 + 8 + 5 + 2) * 2
+}
+
+test "a bay beside the way out doesn't draw a driver away from an empty aisle" {
+  plan = lobby([bay(2, 7), bay(each(3, 4), 1, :accessible)])
+  visits = finished(plan, [visitor(0)], Settings { seed: u64(each(0..8)) }).visits
+  expect visits[0].bay == 0
+}
+
+test "a driver still tries the bays beside the way out, once they've tried the rest" {
+  plan = lobby([bay(2, 7, :accessible), bay(each(3, 4), 1)])
+  visits = finished(plan, [visitor(0)], Settings { sight: 0, seed: u64(each(0..8)) }).visits
+  expect visits[0].bay == 1
 }
 
 // Returns the aisle that each of 16 visitors picks, when both have room that's out of sight.

@@ -33,6 +33,18 @@ pub fn two_floors(bays: [Bay]) -> Plan {
   Plan { ..ground, junctions: on_floors([0, 0, 0, 0, 1, 1]), lanes: ground.lanes + upper }
 }
 
+// One floor, where cars come in and go out by the same junction. Lane 0 comes in, and lanes 1 and 2
+// are a loop. Lanes 3 and 4 go out, with no way back.
+pub fn lobby(bays: [Bay]) -> Plan {
+  Plan {
+    junctions: on_floors([0, 0, 0, 0, 0]),
+    lanes: [lane(0, 1, 2), lane(1, 2, 5), lane(2, 1, 8), lane(1, 3, 2), lane(3, 4, 2)],
+    bays,
+    entrance: 0,
+    exit: 4,
+  }
+}
+
 // Returns a small garage of up to three floors. A chain of lanes runs from the entrance to the exit
 // through every junction, and more lanes join junctions at random. With `has_way_back`, one more
 // leads from the end of the chain to its start, so that no turn is final.
