@@ -1,5 +1,6 @@
 // Small garages that the tests share.
 
+import graph
 import random
 import ./plan { Bay, BayKind, Junction, Lane, Plan, Spot }
 
@@ -12,6 +13,13 @@ pub fn bay(lane: Int, position: Int, kind: BayKind = :standard) -> Bay {
 }
 
 pub fn on_floors(floors: [Int]) -> List<Junction> { floors.map(floor => Junction { floor }) }
+
+// Whether some lanes, or none, lead from one junction to the other.
+pub fn can_drive(plan: Plan, from: Int, to: Int) -> Bool {
+  graph
+    .reachable([from], at => plan.lanes.filter(road => road.from == at).map(road => road.to))
+    .has(to)
+}
 
 // One floor. Lane 0 comes in, lane 1 is an aisle, lane 2 leads back to its start, and lane 3 goes
 // out from its end.

@@ -4,8 +4,8 @@
 import random
 import /garage { Garage, Misled, Settings }
 import /src/occupancy { Car, Place }
-import /src/plan { BayKind, Spot }
-import /src/samples { random_plan }
+import /src/plan { BayKind, Plan, Spot }
+import /src/samples { can_drive, odd_plan, on_floors, random_plan }
 import /src/visit { Arrival }
 import ./days { Day, random_day }
 
@@ -131,4 +131,43 @@ test "a lone, patient driver finds a bay if there's one, and can always drive ba
   var garage = Garage(plan, [arrival], Settings { seed })
   garage.run_to_end()
   expect (garage.visits()[0].stage is :parked) == plan.bays.any(bay => bay.kind is :standard)
+}
+
+// Whether a car could set out from a junction, pass a standard bay and come back.
+fn has_bay_on_round_trip(plan: Plan, junction: Int) -> Bool {
+  plan.bays.any(bay => {
+    aisle = plan.lanes[bay.spot.lane]
+    bay.kind is :standard
+      and can_drive(plan, junction, aisle.from)
+      and can_drive(plan, aisle.to, junction)
+  })
+}
+
+// It's one floor, since a sign may rightly send a driver up a ramp with no way back.
+test "a lone, patient driver never leaves behind a bay that they could have tried at no risk" (
+  seed: u64,
+) {
+  var rng = random.new(seed)
+  car = Car { is_large: true }
+  arrival = Arrival { at: 0, car, due: 0, stay: 0, street_patience: 0, search_patience: 500 }
+  for _ in 0..20 {
+    drawn = if rng.chance(0.5) {
+      odd_plan(edit rng)
+    } else {
+      random_plan(edit rng, has_way_back: false)
+    }
+
+    plan = Plan { ..drawn, junctions: on_floors(drawn.junctions.map(_ => 0)) }
+    var garage = Garage(plan, [arrival], Settings { sight: u16(rng.below(3)), seed })
+    var passed = Set<Int>()
+    garage.run_until(0)
+    while garage.visits()[0].stage is :searching {
+      if garage.places()[0] is :driving(spot) { passed.add(plan.lanes[spot.lane].to) }
+      garage.run_until(garage.summary().now + 1)
+    }
+
+    if passed.any(junction => has_bay_on_round_trip(plan, junction)) {
+      expect garage.visits()[0].stage == :parked
+    }
+  }
 }
