@@ -42,7 +42,8 @@ Signs and sight
 - The counts for all floors can be read at the entrance, and wherever a ramp begins.
 - A sign shows accessible bays apart, and counts standard and compact bays together.
 - A bay is counted again once its car has finished backing out.
-- Signposts at each junction show the way to each floor and to the exit, and mark exit-only lanes.
+- Signposts at each junction show the way to each floor and to the exit, and mark exit-only lanes
+  and turns with no way back. The way to a floor takes such a turn only if there's no other.
 - A driver sees bays alongside and up to `sight` car lengths ahead in their lane, and into the next
   lanes only from its end. Other cars don't block the view.
 
@@ -53,6 +54,8 @@ Drivers
   to it, but not while a usable bay is in sight. They believe that sign again once its count goes up.
   One visitor can therefore be misled several times.
 - With no sign to believe, they circle the whole garage, trying lanes that they haven't yet driven.
+- On a floor or on a lap, they leave a turn with no way back until they've tried the other lanes,
+  unless they see a bay down it.
 - They give up when their patience has ended and no bay is in sight, or when the only way on is the
   exit. They then take the shortest way out, and pass any bays on it.
 - Patience has no special value for "forever". A driver who has years of it, in a garage with no bay

@@ -158,10 +158,19 @@ fn Driver.pick_lane(edit self, signpost: Signpost) -> Int {
   @rng.choice(lanes) else panic("a driver with no turn to take has given up")
 }
 
-// Returns the junction's unsearched turns. If it has none, returns the first lane on the way to the
-// nearest one that the driver remembers, if any. Given a floor, it keeps to that floor.
+// Returns the turns to take toward an unsearched lane, if there's one. Given a floor, it keeps to
+// that floor. A turn with no way back comes last, since the other lanes are then lost.
 fn Driver.toward_unsearched(self, junction: Int, floor: Int?) -> List<Int> {
-  turns = @turns_at(junction, floor)
+  safe = @toward_nearest(junction, turn => keeps_to(floor, turn) and turn.has_way_back)
+  if safe.is_empty() { @toward_nearest(junction, turn => keeps_to(floor, turn)) } else { safe }
+}
+
+fn keeps_to(floor: Int?, turn: Turn) -> Bool { floor is none or floor == turn.floor }
+
+// Returns the junction's unsearched turns. If it has none, returns the first lane on the way to the
+// nearest one that the driver remembers, if any. It ignores the turns that may not be taken.
+fn Driver.toward_nearest(self, junction: Int, may_take: fn(Turn) -> Bool) -> List<Int> {
+  turns = @turns_seen[junction].filter(may_take)
   unsearched = turns.filter(turn => not @searched.has(turn))
   if not unsearched.is_empty() { return unsearched.map(turn => turn.lane) }
 
@@ -169,12 +178,8 @@ fn Driver.toward_unsearched(self, junction: Int, floor: Int?) -> List<Int> {
   while ways.pop_front() is some((first_lane, turn)) {
     if not @searched.has(turn) { return [first_lane] }
     if not reached.add(turn.to) { continue }
-    for next in @turns_at(turn.to, floor) { ways.push_back((first_lane, next)) }
+    for next in @turns_seen[turn.to].filter(may_take) { ways.push_back((first_lane, next)) }
   }
 
   []
-}
-
-fn Driver.turns_at(self, junction: Int, floor: Int?) -> List<Turn> {
-  @turns_seen[junction].filter(turn => floor is none or floor == turn.floor)
 }

@@ -206,9 +206,14 @@ test "a driver doesn't make for a floor once a signpost shows that there's no wa
 type Notebook { posts: List<Signpost>, tried: Set<Turn> = Set() }
 
 // Returns the turns at a junction that begin a way with the fewest lanes to one that hasn't been
-// tried. Given a floor, it keeps to that.
+// tried. Given a floor, it keeps to that. It takes a turn with no way back only if it has to.
 fn Notebook.best_turns(self, junction: Int, floor: Int?) -> List<Int> {
   turns = @posts.map(post => post.turns.filter(turn => floor is none or turn.floor == floor))
+  safe = @best_of(turns.map(some_turns => some_turns.filter(turn => turn.has_way_back)), junction)
+  if safe.is_empty() { @best_of(turns, junction) } else { safe }
+}
+
+fn Notebook.best_of(self, turns: [List<Turn>], junction: Int) -> List<Int> {
   var near = Set.of(turns.flat_map(some_turns => some_turns.filter(turn => not @tried.has(turn))))
   for _ in 0..=@posts.size {
     best = turns[junction].filter(turn => near.has(turn))
@@ -271,6 +276,6 @@ test "in any garage, a driver heads for the nearest untried lane, and tries all 
     }
 
     junction = plan.lanes[lane].to
-    notes.tried.add(Turn { lane, to: junction, floor: plan.floor_of(lane) })
+    notes.tried.extend(signpost.turns.filter(turn => turn.lane == lane))
   }
 }

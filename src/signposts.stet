@@ -1,10 +1,12 @@
 // The painted signs at each junction. They're worked out from the plan alone, so they can't give
 // away which bays are vacant.
 
+import graph
 import ./plan { Plan }
 
-// A lane that leaves a junction, with the junction and the floor where it ends.
-pub data Turn { lane: Int, to: Int, floor: Int }
+// A lane that leaves a junction, with the junction and the floor where it ends, and whether a car
+// that takes it can ever come back.
+pub data Turn { lane: Int, to: Int, floor: Int, has_way_back: Bool }
 
 pub type Direction = here | along(Int) | no_way
 
@@ -12,7 +14,8 @@ pub data Signpost {
   junction: Int,
   // The turns that lead to bays sooner or later. The others are marked as exit only.
   turns: List<Turn>,
-  // For each floor, the lane that's the shortest way to an aisle with bays there.
+  // For each floor, the lane that's the shortest way to an aisle with bays there. It takes a turn
+  // with no way back only if every way does.
   to_floor: List<Direction>,
   // The lane that's the shortest way out.
   to_exit: Int,
@@ -28,8 +31,14 @@ pub fn for_plan(plan: Plan) -> List<Signpost> {
     starts_by_floor[plan.floor_of(aisle)].push(plan.lanes[aisle].from)
   }
 
-  to_floors = starts_by_floor.map(starts => directions_to(starts, plan))
-  to_exit = directions_to([plan.lanes[plan.exit].from], plan)
+  has_way_back = ways_back(plan)
+  to_floors = starts_by_floor.map(starts => {
+    safest = directions_to(starts, plan, lane => has_way_back[lane])
+    shortest = directions_to(starts, plan, _ => true)
+    List.filled_by(safest.size, at => if safest[at] is :no_way { shortest[at] } else { safest[at] })
+  })
+
+  to_exit = directions_to([plan.lanes[plan.exit].from], plan, _ => true)
 
   var signposts = List.filled_by(plan.junctions.size, junction => Signpost {
     junction,
@@ -46,6 +55,7 @@ pub fn for_plan(plan: Plan) -> List<Signpost> {
         lane: index,
         to: lane.to,
         floor: plan.floor_of(index),
+        has_way_back: has_way_back[index],
       })
     }
   }
@@ -53,14 +63,25 @@ pub fn for_plan(plan: Plan) -> List<Signpost> {
   signposts
 }
 
+// Returns, for each lane, whether a car can get from its end to its start.
+fn ways_back(plan: Plan) -> List<Bool> {
+  links = plan.lanes.map(lane => (lane.from, lane.to))
+  roads = graph.Graph.from_edges(plan.junctions.size, links) else panic("the plan was checked")
+  parts = roads.strongly_connected_components()
+  plan.lanes.map(lane => parts.labels[lane.from] == parts.labels[lane.to])
+}
+
 type Route { distance: Int, junction: Int, direction: Direction }
 
 fn is_shorter(a: Route, b: Route) -> Bool { a.distance < b.distance }
 
-// Returns each junction's direction to the nearest goal, by Dijkstra's algorithm run backward.
-fn directions_to(goals: [Int], plan: Plan) -> List<Direction> {
+// Returns each junction's direction to the nearest goal along the lanes that may be taken, by
+// Dijkstra's algorithm run backward.
+fn directions_to(goals: [Int], plan: Plan, may_take: fn(Int) -> Bool) -> List<Direction> {
   var lanes_into = List.filled(plan.junctions.size, List<Int>())
-  for index, lane in plan.lanes { lanes_into[lane.to].push(index) }
+  for index, lane in plan.lanes {
+    if may_take(index) { lanes_into[lane.to].push(index) }
+  }
 
   var directions = List.filled(plan.junctions.size, Direction.no_way)
   var routes =

@@ -1,5 +1,5 @@
 import random
-import ./samples { bay, lane, odd_plan, one_loop, random_plan, two_floors }
+import ./samples { bay, can_drive, lane, lobby, odd_plan, one_loop, random_plan, two_floors }
 
 test "signposts lead to each floor's bays and to the exit" {
   signposts = for_plan(two_floors([bay(1, 0), bay(6, 0)]))
@@ -7,6 +7,11 @@ test "signposts lead to each floor's bays and to the exit" {
   expect signposts[2].to_floor == [:along(2), :along(4)]
   expect signposts[5].to_floor == [:along(8), :along(7)]
   expect [1, 2, 5].map(junction => signposts[junction].to_exit) == [1, 3, 8]
+}
+
+test "a signpost points down a turn with no way back only if there's no other way" {
+  expect for_plan(lobby([bay(2, 0), bay(4, 0)]))[1].to_floor == [:along(1)]
+  expect for_plan(lobby([bay(4, 0)]))[1].to_floor == [:along(3)]
 }
 
 test "nothing points to a floor that has no bays" {
@@ -21,7 +26,8 @@ test "the way out is the shortest in car lengths, and not in lanes" {
 }
 
 test "a lane that leads only to the exit isn't offered as a turn" {
-  expect for_plan(one_loop([bay(1, 0)]))[2].turns == [Turn { lane: 2, to: 1, floor: 0 }]
+  expect for_plan(one_loop([bay(1, 0)]))[2].turns
+    == [Turn { lane: 2, to: 1, floor: 0, has_way_back: true }]
   expect for_plan(one_loop([bay(3, 0)]))[2].turns.map(turn => turn.lane) == [2, 3]
 }
 
@@ -72,10 +78,18 @@ test "in any garage, signposts show the shortest ways, and each turn that leads 
   to_bays = distances_to(starts, plan)
   exit = plan.lanes[plan.exit]
 
+  // In this plan, a lane with no way back just leads to its own start.
+  safe_lanes = plan.lanes.map(road => {
+    if can_drive(plan, road.to, road.from) { road } else { lane(road.from, road.from, road.length) }
+  })
+
+  safe_plan = Plan { ..plan, lanes: safe_lanes }
+
   for junction, signpost in for_plan(plan) {
     for floor, direction in signpost.to_floor {
       on_floor = starts.filter(start => plan.junctions[start].floor == floor)
-      expect is_shortest(direction, junction, on_floor, plan)
+      has_safe_way = on_floor.any(start => can_drive(safe_plan, junction, start))
+      expect is_shortest(direction, junction, on_floor, if has_safe_way { safe_plan } else { plan })
     }
 
     if junction == exit.from {
@@ -87,7 +101,8 @@ test "in any garage, signposts show the shortest ways, and each turn that leads 
     for index, road in plan.lanes {
       has_bays = plan.bays.any(each_bay => each_bay.spot.lane == index)
       is_offered = road.from == junction and (has_bays or to_bays[road.to] is not none)
-      turn = Turn { lane: index, to: road.to, floor: plan.junctions[road.to].floor }
+      has_way_back = can_drive(plan, road.to, road.from)
+      turn = Turn { lane: index, to: road.to, floor: plan.junctions[road.to].floor, has_way_back }
       expect signpost.turns.has(turn) == is_offered
     }
   }
