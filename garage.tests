@@ -77,6 +77,14 @@ test "a ring that's full of cars keeps moving" {
   expect garage.visits.all(visit => visit.stage is :gave_up and visit.left_at is not none)
 }
 
+test "a driver who is held up gives up when their patience ends" {
+  // The first twelve fill the loop, and circle it for a long time. The last can't get on.
+  large = Arrival { ..visitor(0, car: Car { is_large: true }), search_patience: 1800 }
+  arrivals = List.filled(12, large) + [Arrival { ..large, search_patience: 60 }]
+  visits = finished(one_loop([bay(1, 3, :compact)]), arrivals).visits
+  expect visits[12].stage == :gave_up and visits[12].search_seconds == 60
+}
+
 test "arrivals are taken in order of time, and then of the list" {
   visits = finished(one_loop([bay(1, 7)]), [visitor(3), visitor(0), visitor(0)]).visits
   expect visits.map(visit => visit.entered_at) == [12, 0, 6]
