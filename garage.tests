@@ -1,5 +1,5 @@
 import ./src/occupancy { Car }
-import ./src/samples { bay, lobby, one_loop, random_plan, spot, two_floors }
+import ./src/samples { bay, can_see, lobby, one_loop, random_plan, spot, two_floors }
 
 // With the default settings, a car reaches position n of `one_loop`'s aisle 4 + 2n seconds after
 // the barrier, and a lap takes 24 seconds.
@@ -312,14 +312,6 @@ fn full_except(vacant: Int, plan: Plan, settings: Settings) -> Garage {
   }
 
   garage
-}
-
-// This is written apart from Layout's own rule.
-fn can_see(from: Spot, target: Spot, plan: Plan, sight: Int) -> Bool {
-  lane = plan.lanes[from.lane]
-  is_ahead = target.lane == from.lane and 0 <= target.position - from.position <= sight
-  is_at_corner = from.position == lane.length - 1 and plan.lanes[target.lane].from == lane.to
-  is_ahead or (is_at_corner and target.position < sight)
 }
 
 test "moving a floor's one vacancy doesn't change a driver's route until it's in sight" (

@@ -21,6 +21,14 @@ pub fn can_drive(plan: Plan, from: Int, to: Int) -> Bool {
     .has(to)
 }
 
+// This is written apart from Layout's own rule.
+pub fn can_see(from: Spot, target: Spot, plan: Plan, sight: Int) -> Bool {
+  lane = plan.lanes[from.lane]
+  is_ahead = target.lane == from.lane and 0 <= target.position - from.position <= sight
+  is_at_corner = from.position == lane.length - 1 and plan.lanes[target.lane].from == lane.to
+  is_ahead or (is_at_corner and target.position < sight)
+}
+
 // One floor. Lane 0 comes in, lane 1 is an aisle, lane 2 leads back to its start, and lane 3 goes
 // out from its end.
 pub fn one_loop(bays: [Bay]) -> Plan {

@@ -5,9 +5,9 @@ import random
 import /garage { Garage, Misled, Settings }
 import /src/occupancy { Car, Place }
 import /src/plan { BayKind, Plan, Spot }
-import /src/samples { can_drive, odd_plan, on_floors, random_plan }
+import /src/samples { can_drive, can_see, odd_plan, on_floors, random_plan }
 import /src/visit { Arrival }
-import ./days { Day, random_day }
+import ./days { Day, odd_day, random_day }
 
 fn Day.follows(self, from: Spot, to: Spot) -> Bool {
   if not @is_end(from) {
@@ -71,6 +71,36 @@ test "cars move a step at a time, and the signs and counts match what can be see
     expect summary.cars_in_street
       == day.arrivals.count(arrival => arrival.at <= now) - entries - summary.drove_away
     for floor, sign in garage.floor_signs() { expect sign == day.recount(places, floor) }
+  }
+}
+
+// Whether a car that's on the road can see a vacant bay that it may use.
+fn Day.sees_bay(self, car: Int, places: [Place]) -> Bool {
+  :driving(spot) = places[car] else panic("the car is on the road")
+  for index, bay in @plan.bays {
+    uses: [Place; 3] = [:pulling_in(index), :parked(index), :backing_out(index)]
+    is_open = @arrivals[car].car.may_use(bay.kind) and not places.any(place => uses.has(place))
+    if is_open and can_see(spot, bay.spot, @plan, @settings.sight) { return true }
+  }
+
+  false
+}
+
+test "nobody goes on searching with their patience gone and no bay in sight" (seed: u64) {
+  day = if seed % 2 == 0 { random_day(seed) } else { odd_day(seed) }
+  var garage = day.start()
+  history = day.watch(edit garage)
+  for car, visit in garage.visits() {
+    entered_at = visit.entered_at else continue
+    ended_at = entered_at + (visit.search_seconds else panic("every search has ended"))
+
+    // A car that's moving may finish its car length first.
+    var seconds_in_vain = 0
+    for now in entered_at + day.arrivals[car].search_patience..ended_at {
+      if now > 0 and history[now][car] != history[now - 1][car] { seconds_in_vain = 0 }
+      seconds_in_vain = if day.sees_bay(car, history[now]) { 0 } else { seconds_in_vain + 1 }
+      expect seconds_in_vain <= day.settings.seconds_per_length
+    }
   }
 }
 
