@@ -58,6 +58,8 @@ Drivers
   unless they see a bay down it.
 - They give up when their patience has ended and no bay is in sight, or when the only way on is the
   exit. They then take the shortest way out, and pass any bays on it.
+- One who is moving gives up at the next spot, and one who is held up gives up where they are, even
+  behind a car that's backing out. Otherwise they keep to their chosen turn however long they wait.
 - Patience has no special value for "forever". A driver who has years of it, in a garage with no bay
   that fits, circles for all of them, which takes minutes to simulate.
 

@@ -13,11 +13,11 @@ a floor sign misled someone. The display is yours.
 The demo sends 400 cars to a three-floor garage with 240 bays. It draws the floors at the start of
 visiting hours, and then reports on the afternoon:
 
-    347 parked, and 11 of them were late. 53 gave up inside, and 0 in the street.
-    Searches: median 102 s, 90th percentile 720 s, longest 746 s.
+    345 parked, and 10 of them were late. 55 gave up inside, and 0 in the street.
+    Searches: median 102 s, 90th percentile 720 s, longest 727 s.
     Street queue from 13:45 to 13:50, of up to 10 cars.
     Street queue from 13:52 to 14:01, of up to 14 cars.
-    Signs misled a driver 455 times.
+    Signs misled a driver 446 times.
 
 ## Call it
 A plan is a set of junctions joined by one-way lanes. A lane is an aisle if it stays on one floor, and

@@ -86,6 +86,8 @@ pub type Garage {
   drove_away: Int = 0,
   is_barrier_ready: Bool = true,
   searchers: Map<Int, Searcher> = Map(),
+  // The searchers whose patience has ended, in that order. Some may have just stopped searching.
+  out_of_patience: List<Int> = [],
   // Where each car on the road goes next. A car with no entry is about to drive out of the exit.
   next_spots: Map<Int, Spot> = Map(),
   right_of_way: RightOfWay = RightOfWay(),

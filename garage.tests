@@ -85,6 +85,17 @@ test "a driver who is held up gives up when their patience ends" {
   expect visits[12].stage == :gave_up and visits[12].search_seconds == 60
 }
 
+test "a driver who gives up at a junction stops waiting for their turn, and makes for the exit" {
+  // Thirteen large cars fill the loop, which begins at the junction where the last one is waiting.
+  plan = lobby([bay(2, 7, :compact)])
+  large = Arrival { ..visitor(0, car: Car { is_large: true }), search_patience: 1800 }
+  arrivals = List.filled(13, large) + [Arrival { ..large, search_patience: 60 }]
+  visit = finished(plan, arrivals).visits[13]
+
+  // It's four car lengths from the junction to the street.
+  expect visit.search_seconds == 60 and visit.left_at == visit.entered_at.map(at => at + 60 + 4 * 2)
+}
+
 test "arrivals are taken in order of time, and then of the list" {
   visits = finished(one_loop([bay(1, 7)]), [visitor(3), visitor(0), visitor(0)]).visits
   expect visits.map(visit => visit.entered_at) == [12, 0, 6]

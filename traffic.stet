@@ -1,5 +1,6 @@
 // Moves the cars. The clock jumps from one event to the next. A car chooses its next step as it
 // reaches a spot, and takes that step once it has driven the spot's length and the way is clear.
+// While it waits, only giving up the search can change that choice.
 
 part of garage
 
@@ -11,6 +12,7 @@ fn Garage.run_second(edit self, second: Int) {
       match event {
         :reaches_street(car) => @join_street(car)
         :tires_of_street(car) => tired.push_back(car)
+        :tires_of_search(car) => @out_of_patience.push(car)
         :is_ready(car) => @take_next_step(car)
         :barrier_ready => @is_barrier_ready = true
       }
@@ -18,7 +20,7 @@ fn Garage.run_second(edit self, second: Int) {
 
     // Cars that are inside have the right of way, and nobody drives away from a barrier that would
     // open for them this second.
-    if @admit_next() { continue }
+    if @give_up_in_jam() or @admit_next() { continue }
     car = tired.pop_front() else break
     if @street.has(car) { @drive_away(car) }
   }
@@ -56,6 +58,7 @@ fn Garage.admit_next(edit self) -> Bool {
   @occupancy.enter(car, entrance)
   @visits[car].begin_search(@now)
   deadline = @now + @arrivals[car].search_patience
+  @calendar.add(deadline, :tires_of_search(car))
   @searchers[car] = Searcher { driver: Driver(random.stream(@settings.seed, car), deadline) }
   @reach(car, entrance)
   true
@@ -75,7 +78,7 @@ fn Garage.reach(edit self, car: Int, spot: Spot) {
 
   trusted = searcher.driver.promise()
   choice = searcher.driver.choose(@occupancy.cars[car], view, @now)
-  if choice is :give_up or searcher.driver.promise() != trusted {
+  if searcher.driver.promise() != trusted {
     reading = replace(edit searcher.reading, @signs.mark)
     if trusted is some(promise) { @judge(car, promise, reading) }
   }
@@ -90,11 +93,40 @@ fn Garage.reach(edit self, car: Int, spot: Spot) {
       @busy_for(car, @settings.pull_in_seconds)
     }
     :give_up => {
-      _ = @searchers.swap_remove(car)
-      @visits[car].end_search(none, @now)
+      @give_up(car)
       @head_for_exit(car, spot)
     }
   }
+}
+
+// Has a driver who is held up, and has had enough, give up where they are. Returns false if there's
+// no such driver.
+fn Garage.give_up_in_jam(edit self) -> Bool {
+  @out_of_patience.retain(car => @searchers.has(car))
+  for car in copy @out_of_patience {
+    wanted = @right_of_way.wanted_by(car) else continue
+    spot = @occupancy.spot_of(car) else panic("a searcher is on the road")
+    vacancies = sight.vacancies(@layout, @occupancy, spot, @settings.sight)
+    if not @searchers[car].driver.has_had_enough(@occupancy.cars[car], vacancies, @now) { continue }
+    @give_up(car)
+
+    // They keep their place in line if that's the way out too.
+    way_out = @layout.toward_exit(spot)
+    if way_out != wanted {
+      @stop_waiting(car)
+      @drive_on(car, spot, way_out)
+    }
+
+    return true
+  }
+
+  false
+}
+
+fn Garage.give_up(edit self, car: Int) {
+  searcher = @searchers.swap_remove(car) else panic("only a searcher can give up")
+  if searcher.driver.promise() is some(promise) { @judge(car, promise, searcher.reading) }
+  @visits[car].end_search(none, @now)
 }
 
 // Records a promise that a driver has given up on, if the sign was to blame.
@@ -118,13 +150,7 @@ fn Garage.busy_for(edit self, car: Int, seconds: Int) {
 
 fn Garage.take_next_step(edit self, car: Int) {
   match @occupancy.places[car] {
-    :driving(spot) => if @next_spots.swap_remove(car) is some(next) {
-      @ask_for(car, next)
-    } else {
-      @occupancy.exit(car)
-      @visits[car].left_at = @now
-      @hand_on(spot)
-    }
+    :driving(spot) => @drive_on(car, spot, @next_spots.swap_remove(car))
     :pulling_in(bay) => {
       @occupancy.finish_pulling_in(car)
       @signs.bay_filled(bay)
@@ -141,6 +167,14 @@ fn Garage.take_next_step(edit self, car: Int) {
     }
     :outside => panic("a car that's outside has no next step")
   }
+}
+
+// Sends a car from its spot to the next, or out of the exit if there's none.
+fn Garage.drive_on(edit self, car: Int, spot: Spot, next: Spot?) {
+  if next is some(wanted) { return @ask_for(car, wanted) }
+  @occupancy.exit(car)
+  @visits[car].left_at = @now
+  @hand_on(spot)
 }
 
 // Moves a car onto a spot if that's clear, and otherwise has it wait its turn.

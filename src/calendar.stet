@@ -4,6 +4,7 @@
 pub type Event =
   | reaches_street(Int)
   | tires_of_street(Int)
+  | tires_of_search(Int)
   // The car has finished whatever it was doing, which its place shows.
   | is_ready(Int)
   | barrier_ready

@@ -51,6 +51,13 @@ pub fn Driver.new(rng: random.Rng, deadline: Int) -> Driver { Driver { rng, dead
 // Returns the sign's promise that the driver is acting on. It changes when they give up on it.
 pub fn Driver.promise(self) -> Promise? { @goal?.promise }
 
+// Whether the driver's patience has ended, and none of the vacancies in sight is any use to them.
+pub fn Driver.has_had_enough(self, car: Car, vacancies: [Vacancy], now: Int) -> Bool {
+  claim result == (now >= @deadline and not vacancies.any(seen => car.may_use(seen.kind)))
+
+  now >= @deadline and best_vacancy(car, vacancies) is none
+}
+
 // Chooses what to do at a spot that the driver has just reached.
 pub fn Driver.choose(edit self, car: Car, view: View, now: Int) -> Choice {
   claim if result is :park(vacancy) {
@@ -71,7 +78,7 @@ pub fn Driver.choose(edit self, car: Car, view: View, now: Int) -> Choice {
 
   wanted = best_vacancy(car, view.vacancies)
   if wanted is some(vacancy) and vacancy.distance == 0 { return :park(vacancy) }
-  if wanted is none and now >= @deadline { return :give_up }
+  if @has_had_enough(car, view.vacancies, now) { return :give_up }
 
   if view.signpost is some(signpost) {
     if signpost.turns.is_empty() { return :give_up }

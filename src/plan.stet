@@ -67,7 +67,9 @@ pub fn Plan.is_ramp(self, lane: Int) -> Bool {
 
 // Fails unless every index names something, and a car can get to every lane and out again.
 pub fn Plan.check(self) fails BadPlan {
-  claim if succeeds { every bay in @bays { bay.spot.position >= 0 } }
+  claim if succeeds {
+    every bay in @bays { bay.spot.position >= 0 }
+  }
 
   floor_count = @floor_count()
   for index, junction in @junctions {

@@ -18,6 +18,9 @@ pub fn RightOfWay.wait(edit self, car: Int, spot: Spot, now: Int) {
   @wanted_by_car[car] = spot
 }
 
+// Returns the spot that a car is waiting for, if it's waiting.
+pub fn RightOfWay.wanted_by(self, car: Int) -> Spot? { @wanted_by_car.get(car) }
+
 // Returns the car that's next in line for a spot.
 pub fn RightOfWay.next_for(self, spot: Spot) -> Int? {
   waits = try @waits_by_spot.get(spot)

@@ -96,6 +96,8 @@ fn Model.tick(edit self) {
   loop {
     if @busy.find_where(busy => busy.until == @now) is some(index) {
       @take_step(@busy.remove(index).car)
+    } else if @first_to_give_up() is some(wait) {
+      @give_up_waiting(wait)
     } else if @barrier_opens() {
       @enter(@leave_street(0))
     } else {
@@ -106,6 +108,37 @@ fn Model.tick(edit self) {
   }
 
   @street_lengths.push(@street.size)
+}
+
+// Returns the wait of a searcher whose patience has ended, and who sees no bay that they may use.
+// Of several, it's the one whose patience ended first, and then the one who came in first.
+fn Model.first_to_give_up(self) -> Wait? {
+  tired = @waits.filter(wait => {
+    :driving(spot) = @places[wait.car] else return false
+    car = @day.arrivals[wait.car].car
+    @visits[wait.car].stage is :searching
+      and @deadline(wait.car) <= @now
+      and not @vacancies_from(spot).any(seen => car.may_use(seen.kind))
+  })
+
+  tired.min_by(wait => (@deadline(wait.car), @day.arrivals[wait.car].at, wait.car))
+}
+
+fn Model.deadline(self, car: Int) -> Int {
+  (@visits[car].entered_at else panic("the car has come in")) + @day.arrivals[car].search_patience
+}
+
+fn Model.give_up_waiting(edit self, wait: Wait) {
+  car = wait.car
+  if @drivers[car].promise() is some(promise) { @judge(car, promise) }
+  @end_search(car, :gave_up)
+
+  :driving(spot) = @places[car] else panic("a searcher is on the road")
+  @next_spots[car] = @way_out(spot)
+  if @way_out(spot) == wait.spot { return }
+  @waits.retain(other => other != wait)
+  @visits[car].held_up_seconds += @now - wait.since
+  @take_step(car)
 }
 
 fn Model.entrance(self) -> Spot { Spot { lane: @day.plan.entrance, position: 0 } }
@@ -138,14 +171,14 @@ fn Model.enter(edit self, car: Int) {
   @decide(car, @entrance())
 }
 
-fn Model.decide(edit self, car: Int, spot: Spot) {
-  junction = @day.plan.lanes[spot.lane].to
-  var next: Spot? = Spot { lane: spot.lane, position: spot.position + 1 }
-  if @day.is_end(spot) {
-    way_out = Spot { lane: @signposts[junction].to_exit, position: 0 }
-    next = if spot.lane == @day.plan.exit { none } else { way_out }
-  }
+fn Model.way_out(self, spot: Spot) -> Spot? {
+  if not @day.is_end(spot) { return Spot { lane: spot.lane, position: spot.position + 1 } }
+  if spot.lane == @day.plan.exit { return none }
+  Spot { lane: @signposts[@day.plan.lanes[spot.lane].to].to_exit, position: 0 }
+}
 
+fn Model.decide(edit self, car: Int, spot: Spot) {
+  var next = @way_out(spot)
   if @visits[car].stage is :searching {
     match @ask_driver(car, spot) {
       :carry_on => {}
