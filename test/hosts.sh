@@ -19,3 +19,10 @@ grep -q '^Signs misled a driver [1-9]' dist/busy.txt
 dist/planner 1 > dist/quiet.txt
 grep -q '^1 parked, and 0 of them were late' dist/quiet.txt
 grep -q '^Signs misled a driver 0 times' dist/quiet.txt
+
+# A caller who checks their own program with valgrind should hear nothing from the library.
+if command -v valgrind > /dev/null; then
+  valgrind --quiet --error-exitcode=1 --leak-check=full dist/planner > /dev/null
+else
+  echo "valgrind isn't installed, so memory use wasn't checked." >&2
+fi
