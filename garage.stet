@@ -140,7 +140,8 @@ export fn Garage.new(plan: Plan, arrivals: [Arrival], settings: Settings) -> Gar
     arrivals,
     occupancy: Occupancy(plan.bays, arrivals.map(arrival => arrival.car)),
     signs: FloorSigns(plan),
-    visits: List.filled(arrivals.size, Visit {}),
+    // List.filled would read a Visit's padding, which a caller's valgrind reports.
+    visits: List.filled_by(arrivals.size, _ => Visit {}),
     calendar,
   }
 }
