@@ -75,6 +75,7 @@ pub fn Driver.choose(edit self, car: Car, view: View, now: Int) -> Choice {
   spec is_tired = now >= old @deadline and usable.is_empty()
   spec is_at_exit = view.signpost is some(signpost) and signpost.turns.is_empty()
   claim (result is :give_up) == (is_tired or (is_at_exit and result is not :park(_)))
+  claim @deadline == old @deadline
 
   wanted = best_vacancy(car, view.vacancies)
   if wanted is some(vacancy) and vacancy.distance == 0 { return :park(vacancy) }
