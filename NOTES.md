@@ -13,6 +13,21 @@ The spec is a short brief, so these were decided here. The owner may want them o
 - **Which bay types are there?** The spec names only accessible bays. There are also standard ones,
   and compact ones that a large car can't use.
 - **Is one entrance and one exit enough?** That's all that a plan can have.
+- **Should a driver risk a turn with no way back, such as an exit road with bays beside it?** Here
+  they take it once the rest of their floor or lap is tried, and then have to leave with patience to
+  spare, even if another floor has room. Where every turn is like that, they guess. In a garage like
+  the demo's, one bay by the exit made 10 of 400 give up, and not 2. They could take it only for a
+  bay in sight, but then the bays farther along would never be used.
+- **May a searcher drive on past the exit?** Here they may, if a lane leads on from its end. So if
+  the exit ends at the junction where the entrance begins, they go round again, ahead of the street
+  queue and with no exit or entry counted. That suits a ring with a gate at its side, but not a
+  junction that's meant as the street. Such plans could be refused, or the driver made to leave.
+- **Should searchers make way for a car that wants to back out into a full loop?** Here they don't,
+  so no bay on it is freed until one of them parks or gives up. Parked cars can be shut in for as
+  long as the searchers' patience. Drivers could leave a gap, or the barrier could stay down.
+- **Should patience have a limit, or a value for "forever"?** Here it has neither, and every second
+  of circling is simulated. With UINT32_MAX, `run_to_end` would take minutes for one driver whom no
+  bay fits, and hours for a full loop, even in a garage that has bays for them.
 
 ## Rules that must always hold
 1. A bay holds at most one car.
@@ -50,6 +65,7 @@ Signs and sight
 Drivers
 - They take the nearest usable bay in sight, on any floor. A permit holder prefers an accessible one.
 - They make for the nearest floor that shows room, or the lower of two, and try each of its lanes.
+  A part of it that can be reached only by way of another floor doesn't count.
 - They give up on a floor when they've tried it all, see its sign at 0, or find that there's no way
   to it, but not while a usable bay is in sight. They believe that sign again once its count goes up.
   One visitor can therefore be misled several times.
@@ -60,8 +76,6 @@ Drivers
   exit. They then take the shortest way out, and pass any bays on it.
 - One who is moving gives up at the next spot, and one who is held up gives up where they are, even
   behind a car that's backing out. Otherwise they keep to their chosen turn however long they wait.
-- Patience has no special value for "forever". A driver who has years of it, in a garage with no bay
-  that fits, circles for all of them, which takes minutes to simulate.
 
 Traffic
 - Lanes are single file, and ramps are driven at the same speed as aisles.

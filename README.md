@@ -21,8 +21,10 @@ visiting hours, and then reports on the afternoon:
 
 ## Call it
 A plan is a set of junctions joined by one-way lanes. A lane is an aisle if it stays on one floor, and
-a ramp if it doesn't. Lengths are in car lengths, and times are in seconds. Here the second visitor
-is let in while the first is still pulling into the only bay.
+a ramp if it doesn't. Lengths are in car lengths, and times are in seconds. End the exit lane at a
+junction of its own, since a driver who is still searching takes any lane that leads on from there.
+
+Here the second visitor is let in while the first is still pulling into the only bay.
 
 ```c
 #include <stdio.h>
@@ -69,7 +71,8 @@ int main(void) {
 The lists belong to the garage. Don't free them, and fetch them again after each run. The header,
 out/garage.h, describes every field, and [NOTES.md](NOTES.md) says how drivers and signs behave. The
 default timings are guesses, so set them from your own garage. A crowded week of 70,000 visitors in a
-5,000-bay garage takes about 10 seconds and 30 MB.
+5,000-bay garage takes 10 to 15 seconds and 30 MB. Give drivers a real `search_patience`, and not
+UINT32_MAX for "forever", since all of their circling is simulated.
 
 ## What's proved
 For every plan and list of arrivals that's accepted, whenever you look:
@@ -91,7 +94,9 @@ And for each choice that a driver makes:
   signpost offers no way on but the exit.
 
 That each driver is given the view from their own spot, with your `sight` and their own patience, is
-only tested. The proofs are about calls that return, and don't say that a run ends or never aborts.
+only tested. So is that they're asked when they should be, as when their patience ends in a jam, and
+that they're never denied a kind of bay that they may use. The proofs are about calls that return,
+and don't say that a run ends or never aborts.
 
 out/garage.h lists two `every method` claims on `garage_Garage` as "not proved". They are proved, as
 `stet prove --list-claims` shows, and the header has both as proved on `run_until` and `run_to_end`.
@@ -110,10 +115,12 @@ The plain version uses the real drivers and signposts. Other tests check:
   change a driver's route until it comes into sight.
 - Which floor and which turn a driver picks, when they give up on a floor or believe its sign again,
   and that the seed decides between equal turns.
-- That signposts show the shortest ways, that bad plans are refused and sound ones accepted, and the
-  C interface.
+- That on one floor, a lone driver never leaves behind a bay that they could have tried and come back
+  from, and that nobody searches on with their patience gone and no bay in sight.
+- That signposts show the right ways, that bad plans are refused and sound ones accepted, and the
+  C interface, with the demo under valgrind.
 
 ## What's checked as it runs
 That a car moves only onto clear road is checked on every move, and that a visitor comes in only
-once, on every entry. A failed check, or running out of memory, aborts the process unless the call is
-inside `garage_TRY`.
+once, on every entry. A bay's `kind` is checked to be one of the three. A failed check, or running
+out of memory, aborts the process unless the call is inside `garage_TRY`.

@@ -24,7 +24,7 @@ pub data Plan {
   bays: List<Bay>,
   // The lane at whose start cars come in from the street.
   entrance: Int,
-  // The lane at whose end cars leave.
+  // The lane at whose end cars leave. One that's still searching takes any lane that leads on.
   exit: Int,
 }
 
