@@ -1,11 +1,19 @@
 import ./src/occupancy { Car }
-import ./src/samples { bay, can_see, lobby, one_loop, random_plan, spot, two_floors }
+import ./src/plan { Bay }
+import ./src/samples {
+  bay, can_see, lane, lobby, on_floors, one_loop, random_plan, spot, two_floors,
+}
 
 // With the default settings, a car reaches position n of `one_loop`'s aisle 4 + 2n seconds after
 // the barrier, and a lap takes 24 seconds.
 
 fn visitor(at: u32, stay: u32 = 1000, car: Car = Car {}) -> Arrival {
   Arrival { at, car, due: 30, stay, street_patience: 2000, search_patience: 100 }
+}
+
+// Stays for an hour, and has ten minutes of each kind of patience.
+fn ordinary(at: u32, car: Car = Car {}) -> Arrival {
+  Arrival { at, car, due: 30, stay: 3600, street_patience: 600, search_patience: 600 }
 }
 
 fn finished(plan: Plan, arrivals: [Arrival], settings: Settings = Settings {}) -> Garage {
@@ -276,6 +284,29 @@ test "bad input is refused with a reason" {
   expect Garage(one_loop([]), [], Settings { seconds_per_length: 0 }) fails :no_driving_time
   expect Garage(one_loop([bay(1, 8)]), [], Settings {}) fails :bad_plan(:bay_off_lane(0))
   expect Refusal.bad_plan(:bay_off_lane(0)).message() == "bay 0 isn't beside any lane"
+}
+
+// One junction stands for the street, so the exit ends where the entrance begins.
+fn street_as_junction(bays: [Bay]) -> Plan {
+  lanes = [lane(0, 1, 2), lane(1, 2, 8), lane(2, 1, 4), lane(2, 0, 2)]
+  Plan { junctions: on_floors([0, 0, 0]), lanes, bays, entrance: 0, exit: 3 }
+}
+
+test "a plan in which a searcher could drive out and straight back in is refused" {
+  plan = street_as_junction([bay(1, 3)])
+  expect Garage(plan, [ordinary(0), ordinary(20)], Settings {}) fails :bad_plan(_)
+}
+
+test "a plan like that with another fault is refused for the other" {
+  plan = street_as_junction([bay(1, 8)])
+  expect Garage(plan, [ordinary(0), ordinary(20)], Settings {}) fails :bad_plan(:bay_off_lane(0))
+}
+
+test "a ring with a gate at its side may lead back to where the entrance begins" {
+  lanes = [lane(0, 1, 8), lane(1, 0, 4), lane(1, 2, 1)]
+  plan = Plan { junctions: on_floors([0, 0, 0]), lanes, bays: [bay(0, 3)], entrance: 0, exit: 2 }
+  visit = finished(plan, [ordinary(0)]).visits[0]
+  expect visit.bay == 0 and visit.search_seconds == 6
 }
 
 test Refusal.message {
