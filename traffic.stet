@@ -64,8 +64,17 @@ fn Garage.admit_next(edit self) -> Bool {
   true
 }
 
+spec fn is_end_of_exit(spot: Spot, plan: Plan) -> Bool {
+  spot.lane == plan.exit
+    and plan.lanes.get(plan.exit) is some(exit)
+    and spot.position == exit.length - 1
+}
+
 // Decides what a car does at a spot that it has just reached.
 fn Garage.reach(edit self, car: Int, spot: Spot) {
+  // No car is sent on from the end of the exit lane, so all that it can do there is park or leave.
+  claim if is_end_of_exit(spot, @layout.plan) { @next_spots == old @next_spots }
+
   edit searcher = @searchers.get(car) else return @head_for_exit(car, spot)
   signpost = @layout.signpost_at(spot)
   sees_board = spot == @layout.entrance() or signpost?.has_board == true

@@ -74,6 +74,22 @@ test "cars move a step at a time, and the signs and counts match what can be see
   }
 }
 
+test "a car that drives off the end of the exit lane has left, and counts as an exit" (seed: u64) {
+  day = if seed % 2 == 0 { random_day(seed) } else { odd_day(seed) }
+  last_spot = Spot { lane: day.plan.exit, position: day.plan.lanes[day.plan.exit].length - 1 }
+  var garage = day.start(), departures = 0
+  history = day.watch(edit garage)
+  for now in 1..history.size {
+    for car, place in history[now] {
+      if history[now - 1][car] != :driving(last_spot) or place == :driving(last_spot) { continue }
+      expect place == :outside and garage.visits()[car].left_at == now
+      departures += 1
+    }
+  }
+
+  expect garage.summary().exits == departures
+}
+
 // Whether a car that's on the road can see a vacant bay that it may use.
 fn Day.sees_bay(self, car: Int, places: [Place]) -> Bool {
   :driving(spot) = places[car] else panic("the car is on the road")
