@@ -18,10 +18,6 @@ The spec is a short brief, so these were decided here. The owner may want them o
   spare, even if another floor has room. Where every turn is like that, they guess. In a garage like
   the demo's, one bay by the exit made 10 of 400 give up, and not 2. They could take it only for a
   bay in sight, but then the bays farther along would never be used.
-- **May a searcher drive on past the exit?** Here they may, if a lane leads on from its end. So if
-  the exit ends at the junction where the entrance begins, they go round again, ahead of the street
-  queue and with no exit or entry counted. That suits a ring with a gate at its side, but not a
-  junction that's meant as the street. Such plans could be refused, or the driver made to leave.
 - **Should searchers make way for a car that wants to back out into a full loop?** Here they don't,
   so no bay on it is freed until one of them parks or gives up. Parked cars can be shut in for as
   long as the searchers' patience. Drivers could leave a gap, or the barrier could stay down.
@@ -40,10 +36,13 @@ The spec is a short brief, so these were decided here. The owner may want them o
    such occasion is reported.
 7. Traffic never locks solid. Every visitor parks or gives up, and the garage empties in the end.
 8. A visit's report names the bay that its car really took.
+9. A car that drives off the end of the exit lane has left, and counts as an exit.
 
 ## Other rules that a user would notice
 The plan
 - A plan is refused if a lane can't be reached from the entrance, or doesn't lead to the exit.
+- A plan with no other fault is refused if a lane begins at the junction where the exit ends, and
+  the lowest-numbered such lane is named. A lane may end where the entrance begins.
 - Bays can't be on a ramp. Give a sloping deck as an aisle followed by a short ramp.
 - A bay is reached from one lane only, and parking there doesn't block the opposite lane.
 - The garage starts empty. Cars that are there all day are early arrivals with long stays.

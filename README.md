@@ -22,7 +22,7 @@ visiting hours, and then reports on the afternoon:
 ## Call it
 A plan is a set of junctions joined by one-way lanes. A lane is an aisle if it stays on one floor, and
 a ramp if it doesn't. Lengths are in car lengths, and times are in seconds. End the exit lane at a
-junction of its own, since a driver who is still searching takes any lane that leads on from there.
+junction of its own, since a plan is refused if any lane begins there.
 
 Here the second visitor is let in while the first is still pulling into the only bay.
 

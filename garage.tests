@@ -294,7 +294,7 @@ fn street_as_junction(bays: [Bay]) -> Plan {
 
 test "a plan in which a searcher could drive out and straight back in is refused" {
   plan = street_as_junction([bay(1, 3)])
-  expect Garage(plan, [ordinary(0), ordinary(20)], Settings {}) fails :bad_plan(_)
+  expect Garage(plan, [ordinary(0), ordinary(20)], Settings {}) fails :bad_plan(:lane_after_exit(0))
 }
 
 test "a plan like that with another fault is refused for the other" {
@@ -319,6 +319,7 @@ test Refusal.message {
   :bad_plan(:no_such_exit)             => "the exit isn't one of the lanes"
   :bad_plan(:lane_without_way_in(2))   => "lane 2 can't be reached from the entrance"
   :bad_plan(:lane_without_way_out(2))  => "lane 2 doesn't lead to the exit"
+  :bad_plan(:lane_after_exit(2))       => "lane 2 begins where the exit ends, so end the exit at a junction of its own"
 }
 
 test "the largest times that a caller can give add up without overflow" {

@@ -19,6 +19,8 @@ pub type Layout {
     }
   }
   claim every bay in @plan.bays { bay.spot.position >= 0 }
+  claim 0 <= @plan.exit < @plan.lanes.size
+  claim every lane in @plan.lanes { lane.from != @plan.lanes[@plan.exit].to }
   claim every bays in @bays_by_lane {
     every later in 0..bays.size {
       every earlier in 0..later {

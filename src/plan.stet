@@ -24,7 +24,7 @@ pub data Plan {
   bays: List<Bay>,
   // The lane at whose start cars come in from the street.
   entrance: Int,
-  // The lane at whose end cars leave. One that's still searching takes any lane that leads on.
+  // The lane at whose end cars leave. No lane may begin at the junction where it ends.
   exit: Int,
 }
 
@@ -39,6 +39,7 @@ pub type BadPlan =
   | no_such_exit
   | lane_without_way_in(Int)
   | lane_without_way_out(Int)
+  | lane_after_exit(Int)
 
 BadPlan is Shown {
   fn text(self) -> Text {
@@ -52,6 +53,8 @@ BadPlan is Shown {
       :no_such_exit => "the exit isn't one of the lanes"
       :lane_without_way_in(n) => "lane {n} can't be reached from the entrance"
       :lane_without_way_out(n) => "lane {n} doesn't lead to the exit"
+      :lane_after_exit(n) =>
+        "lane {n} begins where the exit ends, so end the exit at a junction of its own"
     }
   }
 }
@@ -65,7 +68,8 @@ pub fn Plan.is_ramp(self, lane: Int) -> Bool {
   @junctions[@lanes[lane].from].floor != @floor_of(lane)
 }
 
-// Fails unless every index names something, and a car can get to every lane and out again.
+// Fails unless every index names something, a car can get to every lane and out again, and nothing
+// leads on from the exit.
 pub fn Plan.check(self) fails BadPlan {
   claim if succeeds {
     every bay in @bays { bay.spot.position >= 0 }
@@ -103,6 +107,9 @@ fn Plan.check_routes(self) fails BadPlan {
     if index != @entrance and not has_way_in.has(lane.from) { fail :lane_without_way_in(index) }
     if index != @exit and not has_way_out.has(lane.to) { fail :lane_without_way_out(index) }
   }
+
+  // That junction may be the street, and then a searcher could drive out and back in uncounted.
+  if @lanes.find_where(lane => lane.from == exit.to) is some(index) { fail :lane_after_exit(index) }
 }
 
 // Returns the junctions that can be reached from `start` along links, each of which is (from, to).

@@ -43,6 +43,17 @@ test "a lane that cars can't get to, or would be trapped in, is refused" {
   expect with_lane(lane(1, 4, 1)).check() fails :lane_without_way_out(4)
 }
 
+test "the first lane that begins where the exit ends is refused, even if it's the exit" {
+  plan = one_loop([])
+  expect Plan {
+    ..plan,
+    lanes: plan.lanes + [lane(3, 2, 1), lane(3, 1, 1)],
+  }.check() fails :lane_after_exit(4)
+
+  expect Plan { ..plan, lanes: plan.lanes[..3] + [lane(2, 2, 1)] }.check() fails :lane_after_exit(2)
+  expect Plan { ..plan, lanes: [lane(0, 0, 1)], exit: 0 }.check() fails :lane_after_exit(0)
+}
+
 test "any plan is accepted or refused, with no panic" (plan: Plan) {
   plan.check() catch _ {}
 }
@@ -59,7 +70,7 @@ fn Plan.lanes_from(self, first: Int) -> Set<Int> {
   reached
 }
 
-test "a tangle is refused just when a lane has no way in or no way out" (seed: u64) {
+test "a tangle is refused just when a lane has no way in or out, or follows the exit" (seed: u64) {
   var rng = random.new(seed)
   plan = tangle(edit rng)
   for index in 0..plan.lanes.size {
@@ -70,6 +81,13 @@ test "a tangle is refused just when a lane has no way in or no way out" (seed: u
 
     if not plan.lanes_from(index).has(plan.exit) {
       expect plan.check() fails :lane_without_way_out(named) and named == index
+      return
+    }
+  }
+
+  for index, road in plan.lanes {
+    if road.from == plan.lanes[plan.exit].to {
+      expect plan.check() fails :lane_after_exit(named) and named == index
       return
     }
   }

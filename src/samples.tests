@@ -63,7 +63,7 @@ pub fn lobby(bays: [Bay]) -> Plan {
 
 // Returns a small garage of up to three floors. A chain of lanes runs from the entrance to the exit
 // through every junction, and more lanes join junctions at random. With `has_way_back`, one more
-// leads from the end of the chain to its start, so that no turn is final.
+// leads from the end of the chain to its start, so that no turn to a bay is final.
 pub fn random_plan(edit rng: random.Rng, has_way_back: Bool) -> Plan {
   last = rng.between(1, 6)
   var floors: List<Int> = [0]
@@ -81,7 +81,29 @@ pub fn random_plan(edit rng: random.Rng, has_way_back: Bool) -> Plan {
 
   lanes = links.map(((from, to)) => lane(from, to, u16(rng.between(1, 4))))
   bays = random_bays(edit rng, floors, lanes)
-  Plan { junctions: on_floors(floors), lanes, bays, entrance: 0, exit: last - 1 }
+  with_gate_if_needed(Plan {
+    junctions: on_floors(floors),
+    lanes,
+    bays,
+    entrance: 0,
+    exit: last - 1,
+  })
+}
+
+// If the plan is refused because lanes lead on from its exit, adds a short exit at their side.
+fn with_gate_if_needed(plan: Plan) -> Plan {
+  plan.check() catch problem {
+    if problem is not :lane_after_exit(_) { return plan }
+    side = plan.lanes[plan.exit].to
+    return Plan {
+      ..plan,
+      junctions: plan.junctions + [plan.junctions[side]],
+      lanes: plan.lanes + [lane(side, plan.junctions.size, 1)],
+      exit: plan.lanes.size,
+    }
+  }
+
+  plan
 }
 
 // Returns up to seven lanes that join up to five junctions at random, with the entrance and the
@@ -108,7 +130,7 @@ pub fn tangle(edit rng: random.Rng) -> Plan {
 // entrance upstairs, one lane that's both the entrance and the exit, or a floor that's cut off.
 pub fn odd_plan(edit rng: random.Rng) -> Plan {
   loop {
-    plan = tangle(edit rng)
+    plan = with_gate_if_needed(tangle(edit rng))
     plan.check() catch _ { continue }
     return plan
   }

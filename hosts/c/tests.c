@@ -127,6 +127,19 @@ static void test_a_bad_plan_is_refused_with_a_message(void) {
   garage_drop_Text(&message);
 }
 
+static void test_an_exit_that_ends_where_the_entrance_begins_is_refused(void) {
+  garage_Lane roads[] = {{0, 1, 2}, {1, 2, 8}, {2, 1, 4}, {2, 0, 2}};
+  garage_Plan plan = loop;
+  plan.lanes = (garage_LaneList)LIST(roads);
+  garage_Settings settings = garage_default_settings();
+
+  garage_GarageOrRefusal made = garage_Garage_new(&plan, (garage_ArrivalSlice){0}, &settings);
+  EXPECT(made.kind == garage_GarageOrRefusal_failed);
+  EXPECT(made.failed.kind == garage_Refusal_bad_plan);
+  EXPECT(made.failed.bad_plan.kind == garage_BadPlan_lane_after_exit);
+  EXPECT(made.failed.bad_plan.lane_after_exit == 0);
+}
+
 // Ten floors of ten aisles, with 5,000 bays, and more visitors in a week than they can hold.
 static void test_a_crowded_week_in_a_large_garage(void) {
   enum { FLOORS = 10, AISLES = 10, LENGTH = 25, BAYS = FLOORS * AISLES * LENGTH * 2 };
@@ -192,6 +205,7 @@ int main(void) {
   test_the_default_settings();
   test_a_day_with_no_visitors();
   test_a_bad_plan_is_refused_with_a_message();
+  test_an_exit_that_ends_where_the_entrance_begins_is_refused();
   test_a_crowded_week_in_a_large_garage();
   puts("The C tests passed.");
 }
