@@ -1,7 +1,7 @@
 import ./src/occupancy { Car }
 import ./src/plan { Bay }
 import ./src/samples {
-  bay, can_see, lane, lobby, on_floors, one_loop, random_plan, spot, two_floors,
+  bay, can_see, exit_road, lane, lobby, on_floors, one_loop, random_plan, spot, two_floors,
 }
 
 // With the default settings, a car reaches position n of `one_loop`'s aisle 4 + 2n seconds after
@@ -170,6 +170,71 @@ test "a driver still tries the bays beside the way out, once they've tried the r
   plan = lobby([bay(2, 7, :accessible), bay(each(3, 4), 1)])
   visits = finished(plan, [visitor(0)], Settings { sight: 0, seed: u64(each(0..8)) }).visits
   expect visits[0].bay == 1
+}
+
+// A compact bay is far down the exit road, and a standard one is upstairs.
+fn bays_out_and_up() -> Plan { exit_road([bay(3, 6, :compact), bay(5, 1)]) }
+
+fn Garage.blame(self) -> List<(Int, Int, Cause)> {
+  @misled.map(misled => (misled.visitor, misled.promise.floor, misled.cause))
+}
+
+test "a driver goes up to a floor that showed room, and not down the exit road" {
+  garage = finished(bays_out_and_up(), [ordinary(0, Car { is_large: true })])
+  expect garage.visits[0].bay == 1 and garage.blame() == [(0, 0, :too_small)]
+}
+
+test "a bay that's still free beside the exit road excuses its floor's sign" {
+  garage = finished(bays_out_and_up(), [ordinary(0)])
+  expect garage.visits[0].bay == 1 and garage.blame() == []
+}
+
+test "a driver takes the exit road for a bay that they can see down it" {
+  visit = finished(exit_road([bay(3, 1, :compact), bay(5, 1)]), [ordinary(0)]).visits[0]
+  expect visit.bay == 0 and visit.search_seconds == 14
+}
+
+test "a driver takes the exit road last when no other floor shows room" {
+  visits = finished(bays_out_and_up(), [ordinary(0, Car { is_large: true }), ordinary(300)]).visits
+  expect visits.map(visit => visit.bay) == [1, 0] and visits[1].search_seconds == 40
+}
+
+test "a driver who finds the safer floor taken comes back down to the exit road" {
+  garage = finished(bays_out_and_up(), [ordinary(0), ordinary(6)])
+  expect garage.visits.map(visit => visit.bay) == [1, 0] and garage.blame() == [(1, 1, :taken)]
+}
+
+test "it makes no difference if the exit road is drawn as two lanes, with the bay on the second" {
+  plan = exit_road([bay(7, 1, :compact), bay(5, 1)])
+  split = Plan {
+    ..plan,
+    junctions: plan.junctions + on_floors([0]),
+    lanes: plan.lanes + [lane(3, 6, 2)],
+    exit: 7,
+  }
+
+  garage = finished(split, [ordinary(0, Car { is_large: true }), ordinary(300)])
+  expect garage.visits.map(visit => visit.bay) == [1, 0] and garage.blame() == [(0, 0, :too_small)]
+}
+
+test "a driver takes a ramp with no way back if it's the only way to the floor that they picked" {
+  // Floor 1 is on the way out. Floor 2 is safer, but it's farther.
+  plan = Plan {
+    junctions: on_floors([0, 0, 1, 1, 2, 2]),
+    lanes: [
+      lane(0, 1, 2),
+      lane(1, 2, 4),
+      lane(2, 3, 8),
+      lane(1, 4, 4),
+      lane(4, 5, 4),
+      lane(5, 1, 4),
+    ],
+    bays: [bay(2, 6), bay(4, 1)],
+    entrance: 0,
+    exit: 2,
+  }
+
+  expect finished(plan, [ordinary(0)]).visits[0].bay == 0
 }
 
 // Returns the aisle that each of 16 visitors picks, when both have room that's out of sight.

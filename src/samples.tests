@@ -61,6 +61,21 @@ pub fn lobby(bays: [Bay]) -> Plan {
   }
 }
 
+// Floor 0 is a loop of lanes 1 and 2, which lane 0 comes in to. From the end of lane 1, lane 3 is a
+// long exit road, and ramp 4 goes up to aisle 5. Ramp 6 comes down from there to the start of
+// lane 1.
+pub fn exit_road(bays: [Bay]) -> Plan {
+  ground = [lane(0, 1, 2), lane(1, 2, 4), lane(2, 1, 4), lane(2, 3, 8)]
+  upper = [lane(2, 4, 4), lane(4, 5, 4), lane(5, 1, 4)]
+  Plan {
+    junctions: on_floors([0, 0, 0, 0, 1, 1]),
+    lanes: ground[..] + upper,
+    bays,
+    entrance: 0,
+    exit: 3,
+  }
+}
+
 // Returns a small garage of up to three floors. A chain of lanes runs from the entrance to the exit
 // through every junction, and more lanes join junctions at random. With `has_way_back`, one more
 // leads from the end of the chain to its start, so that no turn to a bay is final.
