@@ -1,4 +1,5 @@
-import ./samples { bay, odd_plan, one_loop, random_plan, two_floors }
+import ./plan { Plan }
+import ./samples { bay, can_drive, odd_plan, one_loop, random_plan, two_floors }
 import ./signposts
 
 const permit_holder = Car { has_permit: true }
@@ -200,6 +201,82 @@ test "a driver doesn't make for a floor once a signpost shows that there's no wa
     0,
   )
   expect searcher.promise() is none
+}
+
+// What a passenger remembers of the signs. For each floor, that's the last count that they read,
+// and the count that it has to pass for the driver to believe it.
+type Memory { shown: List<Int>, to_beat: List<Int> }
+
+fn Memory.new(plan: Plan) -> Memory {
+  Memory { shown: List.filled(plan.floor_count(), 0), to_beat: List.filled(plan.floor_count(), 0) }
+}
+
+// Notes the board, if there was one, and the promises that the driver held before and after it.
+fn Memory.note(edit self, board: [FloorSign]?, before: Promise?, after: Promise?) {
+  if board is some(signs) { @shown = signs.map(sign => sign.general) }
+  for floor, count in @shown { @to_beat[floor] = min(@to_beat[floor], count) }
+  if before is some(promise) and after != before { @to_beat[promise.floor] = @shown[promise.floor] }
+}
+
+// Whether a car could go from a junction to the start of one of a floor's aisles with bays, and
+// back.
+fn has_round_trip(plan: Plan, junction: Int, floor: Int) -> Bool {
+  plan.bays.map(each_bay => plan.lanes[each_bay.spot.lane].from).any(start => {
+    plan.junctions[start].floor == floor
+      and can_drive(plan, junction, start)
+      and can_drive(plan, start, junction)
+  })
+}
+
+fn Memory.has_safer_floor(self, plan: Plan, junction: Int) -> Bool {
+  for floor, count in @shown {
+    is_other = floor != plan.junctions[junction].floor
+    if is_other and count > @to_beat[floor] and has_round_trip(plan, junction, floor) {
+      return true
+    }
+  }
+
+  false
+}
+
+// Rides through a garage whose signs change at random, and can be read only where they're posted.
+fn expect_no_needless_gamble(plan: Plan, edit rng: random.Rng) {
+  posts = signposts.for_plan(plan)
+  var searcher = driver(rng.below(100)), memory = Memory(plan)
+  var junction = plan.lanes[plan.entrance].to
+  for now in 0..30 {
+    signpost = posts[junction]
+    if signpost.turns.is_empty() { return }
+    signs = List.filled_by(plan.floor_count(), _ => FloorSign { general: rng.below(3) })
+    board = if now == 0 or signpost.has_board { some(signs[..]) } else { none }
+    vacancies =
+      signpost.turns.filter(_ => rng.chance(0.1)).map(turn => vacancy(:standard, 1, turn.lane))
+
+    before = searcher.promise()
+    floor = plan.junctions[junction].floor
+    choice = searcher.choose(Car {}, View { floor, vacancies, signpost, board }, now)
+    :turn(lane) = choice else panic("the driver should turn")
+    memory.note(board, before, searcher.promise())
+
+    next = plan.lanes[lane].to
+    is_gamble = not can_drive(plan, next, junction) and not vacancies.any(seen => seen.lane == lane)
+    if is_gamble and memory.has_safer_floor(plan, junction) {
+      expect searcher.promise() is some(promise)
+        and promise.floor != floor
+        and not has_round_trip(plan, junction, promise.floor)
+        and signpost.to_floor[promise.floor] == :along(lane)
+    }
+
+    junction = next
+  }
+}
+
+test "a driver who knows of a safer floor gambles on a turn only to get to another" (seed: u64) {
+  var rng = random.new(seed)
+  for _ in 0..20 {
+    expect_no_needless_gamble(odd_plan(edit rng), edit rng)
+    expect_no_needless_gamble(random_plan(edit rng, has_way_back: false), edit rng)
+  }
 }
 
 // What a passenger notes of a search, to check the driver's turns against.

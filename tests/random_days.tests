@@ -4,8 +4,8 @@
 import random
 import /garage { Garage, Misled, Settings }
 import /src/occupancy { Car, Place }
-import /src/plan { BayKind, Plan, Spot }
-import /src/samples { can_drive, can_see, odd_plan, on_floors, random_plan }
+import /src/plan { Bay, BayKind, Lane, Plan, Spot }
+import /src/samples { bay, can_drive, can_see, lane, odd_plan, on_floors, random_plan }
 import /src/visit { Arrival }
 import ./days { Day, odd_day, random_day }
 
@@ -216,4 +216,60 @@ test "a lone, patient driver never leaves behind a bay that they could have trie
       expect garage.visits()[0].stage == :parked
     }
   }
+}
+
+// Returns a garage of two to four floors, each of which is a loop with some standard bays, or none.
+// Ramps join them both ways. From any of them, a one-way road of up to three lanes leads out, with
+// bays of any kind beside it. Those are too far along to see from the garage.
+fn storeys_with_exit_road(edit rng: random.Rng, sight: u16) -> (Plan, Int) {
+  floor_count = rng.between(2, 4)
+  var floors = List.filled_by(2 * floor_count, junction => junction / 2)
+  var lanes = List<Lane>(), bays = List<Bay>()
+  for floor in 0..floor_count {
+    (west, east) = (2 * floor, 2 * floor + 1)
+    for (from, to) in [(west, east), (west, east), (east, west)] {
+      if rng.chance(0.4) { bays.push(bay(lanes.size, rng.below(4))) }
+      lanes.push(lane(from, to, 4))
+    }
+
+    if floor > 0 {
+      lanes.push(lane(west - 1 - rng.below(2), west + rng.below(2), 2))
+      lanes.push(lane(west + rng.below(2), west - 1 - rng.below(2), 2))
+    }
+  }
+
+  safe_bays = bays.size
+  var end = rng.below(floors.size)
+  for _ in 0..rng.between(1, 3) {
+    if rng.chance(0.6) { bays.push(bay(lanes.size, sight, BayKind.all[rng.below(3)])) }
+    lanes.push(lane(end, floors.size, sight + 1))
+    floors.push(floors[end])
+    end = floors.size - 1
+  }
+
+  exit = lanes.size - 1
+  first = rng.below(2 * floor_count)
+  lanes.push(lane(floors.size, first, u16(rng.between(1, 2))))
+  floors.push(floors[first])
+  (Plan { junctions: on_floors(floors), lanes, bays, entrance: exit + 1, exit }, safe_bays)
+}
+
+test "bays beside the exit road never lose a patient visitor from a garage with room for all" (
+  seed: u64,
+) {
+  var rng = random.new(seed)
+  settings = Settings { sight: u16(rng.below(4)), seed }
+  (plan, safe_bays) = storeys_with_exit_road(edit rng, settings.sight)
+  arrivals = List.filled_by(safe_bays, _ => Arrival {
+    at: u32(rng.below(200)),
+    car: Car { is_large: rng.chance(0.5) },
+    due: 0,
+    stay: 100_000,
+    street_patience: 10_000,
+    search_patience: 10_000,
+  })
+
+  var garage = Garage(plan, arrivals, settings)
+  garage.run_to_end()
+  expect garage.summary().parked == arrivals.size
 }
