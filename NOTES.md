@@ -13,11 +13,6 @@ The spec is a short brief, so these were decided here. The owner may want them o
 - **Which bay types are there?** The spec names only accessible bays. There are also standard ones,
   and compact ones that a large car can't use.
 - **Is one entrance and one exit enough?** That's all that a plan can have.
-- **Should a driver risk a turn with no way back, such as an exit road with bays beside it?** Here
-  they take it once the rest of their floor or lap is tried, and then have to leave with patience to
-  spare, even if another floor has room. Where every turn is like that, they guess. In a garage like
-  the demo's, one bay by the exit made 10 of 400 give up, and not 2. They could take it only for a
-  bay in sight, but then the bays farther along would never be used.
 - **Should searchers make way for a car that wants to back out into a full loop?** Here they don't,
   so no bay on it is freed until one of them parks or gives up. Parked cars can be shut in for as
   long as the searchers' patience. Drivers could leave a gap, or the barrier could stay down.
@@ -29,7 +24,7 @@ The spec is a short brief, so these were decided here. The owner may want them o
 1. A bay holds at most one car.
 2. An accessible bay goes only to a driver with a permit.
 3. Drivers choose from what they have seen. A vacancy that's out of sight reaches them only as a
-   number on a sign.
+   number on a sign. They know what a sign showed when they read it, and not what it shows now.
 4. The cars inside always equal entries minus exits.
 5. Nobody drives through another car, so a car that parks or backs out holds up those behind it.
 6. A sign is blamed only if it showed room, and none of that room was left for the driver. Every
@@ -37,6 +32,8 @@ The spec is a short brief, so these were decided here. The owner may want them o
 7. Traffic never locks solid. Every visitor parks or gives up, and the garage empties in the end.
 8. A visit's report names the bay that its car really took.
 9. A car that drives off the end of the exit lane has left, and counts as an exit.
+10. A driver never gambles on a turn with no way back while they know of a safer floor, unless it's
+    the only way to the floor that they're making for.
 
 ## Other rules that a user would notice
 The plan
@@ -69,12 +66,25 @@ Drivers
   to it, but not while a usable bay is in sight. They believe that sign again once its count goes up.
   One visitor can therefore be misled several times.
 - With no sign to believe, they circle the whole garage, trying lanes that they haven't yet driven.
-- On a floor or on a lap, they leave a turn with no way back until they've tried the other lanes,
-  unless they see a bay down it.
 - They give up when their patience has ended and no bay is in sight, or when the only way on is the
   exit. They then take the shortest way out, and pass any bays on it.
 - One who is moving gives up at the next spot, and one who is held up gives up where they are, even
   behind a car that's backing out. Otherwise they keep to their chosen turn however long they wait.
+
+Turns with no way back
+- A driver takes one for a usable bay in sight, or as the only way to the floor that they're making
+  for. Any other is a gamble, including one toward the bays of the floor that they're already on.
+- A safer floor is one, other than the floor they're on, that showed them room when they last read
+  the signs, whose sign they believe, and where they can get to the start of an aisle with bays
+  without any such turn.
+- While they know of one, they give up on a floor where only such turns are left, and pick the next
+  as usual when they can next read the signs. With no floor in mind, they keep to the other turns.
+- The usual rule decides whether that floor's sign misled them. A bay that it counted, and that's
+  still free for them beside the exit road, excuses it.
+- They don't pick a floor that they'd give up on at once for that reason, so its sign is neither
+  blamed nor doubted.
+- With no safer floor, they take such a turn once they've tried the other lanes of the floor or lap,
+  even if they then have to leave.
 
 Traffic
 - Lanes are single file, and ramps are driven at the same speed as aisles.

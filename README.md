@@ -74,6 +74,11 @@ default timings are guesses, so set them from your own garage. A crowded week of
 5,000-bay garage takes 10 to 15 seconds and 30 MB. Give drivers a real `search_patience`, and not
 UINT32_MAX for "forever", since all of their circling is simulated.
 
+Bays beside a one-way road with no way back, such as the exit road, make the figures less sure. A
+driver who sees no bay down it leaves it alone while they know of a safer floor. With no safer floor,
+they take it last, even if they then have to leave with patience to spare. That's a guess about what
+drivers do, and they're counted as giving up.
+
 ## What's proved
 For every plan and list of arrivals that's accepted, whenever you look:
 - No two cars are in the same bay, or on the same car length of road. A car that's pulling in or

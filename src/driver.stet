@@ -24,8 +24,6 @@ pub type Choice = park(Vacancy) | carry_on | turn(Int) | give_up
 // A floor that the driver is trying because of its sign.
 type Goal {
   promise: Promise,
-  // What the sign showed when they last saw it.
-  room: Int,
   // Whether they have stopped following signposts to it, and are searching it.
   is_reached: Bool = false,
 }
@@ -41,6 +39,8 @@ pub type Driver {
   // The lanes that they've driven on this lap.
   searched: Set<Turn> = Set(),
   goal: Goal? = none,
+  // The room that each floor's sign showed them when they last read the board.
+  room_shown: List<Int> = [],
   // For each floor that they tried in vain, the lowest count that its sign has shown since. They
   // believe that sign again when it shows more.
   doubts: Map<Int, Int> = Map(),
@@ -88,7 +88,7 @@ pub fn Driver.choose(edit self, car: Car, view: View, now: Int) -> Choice {
 
   if view.board is some(board) { @read_board(car, board) }
   if wanted is none { @drop_hopeless_goal(view) }
-  if @goal is none and view.board is some(board) { @take_goal(car, board, view, now) }
+  if @goal is none and view.board is not none { @take_goal(view, wanted is not none, now) }
 
   signpost = view.signpost else return :carry_on
   lane = if wanted is some(vacancy) { vacancy.lane } else { @pick_lane(signpost) }
@@ -111,39 +111,70 @@ fn Driver.note_junction(edit self, signpost: Signpost) {
 }
 
 fn Driver.read_board(edit self, car: Car, board: [FloorSign]) {
-  if edit @goal is some(goal) { goal.room = board[goal.floor()].room_for(car) }
-  for floor, edit lowest in @doubts { lowest = min(lowest, board[floor].room_for(car)) }
+  @room_shown = board.map(sign => sign.room_for(car))
+  for floor, edit lowest in @doubts { lowest = min(lowest, @room_shown[floor]) }
+}
+
+// Whether a floor's sign showed room when they last read it, and they believe that.
+fn Driver.expects_room(self, floor: Int) -> Bool {
+  @room_shown.get(floor) is some(room) and room > (@doubts.get(floor) else 0)
+}
+
+// While they do, they won't take a turn with no way back on the chance of a bay.
+fn Driver.knows_safer_floor(self, signpost: Signpost) -> Bool {
+  signpost.safe_floors.any(floor => @expects_room(floor))
 }
 
 fn Driver.drop_hopeless_goal(edit self, view: View) {
   if @goal is some(goal) and @is_hopeless(goal, view) {
-    @doubts[goal.floor()] = goal.room
+    @doubts[goal.floor()] = @room_shown[goal.floor()]
     @goal = none
   }
 }
 
 fn Driver.is_hopeless(self, goal: Goal, view: View) -> Bool {
-  if goal.room == 0 { return true }
+  if @room_shown[goal.floor()] == 0 { return true }
   signpost = view.signpost else return false
-  if not goal.is_reached { return signpost.to_floor[goal.floor()] is :no_way }
-  @toward_unsearched(signpost.junction, goal.floor()).is_empty()
+  if goal.is_reached { return @toward_unsearched(signpost, goal.floor()).is_empty() }
+  signpost.to_floor[goal.floor()] is :no_way or @is_too_risky(goal.floor(), view)
 }
 
-// Sets out for the nearest floor whose sign they believe, or the lower of two.
-fn Driver.take_goal(edit self, car: Car, board: [FloorSign], view: View, now: Int) {
-  offers = List.filled_by(board.size, floor => Promise {
+// Whether they're on this floor, know of a safer one, and could set out for its bays only by a turn
+// with no way back.
+fn Driver.is_too_risky(self, floor: Int, view: View) -> Bool {
+  signpost = view.signpost else return false
+  if floor != view.floor { return false }
+  has_safe_start = signpost.turns.any(turn => {
+    is_start = if signpost.to_floor[floor] is :along(lane) {
+      turn.lane == lane
+    } else {
+      turn.floor == floor
+    }
+
+    is_start and turn.has_way_back
+  })
+
+  not has_safe_start and @knows_safer_floor(signpost)
+}
+
+// Sets out for the nearest floor whose sign they believe, or the lower of two. They pass over one
+// that they'd give up on at once.
+fn Driver.take_goal(edit self, view: View, sees_bay: Bool, now: Int) {
+  offers = List.filled_by(@room_shown.size, floor => Promise {
     floor,
-    spaces: board[floor].room_for(car),
+    spaces: @room_shown[floor],
     read_at: now,
   })
 
   believed = offers.filter(offer => {
     is_cut_off = view.signpost is some(signpost) and signpost.to_floor[offer.floor] is :no_way
-    not is_cut_off and offer.spaces > (@doubts.get(offer.floor) else 0)
+    @expects_room(offer.floor)
+      and not is_cut_off
+      and (sees_bay or not @is_too_risky(offer.floor, view))
   })
 
   promise = believed.min_by(offer => ((offer.floor - view.floor).abs(), offer.floor)) else return
-  @goal = Goal { promise, room: promise.spaces }
+  @goal = Goal { promise }
   @searched.retain(turn => turn.floor != promise.floor)
   if view.signpost is some(signpost) { @note_junction(signpost) }
 }
@@ -157,32 +188,34 @@ fn Driver.pick_lane(edit self, signpost: Signpost) -> Int {
     return lane
   }
 
-  var lanes = @toward_unsearched(signpost.junction, @promise()?.floor)
+  var lanes = @toward_unsearched(signpost, @promise()?.floor)
   if lanes.is_empty() {
     @searched.clear()
-    lanes = signpost.turns.map(turn => turn.lane)
+    lanes = signpost.turns.filter(turn => turn.has_way_back).map(turn => turn.lane)
   }
 
   @rng.choice(lanes) else panic("a driver with no turn to take has given up")
 }
 
 // Returns the turns to take toward an unsearched lane, if there's one. Given a floor, it keeps to
-// that floor. A turn with no way back comes last, since the other lanes are then lost.
-fn Driver.toward_unsearched(self, junction: Int, floor: Int?) -> List<Int> {
-  safe = @toward_nearest(junction, turn => keeps_to(floor, turn) and turn.has_way_back)
-  if safe.is_empty() { @toward_nearest(junction, turn => keeps_to(floor, turn)) } else { safe }
+// that floor. A turn with no way back comes last, since the other lanes are then lost, and only if
+// there's no safer floor.
+fn Driver.toward_unsearched(self, signpost: Signpost, floor: Int?) -> List<Int> {
+  safe = @toward_nearest(signpost, turn => keeps_to(floor, turn) and turn.has_way_back)
+  if not safe.is_empty() or @knows_safer_floor(signpost) { return safe }
+  @toward_nearest(signpost, turn => keeps_to(floor, turn))
 }
 
 fn keeps_to(floor: Int?, turn: Turn) -> Bool { floor is none or floor == turn.floor }
 
 // Returns the junction's unsearched turns. If it has none, returns the first lane on the way to the
 // nearest one that the driver remembers, if any. It ignores the turns that may not be taken.
-fn Driver.toward_nearest(self, junction: Int, may_take: fn(Turn) -> Bool) -> List<Int> {
-  turns = @turns_seen[junction].filter(may_take)
+fn Driver.toward_nearest(self, signpost: Signpost, may_take: fn(Turn) -> Bool) -> List<Int> {
+  turns = signpost.turns.filter(may_take)
   unsearched = turns.filter(turn => not @searched.has(turn))
   if not unsearched.is_empty() { return unsearched.map(turn => turn.lane) }
 
-  var reached = Set.of([junction]), ways = Deque.of(turns.map(turn => (turn.lane, turn)))
+  var reached = Set.of([signpost.junction]), ways = Deque.of(turns.map(turn => (turn.lane, turn)))
   while ways.pop_front() is some((first_lane, turn)) {
     if not @searched.has(turn) { return [first_lane] }
     if not reached.add(turn.to) { continue }

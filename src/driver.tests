@@ -1,5 +1,5 @@
 import ./plan { Plan }
-import ./samples { bay, can_drive, odd_plan, one_loop, random_plan, two_floors }
+import ./samples { bay, can_drive, exit_road, odd_plan, one_loop, random_plan, two_floors }
 import ./signposts
 
 const permit_holder = Car { has_permit: true }
@@ -203,6 +203,55 @@ test "a driver doesn't make for a floor once a signpost shows that there's no wa
   expect searcher.promise() is none
 }
 
+// Returns the turn that a driver takes at a junction of `exit_road`, where they see no vacancy and
+// may see these counts. There's a bay down the exit road, and one upstairs.
+fn Driver.turn_at(edit self, junction: Int, shown: [Int] = []) -> Choice {
+  plan = exit_road([bay(3, 6), bay(5, 1)])
+  posts = signposts.for_plan(plan)
+  signs = shown.map(general => FloorSign { general })
+  board = if shown.is_empty() { none } else { some(signs[..]) }
+  floor = plan.junctions[junction].floor
+  @choose(Car {}, View { floor, vacancies: [], signpost: posts[junction], board }, 0)
+}
+
+test "a driver judges a safer floor by the last reading, and picks it at the next" {
+  was_room = each(false, true)
+  is_room = each(false, true)
+  var searcher = driver(each(0..4))
+  expect searcher.turn_at(1, [1, if was_room { 0 } else { 1 }]) == :turn(1)
+  expect searcher.turn_at(2, [1, if was_room { 1 } else { 0 }]) == :turn(2)
+
+  // Only the exit road is left, and there's no board here.
+  expect searcher.turn_at(1) == :turn(1)
+  expect searcher.promise()?.floor == if was_room { none } else { 0 }
+
+  choice = searcher.turn_at(2, [1, if is_room { 1 } else { 0 }])
+  expect searcher.promise()?.floor == if is_room { 1 } else if was_room { none } else { 0 }
+  expect choice == :turn(if is_room or was_room { 4 } else { 3 })
+}
+
+// Returns the floor that a driver is making for after they read these counts, at a junction where
+// the only turn that stays on floor 0 is the exit road.
+fn Driver.goal_at_exit_road(edit self, shown: [Int], vacancies: List<Vacancy> = []) -> Int? {
+  var plan = exit_road([bay(3, 1), bay(5, 1)])
+  plan.lanes[2].to = 4
+  posts = signposts.for_plan(plan)
+  board = shown.map(general => FloorSign { general })
+  _ = @choose(Car {}, View { floor: 0, vacancies, signpost: posts[2], board: board[..] }, 0)
+  @promise()?.floor
+}
+
+test "a driver passes over a floor that they'd give up on at once, and still believes its sign" {
+  var searcher = driver()
+  expect searcher.goal_at_exit_road([1, 1]) == 1
+  expect searcher.goal_at_exit_road([1, 0]) == 0
+}
+
+test "a driver doesn't pass over that floor if they see a bay down the exit road" {
+  var searcher = driver()
+  expect searcher.goal_at_exit_road([1, 1], [vacancy(:standard, 2, 3)]) == 0
+}
+
 // What a passenger remembers of the signs. For each floor, that's the last count that they read,
 // and the count that it has to pass for the driver to believe it.
 type Memory { shown: List<Int>, to_beat: List<Int> }
@@ -283,11 +332,12 @@ test "a driver who knows of a safer floor gambles on a turn only to get to anoth
 type Notebook { posts: List<Signpost>, tried: Set<Turn> = Set() }
 
 // Returns the turns at a junction that begin a way with the fewest lanes to one that hasn't been
-// tried. Given a floor, it keeps to that. It takes a turn with no way back only if it has to.
-fn Notebook.best_turns(self, junction: Int, floor: Int?) -> List<Int> {
+// tried. Given a floor, it keeps to that. It takes a turn with no way back only if it has to, and
+// may.
+fn Notebook.best_turns(self, junction: Int, floor: Int?, may_gamble: Bool) -> List<Int> {
   turns = @posts.map(post => post.turns.filter(turn => floor is none or turn.floor == floor))
   safe = @best_of(turns.map(some_turns => some_turns.filter(turn => turn.has_way_back)), junction)
-  if safe.is_empty() { @best_of(turns, junction) } else { safe }
+  if safe.is_empty() and may_gamble { @best_of(turns, junction) } else { safe }
 }
 
 fn Notebook.best_of(self, turns: [List<Turn>], junction: Int) -> List<Int> {
@@ -312,11 +362,11 @@ test "in any garage, a driver heads for the nearest untried lane, and tries all 
   plan = if rng.chance(0.5) {
     odd_plan(edit rng)
   } else {
-    random_plan(edit rng, has_way_back: true)
+    random_plan(edit rng, has_way_back: rng.chance(0.5))
   }
 
   var notes = Notebook { posts: signposts.for_plan(plan) }, searcher = Driver(random.new(seed), 100)
-  var board = List.filled(plan.floor_count(), FloorSign {})
+  var board = List.filled(plan.floor_count(), FloorSign {}), memory = Memory(plan)
   var junction = plan.lanes[plan.entrance].to, has_arrived = false
 
   for now in 0..60 {
@@ -330,23 +380,35 @@ test "in any garage, a driver heads for the nearest untried lane, and tries all 
     :turn(lane) = choice else panic("the driver should turn")
     after = searcher.promise()
 
-    // No sign ever goes down, so they give up on a floor just when they've tried all of it.
+    // No sign ever goes down, so they give up on a floor just when they're on it, and have tried
+    // all of it that's worth the risk.
     if before is some(promise) {
-      has_arrived = has_arrived or signpost.to_floor[promise.floor] is :here
-      expect (after != before)
-        == (has_arrived and notes.best_turns(junction, promise.floor).is_empty())
+      memory.note(board[..], before, before)
+      may_gamble = not memory.has_safer_floor(plan, junction)
+      way = signpost.to_floor[promise.floor]
+      has_arrived = has_arrived or way is :here
+      is_done = if has_arrived {
+        notes.best_turns(junction, promise.floor, may_gamble).is_empty()
+      } else {
+        is_final = way is :along(next) and not can_drive(plan, plan.lanes[next].to, junction)
+        floor == promise.floor and is_final and not may_gamble
+      }
+
+      expect (after != before) == is_done
     }
+
+    memory.note(board[..], before, after)
 
     if after is some(promise) and after != before {
       notes.tried.retain(turn => turn.floor != promise.floor)
       has_arrived = signpost.to_floor[promise.floor] is :here
     }
 
-    best = notes.best_turns(junction, after?.floor)
+    best = notes.best_turns(junction, after?.floor, not memory.has_safer_floor(plan, junction))
     if after is some(promise) and not has_arrived {
       expect signpost.to_floor[promise.floor] == :along(lane)
     } else if best.is_empty() {
-      expect after is none
+      expect after is none and can_drive(plan, plan.lanes[lane].to, junction)
       notes.tried.clear()
     } else {
       expect best.has(lane)

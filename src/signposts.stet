@@ -17,6 +17,8 @@ pub data Signpost {
   // For each floor, the lane that's the shortest way to an aisle with bays there. It takes a turn
   // with no way back only if every way does.
   to_floor: List<Direction>,
+  // The floors, other than this one, whose way takes no such turn.
+  safe_floors: List<Int>,
   // The lane that's the shortest way out.
   to_exit: Int,
   // Whether the floor signs can be read here, as they can wherever a ramp begins.
@@ -32,9 +34,10 @@ pub fn for_plan(plan: Plan) -> List<Signpost> {
   }
 
   has_way_back = ways_back(plan)
-  to_floors = starts_by_floor.map(starts => {
-    safest = directions_to(starts, plan, lane => has_way_back[lane])
-    shortest = directions_to(starts, plan, _ => true)
+  safe_ways = starts_by_floor.map(starts => directions_to(starts, plan, lane => has_way_back[lane]))
+  to_floors = List.filled_by(safe_ways.size, floor => {
+    safest = safe_ways[floor]
+    shortest = directions_to(starts_by_floor[floor], plan, _ => true)
     List.filled_by(safest.size, at => if safest[at] is :no_way { shortest[at] } else { safest[at] })
   })
 
@@ -44,6 +47,9 @@ pub fn for_plan(plan: Plan) -> List<Signpost> {
     junction,
     turns: [],
     to_floor: to_floors.map(directions => directions[junction]),
+    safe_floors: List.filled_by(safe_ways.size, floor => floor).filter(floor => {
+      floor != plan.junctions[junction].floor and safe_ways[floor][junction] is not :no_way
+    }),
     to_exit: if to_exit[junction] is :along(lane) { lane } else { plan.exit },
   })
 

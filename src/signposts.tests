@@ -89,6 +89,8 @@ test "in any garage, signposts show the shortest ways, and each turn that leads 
     for floor, direction in signpost.to_floor {
       on_floor = starts.filter(start => plan.junctions[start].floor == floor)
       has_safe_way = on_floor.any(start => can_drive(safe_plan, junction, start))
+      is_other = floor != plan.junctions[junction].floor
+      expect signpost.safe_floors.has(floor) == (is_other and has_safe_way)
       expect is_shortest(direction, junction, on_floor, if has_safe_way { safe_plan } else { plan })
     }
 
