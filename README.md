@@ -88,6 +88,7 @@ For every plan and list of arrivals that's accepted, whenever you look:
   changes to another. That bay is one that the visitor may use, even after they've gone.
 - The number of cars inside equals entries minus exits, and those are the numbers of visits that
   have an `entered_at` and a `left_at`.
+- A car that reaches the end of the exit lane is never given a spot to drive on to.
 - Running the garage never changes the plan or the arrivals that these rules are about.
 
 And for each choice that a driver makes:
@@ -97,6 +98,11 @@ And for each choice that a driver makes:
   pass it only for an accessible one ahead.
 - They give up only if their patience has ended and they're shown no bay that they may use, or if the
   signpost offers no way on but the exit.
+- What they remember of the floor signs is what those showed when they were last shown them.
+- While they know of a safer floor, they take a turn with no way back only for a usable bay in sight,
+  or because it's signposted to another floor that they're making for. That signposts mark the right
+  turns and floors, and point down such a turn only when there's no other way, is only tested. So is
+  which signs they doubt.
 
 That each driver is given the view from their own spot, with your `sight` and their own patience, is
 only tested. So is that they're asked when they should be, as when their patience ends in a jam, and
@@ -112,6 +118,7 @@ version in tests/plain_model.tests. That checks:
 - That a sign is blamed on every occasion when it misled someone, with the right cause, and on no
   other, and that the signs' counts are right.
 - That cars move one spot at a time, who has the right of way, and that every visit ends.
+- That a car that drives off the end of the exit lane has left, and is counted as an exit.
 - That a driver is shown every vacancy in sight, and the floor signs only where they can be read.
 - The barrier, delays, queues, each visit's stage and times, and the rest of the summary.
 
@@ -122,6 +129,8 @@ The plain version uses the real drivers and signposts. Other tests check:
   and that the seed decides between equal turns.
 - That on one floor, a lone driver never leaves behind a bay that they could have tried and come back
   from, and that nobody searches on with their patience gone and no bay in sight.
+- That where each floor is a loop and there's a bay for everyone, bays out of sight beside the exit
+  road never make a patient visitor give up.
 - That signposts show the right ways, that bad plans are refused and sound ones accepted, and the
   C interface, with the demo under valgrind.
 

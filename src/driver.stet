@@ -58,6 +58,20 @@ pub fn Driver.has_had_enough(self, car: Car, vacancies: [Vacancy], now: Int) -> 
   now >= @deadline and best_vacancy(car, vacancies) is none
 }
 
+// A floor that's safe to get to showed them room, and more than any count of its that they doubt.
+// This is written apart from `knows_safer_floor`.
+spec fn Driver.has_safer_floor(self, signpost: Signpost) -> Bool {
+  any floor in signpost.safe_floors {
+    0 <= floor < @room_shown.size
+      and @room_shown[floor] > 0
+      and (not @doubts.has(floor) or @room_shown[floor] > @doubts[floor])
+  }
+}
+
+spec fn is_safe_turn(lane: Int, signpost: Signpost) -> Bool {
+  any turn in signpost.turns { turn.lane == lane and turn.has_way_back }
+}
+
 // Chooses what to do at a spot that the driver has just reached.
 pub fn Driver.choose(edit self, car: Car, view: View, now: Int) -> Choice {
   claim if result is :park(vacancy) {
@@ -76,6 +90,24 @@ pub fn Driver.choose(edit self, car: Car, view: View, now: Int) -> Choice {
   spec is_at_exit = view.signpost is some(signpost) and signpost.turns.is_empty()
   claim (result is :give_up) == (is_tired or (is_at_exit and result is not :park(_)))
   claim @deadline == old @deadline
+
+  // What they know of the signs changes only where they can read them, and is then what they show.
+  claim if view.board is none { @room_shown == old @room_shown }
+  claim if view.board is some(board) and result is :turn(_) | :carry_on {
+    @room_shown == board.map(sign => sign.room_for(car))
+  }
+
+  // While they know of a safer floor, they take a turn with no way back only for a bay in sight, or
+  // because it's signposted to another floor that they're making for.
+  claim if result is :turn(lane)
+      and view.signpost is some(signpost)
+      and @has_safer_floor(signpost) {
+    is_safe_turn(lane, signpost)
+      or usable.any(seen => seen.lane == lane)
+      or (@goal is some(goal)
+        and goal.floor() != view.floor
+        and signpost.to_floor.get(goal.floor()) == :along(lane))
+  }
 
   wanted = best_vacancy(car, view.vacancies)
   if wanted is some(vacancy) and vacancy.distance == 0 { return :park(vacancy) }
@@ -142,6 +174,12 @@ fn Driver.is_hopeless(self, goal: Goal, view: View) -> Bool {
 // Whether they're on this floor, know of a safer one, and could set out for its bays only by a turn
 // with no way back.
 fn Driver.is_too_risky(self, floor: Int, view: View) -> Bool {
+  claim if view.signpost is some(signpost) and signpost.to_floor.get(floor) is some(:along(lane)) {
+    if floor == view.floor and @has_safer_floor(signpost) and not is_safe_turn(lane, signpost) {
+      result
+    }
+  }
+
   signpost = view.signpost else return false
   if floor != view.floor { return false }
   has_safe_start = signpost.turns.any(turn => {
@@ -182,6 +220,13 @@ fn Driver.take_goal(edit self, view: View, sees_bay: Bool, now: Int) {
 // Follows the signposts to the goal, and then searches that floor. With no goal, it searches the
 // whole garage, and starts a new lap when there's no lane left to try.
 fn Driver.pick_lane(edit self, signpost: Signpost) -> Int {
+  claim @goal == old @goal and @room_shown == old @room_shown and @doubts == old @doubts
+  claim if @has_safer_floor(signpost) and not is_safe_turn(result, signpost) {
+    @goal is some(goal)
+      and not goal.is_reached
+      and signpost.to_floor.get(goal.floor()) == :along(result)
+  }
+
   if @goal is some(goal)
       and not goal.is_reached
       and signpost.to_floor[goal.floor()] is :along(lane) {
@@ -201,6 +246,10 @@ fn Driver.pick_lane(edit self, signpost: Signpost) -> Int {
 // that floor. A turn with no way back comes last, since the other lanes are then lost, and only if
 // there's no safer floor.
 fn Driver.toward_unsearched(self, signpost: Signpost, floor: Int?) -> List<Int> {
+  claim if @has_safer_floor(signpost) {
+    every lane in result { is_safe_turn(lane, signpost) }
+  }
+
   safe = @toward_nearest(signpost, turn => keeps_to(floor, turn) and turn.has_way_back)
   if not safe.is_empty() or @knows_safer_floor(signpost) { return safe }
   @toward_nearest(signpost, turn => keeps_to(floor, turn))
@@ -211,12 +260,20 @@ fn keeps_to(floor: Int?, turn: Turn) -> Bool { floor is none or floor == turn.fl
 // Returns the junction's unsearched turns. If it has none, returns the first lane on the way to the
 // nearest one that the driver remembers, if any. It ignores the turns that may not be taken.
 fn Driver.toward_nearest(self, signpost: Signpost, may_take: fn(Turn) -> Bool) -> List<Int> {
+  claim every lane in result {
+    any turn in signpost.turns { turn.lane == lane and may_take(turn) }
+  }
+
   turns = signpost.turns.filter(may_take)
   unsearched = turns.filter(turn => not @searched.has(turn))
   if not unsearched.is_empty() { return unsearched.map(turn => turn.lane) }
 
   var reached = Set.of([signpost.junction]), ways = Deque.of(turns.map(turn => (turn.lane, turn)))
   while ways.pop_front() is some((first_lane, turn)) {
+    invariant every way in ways {
+      any first in turns { first.lane == way.0 }
+    }
+
     if not @searched.has(turn) { return [first_lane] }
     if not reached.add(turn.to) { continue }
     for next in @turns_seen[turn.to].filter(may_take) { ways.push_back((first_lane, next)) }
