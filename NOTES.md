@@ -1,25 +1,5 @@
 # Notes
 
-## Open questions
-The spec is a short brief, so these were decided here. The owner may want them otherwise.
-
-- **When has a sign misled someone?** Here, when it showed room on a floor, the driver set out for
-  that floor and then gave up on it, and none of the spaces that it counted was left for their car.
-  A driver who overlooks a space that's still there wasn't misled.
-- **What does a sign count?** Here, each bay that has no car fully in it, as bay sensors would. It
-  has no delay, and knows nothing of the cars that are on their way.
-- **Does the barrier let cars into a full garage?** Here it opens whenever the signs show room for
-  the first car in the street, even if cars inside will get there first, and not otherwise.
-- **Which bay types are there?** The spec names only accessible bays. There are also standard ones,
-  and compact ones that a large car can't use.
-- **Is one entrance and one exit enough?** That's all that a plan can have.
-- **Should searchers make way for a car that wants to back out into a full loop?** Here they don't,
-  so no bay on it is freed until one of them parks or gives up. Parked cars can be shut in for as
-  long as the searchers' patience. Drivers could leave a gap, or the barrier could stay down.
-- **Should patience have a limit, or a value for "forever"?** Here it has neither, and every second
-  of circling is simulated. With UINT32_MAX, `run_to_end` would take minutes for one driver whom no
-  bay fits, and hours for a full loop, even in a garage that has bays for them.
-
 ## Rules that must always hold
 1. A bay holds at most one car.
 2. An accessible bay goes only to a driver with a permit.
@@ -37,6 +17,8 @@ The spec is a short brief, so these were decided here. The owner may want them o
 
 ## Other rules that a user would notice
 The plan
+- It has one entrance and one exit.
+- A bay is standard, compact or accessible. A large car can't use a compact one.
 - A plan is refused if a lane can't be reached from the entrance, or doesn't lead to the exit.
 - A plan with no other fault is refused if a lane begins at the junction where the exit ends, and
   the lowest-numbered such lane is named. A lane may end where the entrance begins.
@@ -45,11 +27,15 @@ The plan
 - The garage starts empty. Cars that are there all day are early arrivals with long stays.
 
 The street
+- The barrier opens whenever the signs show room for the first car in the street, even if cars
+  inside will get there first, and not otherwise.
 - It's a single line, so a permit holder waits behind a car for which the signs show no room.
 - Cars that arrive in the same second line up in the order of the list.
 - A car that drives straight in doesn't count as a queue. There's no barrier at the exit.
 
 Signs and sight
+- A sign counts each bay that has no car fully in it, as bay sensors would. It has no delay, and
+  knows nothing of the cars that are on their way.
 - The counts for all floors can be read at the entrance, and wherever a ramp begins.
 - A sign shows accessible bays apart, and counts standard and compact bays together.
 - A bay is counted again once its car has finished backing out.
@@ -63,13 +49,14 @@ Drivers
 - They make for the nearest floor that shows room, or the lower of two, and try each of its lanes.
   A part of it that can be reached only by way of another floor doesn't count.
 - They give up on a floor when they've tried it all, see its sign at 0, or find that there's no way
-  to it, but not while a usable bay is in sight. They believe that sign again once its count goes up.
-  One visitor can therefore be misled several times.
+  to it, or as under "Turns with no way back", but not while a usable bay is in sight. They believe
+  that sign again once its count goes up. One visitor can therefore be misled several times.
 - With no sign to believe, they circle the whole garage, trying lanes that they haven't yet driven.
 - They give up when their patience has ended and no bay is in sight, or when the only way on is the
   exit. They then take the shortest way out, and pass any bays on it.
 - One who is moving gives up at the next spot, and one who is held up gives up where they are, even
   behind a car that's backing out. Otherwise they keep to their chosen turn however long they wait.
+- Patience has no limit, and no value for "forever". Every second of circling is simulated.
 
 Turns with no way back
 - A driver takes one for a usable bay in sight, or as the only way to the floor that they're making
@@ -85,6 +72,8 @@ Turns with no way back
   blamed nor doubted.
 - With no safer floor, they take such a turn once they've tried the other lanes of the floor or lap,
   even if they then have to leave.
+- A bay that's out of sight down such a turn therefore stays empty while there's a safer floor. Its
+  sign goes on counting it, and drivers go on searching its floor when the rest of that is full.
 
 Traffic
 - Lanes are single file, and ramps are driven at the same speed as aisles.
@@ -92,9 +81,13 @@ Traffic
   that are inside go before one at the barrier.
 - Moves that end in the same second are taken in the order that they began.
 - A loop that's completely full moves up all at once. Cars waiting to join it, or to back out into
-  it, wait until one leaves it.
+  it, wait until one leaves it. Searchers don't make way, so parked cars can be shut in for as long
+  as the searchers' patience.
 
 Results
+- A sign has misled someone when it showed room on a floor, the driver set out for that floor and
+  then gave up on it, and none of the spaces that it counted was left for their car. A driver who
+  overlooks a space that's still there wasn't misled.
 - A search runs from the barrier until the driver starts to pull in or gives up. The summary's times
   include the searches that failed.
 - A visitor is late if their car is fully in its bay after `due`. The walk to the ward isn't modeled,

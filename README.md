@@ -79,6 +79,11 @@ driver who sees no bay down it leaves it alone while they know of a safer floor.
 they take it last, even if they then have to leave with patience to spare. That's a guess about what
 drivers do, and they're counted as giving up.
 
+Such a bay can also slow the whole garage. While it stays empty, its floor's sign never shows 0, so
+drivers search that floor when the rest of it is full. In the crowded week above, one bay out of
+sight beside the exit road jams the ground floor, and about 6,400 park in place of 48,600. A bay that
+can be seen from the junction doesn't do that, so compare your plan with and without any that can't.
+
 ## What's proved
 For every plan and list of arrivals that's accepted, whenever you look:
 - No two cars are in the same bay, or on the same car length of road. A car that's pulling in or
@@ -88,7 +93,7 @@ For every plan and list of arrivals that's accepted, whenever you look:
   changes to another. That bay is one that the visitor may use, even after they've gone.
 - The number of cars inside equals entries minus exits, and those are the numbers of visits that
   have an `entered_at` and a `left_at`.
-- A car that reaches the end of the exit lane is never given a spot to drive on to.
+- No lane begins where the exit ends.
 - Running the garage never changes the plan or the arrivals that these rules are about.
 
 And for each choice that a driver makes:
@@ -98,7 +103,8 @@ And for each choice that a driver makes:
   pass it only for an accessible one ahead.
 - They give up only if their patience has ended and they're shown no bay that they may use, or if the
   signpost offers no way on but the exit.
-- What they remember of the floor signs is what those showed when they were last shown them.
+- At the end of the exit lane, they're given no spot to drive on to.
+- The counts that they remember are the ones on the last board that they were shown.
 - While they know of a safer floor, they take a turn with no way back only for a usable bay in sight,
   or because it's signposted to another floor that they're making for. That signposts mark the right
   turns and floors, and point down such a turn only when there's no other way, is only tested. So is
