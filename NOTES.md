@@ -7,13 +7,19 @@
    number on a sign. They know what a sign showed when they read it, and not what it shows now.
 4. The cars inside always equal entries minus exits.
 5. Nobody drives through another car, so a car that parks or backs out holds up those behind it.
-6. A sign is blamed only if it showed room, and none of that room was left for the driver. Every
-   such occasion is reported.
+6. A sign is blamed only if it showed room, and none of its floor's bays that were vacant at the
+   reading was left for the driver. Every such occasion is reported.
 7. Traffic never locks solid. Every visitor parks or gives up, and the garage empties in the end.
 8. A visit's report names the bay that its car really took.
 9. A car that drives off the end of the exit lane has left, and counts as an exit.
 10. A driver never gambles on a turn with no way back while they know of a safer floor, unless it's
     the only way to the floor that they're making for.
+11. No car comes in while the limit is reached, except a permit holder to whom a sign shows an
+    accessible space.
+12. No count on a sign is ever below 0, or above its floor's bays of that sort with no car fully in
+    them.
+13. A planning tool that was written before the cures still builds, and gets the same results. So
+    the structs that it fills in get no new fields, and new results and refusals go last.
 
 ## Other rules that a user would notice
 The plan
@@ -28,14 +34,14 @@ The plan
 
 The street
 - The barrier opens whenever the signs show room for the first car in the street, even if cars
-  inside will get there first, and not otherwise.
+  inside will get there first, and not otherwise. Only a limit on cars inside overrules that.
 - It's a single line, so a permit holder waits behind a car for which the signs show no room.
 - Cars that arrive in the same second line up in the order of the list.
 - A car that drives straight in doesn't count as a queue. There's no barrier at the exit.
 
 Signs and sight
-- A sign counts each bay that has no car fully in it, as bay sensors would. It has no delay, and
-  knows nothing of the cars that are on their way.
+- With no cure, a sign counts each bay that has no car fully in it, as bay sensors would, and knows
+  nothing of the cars that are on their way. No sign has a delay.
 - The counts for all floors can be read at the entrance, and wherever a ramp begins.
 - A sign shows accessible bays apart, and counts standard and compact bays together.
 - A bay is counted again once its car has finished backing out.
@@ -43,6 +49,24 @@ Signs and sight
   and turns with no way back. The way to a floor takes such a turn only if there's no other.
 - A driver sees bays alongside and up to `sight` car lengths ahead in their lane, and into the next
   lanes only from its end. Other cars don't block the view.
+
+Cures
+- Each is off by default, is fixed for the run, and works with the others. Drivers and the barrier
+  act on the cured counts by the usual rules.
+- Signs that allow for searchers leave out a bay once a car begins to pull into it. Each searching
+  car then takes a space off its floor. A permit holder takes it off the accessible count while
+  that's above 0, and every other searcher off the general count.
+- A car on a ramp is on the floor that the ramp leads to. One that has given up, or is leaving,
+  takes nothing off.
+- A driver reads those signs as they'd be without their own car. The display and the barrier get
+  them with every searcher taken off.
+- A floor's reserve comes off its general count last, and never off the accessible count. It may
+  exceed the floor's bays. The bays stay open to any driver who sees them and may use them.
+- A run with no other fault is refused unless it has no reserves, or one for each floor.
+- The barrier stays shut while the cars inside are at the limit or above it. A limit may be 0. Every
+  car counts until it drives off the end of the exit, and the barrier can open in that same second.
+- A permit holder who is first in the street is let in past the limit if a sign shows an accessible
+  space. They count toward the limit, and may take any bay that they could otherwise.
 
 Drivers
 - They take the nearest usable bay in sight, on any floor. A permit holder prefers an accessible one.
@@ -73,7 +97,8 @@ Turns with no way back
 - With no safer floor, they take such a turn once they've tried the other lanes of the floor or lap,
   even if they then have to leave.
 - A bay that's out of sight down such a turn therefore stays empty while there's a safer floor. Its
-  sign goes on counting it, and drivers go on searching its floor when the rest of that is full.
+  sign goes on counting it, unless a reserve takes it off, and drivers go on searching its floor
+  when the rest of that is full.
 
 Traffic
 - Lanes are single file, and ramps are driven at the same speed as aisles.
@@ -88,8 +113,17 @@ Results
 - A sign has misled someone when it showed room on a floor, the driver set out for that floor and
   then gave up on it, and none of the spaces that it counted was left for their car. A driver who
   overlooks a space that's still there wasn't misled.
+- The report gives the count that the driver read. A usable bay that was vacant at the reading, and
+  stayed so, excuses the sign even if a cure took it off the count.
 - A search runs from the barrier until the driver starts to pull in or gives up. The summary's times
   include the searches that failed.
+- The time to park runs from reaching the street until the car is fully in a bay. The summary's
+  figures are over the cars that have got that far.
+- A visitor was needlessly turned away if, as they drove away from the street, the vacant bays that
+  they could use outnumbered the cars searching inside. A bay isn't vacant while a car pulls in or
+  backs out. Every searcher counts, whatever bays they could use.
+- That's judged after the moves inside that end in the same second, and after any car ahead of them
+  in the street has been let in.
 - A visitor is late if their car is fully in its bay after `due`. The walk to the ward isn't modeled,
   and those who never park are counted apart.
 - A bay that's freed after a sign was read doesn't excuse the sign, even within the same second.
