@@ -16,6 +16,12 @@ compile -o dist/planner hosts/c/planner.c
 dist/planner > dist/busy.txt
 grep -q '^Street queue from' dist/busy.txt
 grep -q '^Signs misled a driver [1-9]' dist/busy.txt
+
+# These figures are from the version before the cures.
+grep -qx '345 parked, and 10 of them were late. 55 gave up inside, and 0 in the street.' dist/busy.txt
+grep -qx 'Searches: median 102 s, 90th percentile 720 s, longest 727 s.' dist/busy.txt
+grep -qx 'Signs misled a driver 446 times.' dist/busy.txt
+
 dist/planner 1 > dist/quiet.txt
 grep -q '^1 parked, and 0 of them were late' dist/quiet.txt
 grep -q '^Signs misled a driver 0 times' dist/quiet.txt

@@ -101,6 +101,22 @@ static void test_the_default_settings(void) {
   EXPECT(settings.sight == 4 && settings.seed == 0);
 }
 
+// A tool may fill in every field by position, and then a new field would fail its build under
+// -Wextra -Werror, as it would here.
+static void test_a_tool_that_lists_every_field_still_builds(void) {
+  garage_Settings settings = {2, 15, 20, 6, 4, 0};
+  garage_Plan plan = {LIST(junctions), LIST(lanes), LIST(bays), 0, 3};
+  garage_Arrival arrival = {0, {false, false}, 30, 1000, 2000, 100};
+  garage_GarageOrRefusal made =
+      garage_Garage_new(&plan, (garage_ArrivalSlice){&arrival, 1}, &settings);
+  EXPECT(made.kind == garage_GarageOrRefusal_ok);
+  EXPECT(garage_Refusal_bad_plan == 0 && garage_Refusal_no_driving_time == 1);
+
+  garage_Garage_run_to_end(&made.ok);
+  EXPECT(is(garage_Garage_visits(&made.ok).data[0].parked_at, 25));
+  garage_drop_Garage(&made.ok);
+}
+
 static void test_a_day_with_no_visitors(void) {
   garage_Garage garage = start(&loop, NULL, 0);
   garage_Garage_run_until(&garage, INT64_MAX);
@@ -196,6 +212,10 @@ static void test_a_crowded_week_in_a_large_garage(void) {
   garage_Summary summary = garage_Garage_summary(&garage);
   EXPECT(most_inside > BAYS * 9 / 10 && summary.times_misled > 0 && summary.cars_inside == 0);
   EXPECT(summary.parked + summary.gave_up + summary.drove_away == VISITORS);
+
+  // These are from the version before the cures.
+  EXPECT(summary.parked == 48333 && summary.gave_up == 19409 && summary.times_misled == 217451);
+  EXPECT(summary.search_times.value.median == 836 && summary.now == 637738);
   garage_drop_Garage(&garage);
 }
 
@@ -203,6 +223,7 @@ int main(void) {
   test_only_a_permit_holder_gets_the_accessible_bay();
   test_a_sign_counts_a_bay_that_is_being_taken();
   test_the_default_settings();
+  test_a_tool_that_lists_every_field_still_builds();
   test_a_day_with_no_visitors();
   test_a_bad_plan_is_refused_with_a_message();
   test_an_exit_that_ends_where_the_entrance_begins_is_refused();
