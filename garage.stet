@@ -13,7 +13,7 @@ import ./src/plan { BadPlan, Plan, Spot }
 import ./src/right_of_way { RightOfWay }
 import ./src/sight
 import ./src/street { Street, StreetQueue }
-import ./src/visit { Arrival, SearchTimes, Visit, search_times }
+import ./src/visit { Arrival, SearchTimes, Visit, search_times, times_to_park }
 
 pub data Settings {
   // The time to drive one car length. It can't be 0.
@@ -62,6 +62,8 @@ pub data Summary {
   drove_away: Int,
   times_misled: Int,
   search_times: SearchTimes?,
+  // From reaching the street until fully in a bay, for the cars that have got that far.
+  times_to_park: SearchTimes?,
 }
 
 // A driver who is looking for a bay. `reading` is when they read the sign that they're acting on.
@@ -244,5 +246,6 @@ export fn Garage.summary(self) -> Summary {
     drove_away: @drove_away,
     times_misled: @misled.size,
     search_times: search_times(@visits),
+    times_to_park: times_to_park(@visits),
   }
 }

@@ -48,6 +48,7 @@ test "a visitor drives in, parks, stays, backs out and leaves" {
     parked_at: 35,
     seconds_late: 5,
     left_at: 1069,
+    seconds_to_park: 25,
   }
 }
 
@@ -342,7 +343,21 @@ test "the summary counts each visitor, and its clock never goes back" {
     drove_away: 1,
     times_misled: 1,
     search_times: SearchTimes { median: 10, percentile_90: 100, longest: 100 },
+    times_to_park: SearchTimes { median: 25, percentile_90: 25, longest: 25 },
   }
+}
+
+test "the time to park includes the street, and counts once the car is fully in its bay" {
+  var garage = Garage(one_loop([bay(1, 3)]), [visitor(0, stay: 75), visitor(30)], Settings {})
+  garage.run_until(24)
+  expect garage.summary().parked == 1 and garage.summary().times_to_park is none
+
+  // The second waits in the street until 120, and is pulling in from 130.
+  garage.run_until(144)
+  expect garage.visits.map(visit => visit.seconds_to_park) == [25, none]
+  garage.run_until(145)
+  expect garage.summary().times_to_park
+    == SearchTimes { median: 25, percentile_90: 115, longest: 115 }
 }
 
 test "bad input is refused with a reason" {

@@ -164,6 +164,7 @@ fn Garage.take_next_step(edit self, car: Int) {
       @occupancy.finish_pulling_in(car)
       @signs.bay_filled(bay)
       @visits[car].parked_at = @now
+      @visits[car].seconds_to_park = @now - @arrivals[car].at
       @visits[car].seconds_late = max(@now - @arrivals[car].due, 0)
       @busy_for(car, @arrivals[car].stay)
       @hand_on(@occupancy.bays[bay].spot)

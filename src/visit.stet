@@ -46,6 +46,8 @@ pub data Visit {
   left_at: Int? = none,
   // The time spent waiting for other cars inside the garage, on the way in and on the way out.
   held_up_seconds: Int = 0,
+  // From reaching the street until the car was fully in its bay.
+  seconds_to_park: Int? = none,
 }
 
 // The visit is a true report of a car that's in this place.
@@ -80,7 +82,7 @@ pub fn Visit.end_search(edit self, bay: Int?, now: Int) {
   @stage = if bay is none { :gave_up } else { :parked }
 }
 
-// The searches that have ended, with a bay or without one. Each figure is a real search's seconds.
+// How long the searches took, or the times to park. Each figure is a real visitor's seconds.
 pub data SearchTimes {
   // At least half took no longer than this.
   median: Int,
@@ -89,9 +91,18 @@ pub data SearchTimes {
   longest: Int,
 }
 
-// Returns none if no search has ended.
+// Covers the searches that have ended, with a bay or without one. Returns none if none has.
 pub fn search_times(visits: [Visit]) -> SearchTimes? {
-  times = visits.filter_map(visit => visit.search_seconds).sorted()
+  summarize(visits.filter_map(visit => visit.search_seconds))
+}
+
+// Covers the cars that have been fully in a bay. Returns none if none has.
+pub fn times_to_park(visits: [Visit]) -> SearchTimes? {
+  summarize(visits.filter_map(visit => visit.seconds_to_park))
+}
+
+fn summarize(take times: List<Int>) -> SearchTimes? {
+  times.sort_by_int(seconds => seconds)
   longest = try times.last()
   SearchTimes { median: percentile(times, 50), percentile_90: percentile(times, 90), longest }
 }

@@ -254,6 +254,7 @@ fn Model.take_step(edit self, car: Int) {
     :pulling_in(bay) => {
       @places[car] = :parked(bay)
       @visits[car].parked_at = @now
+      @visits[car].seconds_to_park = @now - @day.arrivals[car].at
       @visits[car].seconds_late = max(@now - @day.arrivals[car].due, 0)
       @keep_busy(car, @day.arrivals[car].stay)
     }
@@ -320,8 +321,12 @@ fn covering(times: [Int], percent: Int) -> Int {
   enough.min() else panic("the longest covers them all")
 }
 
+fn figures(times: [Int]) -> SearchTimes? {
+  longest = try times.max()
+  SearchTimes { median: covering(times, 50), percentile_90: covering(times, 90), longest }
+}
+
 fn Model.summary(self) -> Summary {
-  times = @visits.filter_map(each_visit => each_visit.search_seconds)
   Summary {
     now: @now,
     entries: @visits.count(each_visit => each_visit.entered_at is not none),
@@ -334,11 +339,8 @@ fn Model.summary(self) -> Summary {
     gave_up: @visits.count(each_visit => each_visit.stage is :gave_up),
     drove_away: @visits.count(each_visit => each_visit.stage is :drove_away),
     times_misled: @misled.size,
-    search_times: times.max().map(longest => SearchTimes {
-      median: covering(times, 50),
-      percentile_90: covering(times, 90),
-      longest,
-    }),
+    search_times: figures(@visits.filter_map(each_visit => each_visit.search_seconds)),
+    times_to_park: figures(@visits.filter_map(each_visit => each_visit.seconds_to_park)),
   }
 }
 
