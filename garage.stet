@@ -64,6 +64,8 @@ pub data Summary {
   search_times: SearchTimes?,
   // From reaching the street until fully in a bay, for the cars that have got that far.
   times_to_park: SearchTimes?,
+  // Those who drove away while the vacant bays that they could use outnumbered the searchers.
+  needlessly_turned_away: Int,
 }
 
 // A driver who is looking for a bay. `reading` is when they read the sign that they're acting on.
@@ -247,5 +249,6 @@ export fn Garage.summary(self) -> Summary {
     times_misled: @misled.size,
     search_times: search_times(@visits),
     times_to_park: times_to_park(@visits),
+    needlessly_turned_away: @visits.count(visit => visit.was_needlessly_turned_away),
   }
 }

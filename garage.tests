@@ -344,7 +344,33 @@ test "the summary counts each visitor, and its clock never goes back" {
     times_misled: 1,
     search_times: SearchTimes { median: 10, percentile_90: 100, longest: 100 },
     times_to_park: SearchTimes { median: 25, percentile_90: 25, longest: 25 },
+    needlessly_turned_away: 0,
   }
+}
+
+// A second visitor won't wait for the barrier, which stays down for a minute after the first. The
+// first searches until 10, and pulls in until 25. They back out from 35 to 55.
+fn is_needless(at: u32, car: Car, more_bays: [Bay]) -> Bool {
+  hasty = Arrival { ..visitor(at, car: car), street_patience: 0 }
+  plan = one_loop([bay(1, 3)] + more_bays)
+  garage = finished(plan, [visitor(0, stay: 10), hasty], Settings { barrier_seconds: 60 })
+  visit = garage.visits[1]
+  expect visit.stage == :drove_away
+  expect garage.summary().needlessly_turned_away == Int(visit.was_needlessly_turned_away)
+  visit.was_needlessly_turned_away
+}
+
+test "driving away is needless only if the usable vacant bays outnumber the searchers" {
+  expect not is_needless(5, Car {}, [])
+  expect is_needless(5, Car {}, [bay(2, 0, :compact)])
+  expect not is_needless(5, Car { is_large: true }, [bay(2, 0, :compact)])
+  expect not is_needless(5, Car {}, [bay(2, 0, :accessible)])
+  expect is_needless(5, Car { has_permit: true }, [bay(2, 0, :accessible)])
+}
+
+test "a bay that a car is pulling into or backing out of doesn't make driving away needless" {
+  expect not is_needless(each(10, 24, 35, 54), Car {}, [])
+  expect is_needless(55, Car {}, [])
 }
 
 test "the time to park includes the street, and counts once the car is fully in its bay" {

@@ -42,6 +42,8 @@ fn Garage.leave_street(edit self, car: Int) {
 fn Garage.drive_away(edit self, car: Int) {
   @leave_street(car)
   @visits[car].stage = :drove_away
+  @visits[car].was_needlessly_turned_away =
+    @occupancy.vacant_bays_for(@arrivals[car].car) > @searchers.size
   @drove_away += 1
 }
 

@@ -1,6 +1,7 @@
 // Where every car is. Only this module can move one, so the rules below hold whatever the rest of
 // the simulation asks for. Cars are known by their indexes.
 
+import arrays
 import ./plan { Bay, BayKind, Spot }
 
 pub data Car {
@@ -45,6 +46,8 @@ pub type Occupancy {
   pub readonly exits: Int = 0,
   car_in_bay: List<Int?>,
   car_on_spot: Map<Spot, Int>,
+  // How many bays of each kind are vacant, in the order of BayKind's cases.
+  vacant_by_kind: [Int; 3],
 }
   claim @places.size == @cars.size and @car_in_bay.size == @bays.size
   // A bay holds at most one car, since each car that's in one is the car on record for it.
@@ -83,6 +86,7 @@ pub fn Occupancy.new(take bays: List<Bay>, take cars: List<Car>) -> Occupancy {
     places: List.filled(cars.size, Place.outside),
     car_in_bay: List<Int?>.filled(bays.size, none),
     car_on_spot: Map(),
+    vacant_by_kind: arrays.map(BayKind.all, kind => bays.count(bay => bay.kind == kind)),
     bays,
     cars,
   }
@@ -92,6 +96,11 @@ pub fn Occupancy.is_vacant(self, bay: Int) -> Bool {
   claim result == not @places.any(place => bay_held(place) == bay)
 
   @car_in_bay[bay] is none
+}
+
+// Returns how many vacant bays this car may use, in the whole garage.
+pub fn Occupancy.vacant_bays_for(self, car: Car) -> Int {
+  BayKind.all.sum(kind => if car.may_use(kind) { @vacant_by_kind[Int(kind)] } else { 0 })
 }
 
 pub fn Occupancy.car_on(self, spot: Spot) -> Int? { @car_on_spot.get(spot) }
@@ -138,6 +147,7 @@ pub fn Occupancy.start_pulling_in(edit self, car: Int, bay: Int) {
   require @places[car] == :driving(@bays[bay].spot)
 
   @car_in_bay[bay] = car
+  @vacant_by_kind[Int(@bays[bay].kind)] -= 1
   @places[car] = :pulling_in(bay)
 }
 
@@ -158,6 +168,7 @@ pub fn Occupancy.start_backing_out(edit self, car: Int) {
 pub fn Occupancy.finish_backing_out(edit self, car: Int) {
   :backing_out(bay) = @places[car] else panic("the car isn't backing out")
   @car_in_bay[bay] = none
+  @vacant_by_kind[Int(@bays[bay].kind)] += 1
   @places[car] = :driving(@bays[bay].spot)
 }
 

@@ -48,6 +48,9 @@ pub data Visit {
   held_up_seconds: Int = 0,
   // From reaching the street until the car was fully in its bay.
   seconds_to_park: Int? = none,
+  // Whether they drove away from the street while the vacant bays that they could use outnumbered
+  // the cars searching inside.
+  was_needlessly_turned_away: Bool = false,
 }
 
 // The visit is a true report of a car that's in this place.

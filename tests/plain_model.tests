@@ -104,6 +104,7 @@ fn Model.tick(edit self) {
       index = @street.find_where(car => @is_tired_of_street(car)) else break
       car = @leave_street(index)
       @visits[car].stage = :drove_away
+      @visits[car].was_needlessly_turned_away = @has_bay_to_spare(car)
     }
   }
 
@@ -153,6 +154,17 @@ fn Model.barrier_opens(self) -> Bool {
 
 fn Model.is_tired_of_street(self, car: Int) -> Bool {
   @now - @day.arrivals[car].at >= @day.arrivals[car].street_patience
+}
+
+fn Model.has_bay_to_spare(self, visitor: Int) -> Bool {
+  car = @day.arrivals[visitor].car
+  usable = @vacant_bays().count(bay => match @day.plan.bays[bay].kind {
+    :standard => true
+    :compact => not car.is_large
+    :accessible => car.has_permit
+  })
+
+  usable > @visits.count(each_visit => each_visit.stage is :searching)
 }
 
 fn Model.leave_street(edit self, index: Int) -> Int {
@@ -341,6 +353,7 @@ fn Model.summary(self) -> Summary {
     times_misled: @misled.size,
     search_times: figures(@visits.filter_map(each_visit => each_visit.search_seconds)),
     times_to_park: figures(@visits.filter_map(each_visit => each_visit.seconds_to_park)),
+    needlessly_turned_away: @visits.count(each_visit => each_visit.was_needlessly_turned_away),
   }
 }
 
