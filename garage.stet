@@ -32,6 +32,13 @@ pub data Settings {
 
 export fn default_settings() -> Settings { Settings {} }
 
+// What a planner can try. Each cure is off if it's left zero, and they work together.
+pub data Cures {
+  // The barrier stays shut while this many cars or more are inside, except to a permit holder to
+  // whom a sign shows an accessible space.
+  limit: u32? = none,
+}
+
 pub type Refusal = bad_plan(BadPlan) | no_driving_time
 
 // Returns a sentence that says what's wrong.
@@ -79,6 +86,7 @@ type Searcher { driver: Driver, reading: Mark = Mark {} }
 pub type Garage {
   layout: Layout,
   settings: Settings,
+  cures: Cures,
   arrivals: List<Arrival>,
   occupancy: Occupancy,
   signs: FloorSigns,
@@ -127,8 +135,20 @@ spec fn is_allowed(car: Car, bay: Int, plan: Plan) -> Bool {
   }
 }
 
-// Starts with an empty garage at time 0. The arrivals can be in any order.
+// Starts with an empty garage at time 0, and no cures. The arrivals can be in any order.
 export fn Garage.new(plan: Plan, arrivals: [Arrival], settings: Settings) -> Garage fails Refusal {
+  claim if succeeds { result.layout.plan == plan and result.arrivals == arrivals }
+
+  Garage.with_cures(plan, arrivals, settings, Cures {})
+}
+
+// Starts as `new` does, with cures that are fixed for the run.
+export fn Garage.with_cures(
+  plan: Plan,
+  arrivals: [Arrival],
+  settings: Settings,
+  cures: Cures,
+) -> Garage fails Refusal {
   claim if succeeds { result.layout.plan == plan and result.arrivals == arrivals }
 
   // Otherwise a driver could circle forever without the clock moving.
@@ -141,6 +161,7 @@ export fn Garage.new(plan: Plan, arrivals: [Arrival], settings: Settings) -> Gar
   Garage {
     layout,
     settings,
+    cures,
     arrivals,
     occupancy: Occupancy(plan.bays, arrivals.map(arrival => arrival.car)),
     signs: FloorSigns(plan),

@@ -47,12 +47,21 @@ fn Garage.drive_away(edit self, car: Int) {
   @drove_away += 1
 }
 
+// Whether the signs and the limit let this car in.
+fn Garage.may_come_in(self, car: Car) -> Bool {
+  if @cures.limit is some(limit) and @occupancy.entries - @occupancy.exits >= limit {
+    return car.has_permit and @signs.board.any(sign => sign.accessible > 0)
+  }
+
+  @signs.show_room_for(car)
+}
+
 // Lets in the first car in the street, and returns false if it can't.
 fn Garage.admit_next(edit self) -> Bool {
   entrance = @layout.entrance()
   if not @is_barrier_ready or @occupancy.car_on(entrance) is not none { return false }
   car = @street.first() else return false
-  if not @signs.show_room_for(@arrivals[car].car) { return false }
+  if not @may_come_in(@arrivals[car].car) { return false }
 
   @leave_street(car)
   @is_barrier_ready = false

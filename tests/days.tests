@@ -1,14 +1,14 @@
 // Cramped, crowded garages of random shapes, for the tests in this folder.
 
 import random
-import /garage { Garage, Settings }
+import /garage { Cures, Garage, Settings }
 import /src/floor_signs { FloorSign }
 import /src/occupancy { Car, Place }
 import /src/plan { Plan, Spot }
 import /src/samples { odd_plan, random_plan }
 import /src/visit { Arrival }
 
-pub data Day { plan: Plan, arrivals: List<Arrival>, settings: Settings }
+pub data Day { plan: Plan, arrivals: List<Arrival>, settings: Settings, cures: Cures = Cures {} }
 
 pub fn random_day(seed: u64) -> Day {
   var rng = random.new(seed)
@@ -61,7 +61,20 @@ pub fn odd_day(seed: u64) -> Day {
   Day { plan, arrivals, settings }
 }
 
-pub fn Day.start(self) -> Garage { Garage(@plan, @arrivals, @settings) }
+// Returns the same day with a random mix of cures.
+pub fn Day.cured(self) -> Day {
+  var rng = random.stream(@settings.seed, @arrivals.size)
+  cures = Cures { limit: if rng.chance(0.5) { u32(rng.below(8)) } else { none } }
+
+  Day { ..self, cures }
+}
+
+// A test that calls this runs twice, without cures and with them.
+pub fn Day.either_way(self) -> Day {
+  if each(false, true) { @cured() } else { self }
+}
+
+pub fn Day.start(self) -> Garage { Garage.with_cures(@plan, @arrivals, @settings, @cures) }
 
 pub fn Day.floor_of(self, bay: Int) -> Int {
   @plan.junctions[@plan.lanes[@plan.bays[bay].spot.lane].from].floor

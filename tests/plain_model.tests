@@ -147,7 +147,11 @@ fn Model.entrance(self) -> Spot { Spot { lane: @day.plan.entrance, position: 0 }
 fn Model.barrier_opens(self) -> Bool {
   car = @street.first() else return false
   has_permit = @day.arrivals[car].car.has_permit
+  inside = @places.count(place => place is not :outside)
+  is_at_limit = @day.cures.limit is some(limit) and inside >= limit
+  is_let_past = has_permit and @board().any(sign => sign.accessible > 0)
   @now >= @barrier_ready_at
+    and (not is_at_limit or is_let_past)
     and @car_on(@entrance()) is none
     and @board().any(sign => sign.general > 0 or (has_permit and sign.accessible > 0))
 }
@@ -385,4 +389,9 @@ test "each second, all that a caller can see is what the plain version gives" (s
 
 test "the same goes for odd plans, and for parking that takes no time" (seed: u64) {
   expect_same_as_model(odd_day(seed))
+}
+
+test "the same goes for any mix of cures" (seed: u64) {
+  expect_same_as_model(random_day(seed).cured())
+  expect_same_as_model(odd_day(seed).cured())
 }

@@ -9,6 +9,11 @@ import /src/samples { bay, can_drive, can_see, lane, odd_plan, on_floors, random
 import /src/visit { Arrival }
 import ./days { Day, odd_day, random_day }
 
+fn any_day(seed: u64) -> Day {
+  day = if seed % 2 == 0 { random_day(seed) } else { odd_day(seed) }
+  day.either_way()
+}
+
 fn Day.follows(self, from: Spot, to: Spot) -> Bool {
   if not @is_end(from) {
     return to == Spot { lane: from.lane, position: from.position + 1 }
@@ -75,7 +80,7 @@ test "cars move a step at a time, and the signs and counts match what can be see
 }
 
 test "a car that drives off the end of the exit lane has left, and counts as an exit" (seed: u64) {
-  day = if seed % 2 == 0 { random_day(seed) } else { odd_day(seed) }
+  day = any_day(seed)
   last_spot = Spot { lane: day.plan.exit, position: day.plan.lanes[day.plan.exit].length - 1 }
   var garage = day.start(), departures = 0
   history = day.watch(edit garage)
@@ -88,6 +93,18 @@ test "a car that drives off the end of the exit lane has left, and counts as an 
   }
 
   expect garage.summary().exits == departures
+}
+
+test "only a permit holder ever takes the cars inside past the limit" (seed: u64) {
+  day = random_day(seed).cured()
+  limit = day.cures.limit else return
+  var garage = day.start()
+  for now, places in day.watch(edit garage) {
+    for car, visit in garage.visits() {
+      if visit.entered_at != now or day.arrivals[car].car.has_permit { continue }
+      expect places.count(place => place is not :outside) <= limit
+    }
+  }
 }
 
 // Whether a car that's on the road can see a vacant bay that it may use.
@@ -103,7 +120,7 @@ fn Day.sees_bay(self, car: Int, places: [Place]) -> Bool {
 }
 
 test "nobody goes on searching with their patience gone and no bay in sight" (seed: u64) {
-  day = if seed % 2 == 0 { random_day(seed) } else { odd_day(seed) }
+  day = any_day(seed)
   var garage = day.start()
   history = day.watch(edit garage)
   for car, visit in garage.visits() {
@@ -135,7 +152,7 @@ fn Day.kinds_left(self, misled: Misled, history: [List<Place>]) -> List<BayKind>
 }
 
 test "a sign is never blamed while a bay that the driver could use stood empty" (seed: u64) {
-  day = random_day(seed)
+  day = random_day(seed).either_way()
   var garage = day.start()
   history = day.watch(edit garage)
   for misled in garage.misled() {
@@ -149,7 +166,7 @@ test "a sign is never blamed while a bay that the driver could use stood empty" 
 }
 
 test "every visit ends, and the same way however the caller steps the clock" (seed: u64) {
-  day = random_day(seed)
+  day = random_day(seed).either_way()
   var stepped = day.start(), at_once = day.start()
   _ = day.watch(edit stepped)
   at_once.run_to_end()
@@ -162,7 +179,7 @@ test "every visit ends, and the same way however the caller steps the clock" (se
 }
 
 test "every visit ends when parking takes no time" (seed: u64) {
-  day = random_day(seed)
+  day = random_day(seed).either_way()
   settings = Settings { ..day.settings, pull_in_seconds: 0, back_out_seconds: 0 }
   var garage = Day { ..day, settings }.start()
   garage.run_to_end()
