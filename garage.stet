@@ -34,18 +34,22 @@ export fn default_settings() -> Settings { Settings {} }
 
 // What a planner can try. Each cure is off if it's left zero, and they work together.
 pub data Cures {
+  // For each floor, a number that's taken off its sign's general count last. Give none, or one for
+  // each floor.
+  reserves: List<u32> = [],
   // The barrier stays shut while this many cars or more are inside, except to a permit holder to
   // whom a sign shows an accessible space.
   limit: u32? = none,
 }
 
-pub type Refusal = bad_plan(BadPlan) | no_driving_time
+pub type Refusal = bad_plan(BadPlan) | no_driving_time | bad_reserves
 
 // Returns a sentence that says what's wrong.
 export fn Refusal.message(self) -> Text {
   match self {
     :bad_plan(problem) => "{problem}"
     :no_driving_time => "seconds_per_length has to be at least 1"
+    :bad_reserves => "give no reserves, or one for each floor"
   }
 }
 
@@ -154,6 +158,7 @@ export fn Garage.with_cures(
   // Otherwise a driver could circle forever without the clock moving.
   if settings.seconds_per_length == 0 { fail :no_driving_time }
   layout = Layout(plan) catch problem { fail Refusal.bad_plan(problem) }
+  if cures.reserves.size != 0 and cures.reserves.size != plan.floor_count() { fail :bad_reserves }
 
   var calendar = Calendar()
   for car, arrival in arrivals { calendar.add(arrival.at, :reaches_street(car)) }
@@ -164,7 +169,7 @@ export fn Garage.with_cures(
     cures,
     arrivals,
     occupancy: Occupancy(plan.bays, arrivals.map(arrival => arrival.car)),
-    signs: FloorSigns(plan),
+    signs: FloorSigns(plan, cures.reserves),
     // List.filled would read a Visit's padding, which a caller's valgrind reports.
     visits: List.filled_by(arrivals.size, _ => Visit {}),
     calendar,

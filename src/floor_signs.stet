@@ -1,5 +1,6 @@
 // The electronic signs, which count each floor's spaces from sensors in the bays. A sensor sees a
 // car only once it's fully in, so a sign goes on counting a space that someone is about to take.
+// A planner's cures can take spaces off those counts.
 
 import ./occupancy { Car, Occupancy }
 import ./plan { BayKind, Plan }
@@ -35,39 +36,52 @@ pub data Mark { emptyings: Int = 0 }
 
 type Sensor { floor: Int, kind: BayKind, emptied: Mark = Mark {} }
 
+// All that goes into one floor's sign.
+type Tally { bays: FloorSign = FloorSign {}, reserve: u32 = 0 }
+
+fn Tally.sign(self) -> FloorSign {
+  FloorSign { general: max(@bays.general - @reserve, 0), accessible: @bays.accessible }
+}
+
 pub type FloorSigns {
   // A sign for each floor. Every board shows all of them.
   pub readonly board: List<FloorSign>,
   pub readonly mark: Mark = Mark {},
   sensors: List<Sensor>,
+  tallies: List<Tally>,
 }
 
 // Returns the signs of an empty garage.
-pub fn FloorSigns.new(plan: Plan) -> FloorSigns {
+pub fn FloorSigns.new(plan: Plan, reserves: [u32] = []) -> FloorSigns {
   sensors = plan.bays.map(bay => Sensor { floor: plan.floor_of(bay.spot.lane), kind: bay.kind })
-  var board = List.filled(plan.floor_count(), FloorSign {})
-  for sensor in sensors { board[sensor.floor].add(sensor.kind, 1) }
-  FloorSigns { board, sensors }
+  var tallies = List.filled_by(plan.floor_count(), _ => Tally {})
+  for sensor in sensors { tallies[sensor.floor].bays.add(sensor.kind, 1) }
+  for floor, reserve in reserves { tallies[floor].reserve = reserve }
+  FloorSigns { board: tallies.map(tally => tally.sign()), sensors, tallies }
 }
 
 pub fn FloorSigns.show_room_for(self, car: Car) -> Bool {
   @board.any(sign => sign.room_for(car) > 0)
 }
 
-pub fn FloorSigns.bay_filled(edit self, bay: Int) {
-  sensor = @sensors[bay]
-  @board[sensor.floor].add(sensor.kind, -1)
-}
+pub fn FloorSigns.bay_filled(edit self, bay: Int) { @count_bay(bay, -1) }
 
 pub fn FloorSigns.bay_emptied(edit self, bay: Int) {
   @mark.emptyings += 1
-  edit sensor = @sensors[bay]
-  sensor.emptied = @mark
-  @board[sensor.floor].add(sensor.kind, 1)
+  @sensors[bay].emptied = @mark
+  @count_bay(bay, 1)
 }
 
-// Judges a promise that a driver read at a mark, and has given up on. Returns none if a space that
-// the sign counted is still there for them, since then the sign was right and the driver missed it.
+fn FloorSigns.count_bay(edit self, bay: Int, change: Int) {
+  sensor = @sensors[bay]
+  edit tally = @tallies[sensor.floor]
+  tally.bays.add(sensor.kind, change)
+  @board[sensor.floor] = tally.sign()
+}
+
+// Judges a promise that a driver read at a mark, and has given up on. Returns none if a bay that
+// was vacant then is still there for them, since the driver missed it. That goes for one that a
+// cure took off the count too.
 pub fn FloorSigns.why_broken(
   self,
   promise: Promise,
@@ -77,8 +91,8 @@ pub fn FloorSigns.why_broken(
 ) -> Cause? {
   var cause = Cause.taken
   for bay, sensor in @sensors {
-    was_counted = sensor.floor == promise.floor and sensor.emptied.emptyings <= reading.emptyings
-    if not was_counted or not occupancy.is_vacant(bay) { continue }
+    was_there = sensor.floor == promise.floor and sensor.emptied.emptyings <= reading.emptyings
+    if not was_there or not occupancy.is_vacant(bay) { continue }
     if car.may_use(sensor.kind) { return none }
     if sensor.kind is :compact { cause = :too_small }
   }

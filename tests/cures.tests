@@ -1,18 +1,23 @@
 // Small days on which a planner tries a cure, as a caller sees them.
 
 import /garage { Cures, Garage, Settings }
+import /src/floor_signs { FloorSign }
 import /src/occupancy { Car }
 import /src/plan { Bay, Plan }
-import /src/samples { bay, lane, one_loop }
-import /src/visit { Arrival }
+import /src/samples { bay, exit_road, lane, one_loop }
+import /src/visit { Arrival, SearchTimes }
 
 const permit_holder = Car { has_permit: true }
+const large = Car { is_large: true }
 
 // This is `one_loop` with an aisle of 12. A car reaches its position n 4 + 2n seconds after the
 // barrier.
 fn long_loop(bays: [Bay]) -> Plan {
   Plan { ..one_loop(bays), lanes: [lane(0, 1, 2), lane(1, 2, 12), lane(2, 1, 4), lane(2, 3, 2)] }
 }
+
+// A compact bay is far down the exit road, and a standard one is upstairs.
+fn bays_out_and_up() -> Plan { exit_road([bay(3, 6, :compact), bay(5, 1)]) }
 
 fn visitor(at: u32, car: Car = Car {}, stay: u32 = 3600) -> Arrival {
   Arrival { at, car, due: 0, stay, street_patience: 600, search_patience: 600 }
@@ -33,6 +38,52 @@ fn turned_away(garage: Garage) -> List<(Int, Int?, Bool)> {
   visits = garage.visits()
   cars = List.filled_by(visits.size, car => car).filter(car => visits[car].stage is :drove_away)
   cars.map(car => (car, visits[car].street_seconds, visits[car].was_needlessly_turned_away))
+}
+
+// Runs on to a time, and returns each floor's general and accessible counts.
+fn signs_at(edit garage: Garage, time: Int) -> List<(Int, Int)> {
+  garage.run_until(time)
+  garage.floor_signs().map(sign => (sign.general, sign.accessible))
+}
+
+test "a reserve can turn a visitor away from a vacant bay" {
+  plan = long_loop([bay(1, 3), bay(1, 5)])
+  var garage = started(plan, [visitor(0), visitor(100)], Cures { reserves: [1] })
+  expect signs_at(edit garage, each(0, 24)) == [(1, 0)]
+  expect signs_at(edit garage, 25) == [(0, 0)]
+  garage.run_to_end()
+  expect turned_away(garage) == [(1, 600, true)]
+}
+
+test "a reserved bay is open to a driver who sees it" {
+  plan = long_loop([bay(1, 3), bay(1, 5)])
+  summary = finished(plan, [visitor(0), visitor(6)], Cures { reserves: [1] }).summary()
+  expect summary.parked == 2
+  expect summary.times_to_park == SearchTimes { median: 25, percentile_90: 38, longest: 38 }
+}
+
+test "a reserve keeps a driver from searching a floor for a bay beside the exit road" {
+  garage = finished(bays_out_and_up(), [visitor(0, large)], Cures { reserves: [1, 0] })
+  expect garage.visits()[0].bay == 1 and garage.visits()[0].search_seconds == 22
+  expect garage.misled().is_empty()
+}
+
+test "a reserve may exceed the floor's bays, and never touches the accessible count" {
+  plan = long_loop([bay(1, 1, :accessible), bay(1, 3)])
+  garage = started(plan, [], Cures { reserves: [each(2, u32.max_value())] })
+  expect garage.floor_signs() == [FloorSign { general: 0, accessible: 1 }]
+}
+
+test "too few reserves or too many are refused, unless something else is wrong" {
+  cures = Cures { reserves: List.filled(each(1, 3), u32(0)) }
+  expect started(bays_out_and_up(), [visitor(0, large)], cures) fails :bad_reserves
+  expect started(exit_road([bay(4, 0)]), [], cures) fails :bad_plan(:bay_on_ramp(0))
+  expect Garage.with_cures(
+    bays_out_and_up(),
+    [],
+    Settings { seconds_per_length: 0 },
+    cures,
+  ) fails :no_driving_time
 }
 
 test "at the limit, the barrier opens in the second that a car drives off the end of the exit" {

@@ -64,7 +64,11 @@ pub fn odd_day(seed: u64) -> Day {
 // Returns the same day with a random mix of cures.
 pub fn Day.cured(self) -> Day {
   var rng = random.stream(@settings.seed, @arrivals.size)
-  cures = Cures { limit: if rng.chance(0.5) { u32(rng.below(8)) } else { none } }
+  floors = if rng.chance(0.5) { @plan.floor_count() } else { 0 }
+  cures = Cures {
+    reserves: List.filled_by(floors, _ => u32(rng.below(3))),
+    limit: if rng.chance(0.5) { u32(rng.below(8)) } else { none },
+  }
 
   Day { ..self, cures }
 }

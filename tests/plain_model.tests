@@ -32,7 +32,7 @@ type Model {
   waits: List<Wait> = [],
   drivers: Map<Int, Driver> = Map(),
   next_spots: Map<Int, Spot?> = Map(),
-  // For each driver, the bays that their sign counted and that nobody has begun to take.
+  // For each driver, the floor's bays that were vacant as they read its sign, and have stayed so.
   bays_left: Map<Int, List<Int>> = Map(),
 }
 
@@ -62,7 +62,14 @@ fn Model.vacant_bays(self) -> List<Int> {
 
 fn Model.board(self) -> List<FloorSign> {
   top = @day.plan.junctions.map(junction => junction.floor).max() else 0
-  List.filled_by(top + 1, floor => @day.recount(@places, floor))
+  List.filled_by(top + 1, floor => @sign(floor))
+}
+
+fn Model.sign(self, floor: Int) -> FloorSign {
+  var sign = @day.recount(@places, floor)
+  if @day.cures.reserves.get(floor) is some(reserve) { sign.general -= reserve }
+  if sign.general < 0 { sign.general = 0 }
+  sign
 }
 
 // Returns the vacancies in sight, lane by lane with the driver's own first, and nearest first.

@@ -95,6 +95,18 @@ test "a car that drives off the end of the exit lane has left, and counts as an 
   expect garage.summary().exits == departures
 }
 
+test "no cure takes a count below 0, or above the bays with no car fully in them" (seed: u64) {
+  day = random_day(seed).cured()
+  var garage = day.start()
+  for now in 0..300 {
+    garage.run_until(now)
+    for floor, sign in garage.floor_signs() {
+      most = day.recount(garage.places(), floor)
+      expect 0 <= sign.general <= most.general and 0 <= sign.accessible <= most.accessible
+    }
+  }
+}
+
 test "only a permit holder ever takes the cars inside past the limit" (seed: u64) {
   day = random_day(seed).cured()
   limit = day.cures.limit else return
