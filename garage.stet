@@ -34,6 +34,9 @@ export fn default_settings() -> Settings { Settings {} }
 
 // What a planner can try. Each cure is off if it's left zero, and they work together.
 pub data Cures {
+  // Whether the signs leave out the bays that cars are pulling into, and take a space off for each
+  // car that's searching the floor.
+  signs_allow_for_searchers: Bool = false,
   // For each floor, a number that's taken off its sign's general count last. Give none, or one for
   // each floor.
   reserves: List<u32> = [],
@@ -169,7 +172,7 @@ export fn Garage.with_cures(
     cures,
     arrivals,
     occupancy: Occupancy(plan.bays, arrivals.map(arrival => arrival.car)),
-    signs: FloorSigns(plan, cures.reserves),
+    signs: FloorSigns(plan, cures.signs_allow_for_searchers, cures.reserves),
     // List.filled would read a Visit's padding, which a caller's valgrind reports.
     visits: List.filled_by(arrivals.size, _ => Visit {}),
     calendar,
@@ -230,7 +233,8 @@ export fn Garage.places(self) -> [Place] {
   @occupancy.places
 }
 
-// Returns what each floor's sign shows now. It's valid until the next run.
+// Returns what each floor's sign shows now, with all that the cures take off. It's valid until the
+// next run.
 export fn Garage.floor_signs(self) -> [FloorSign] { @signs.board }
 
 // Returns what has become of each visitor so far. It's valid until the next run.

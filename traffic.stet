@@ -71,6 +71,7 @@ fn Garage.admit_next(edit self) -> Bool {
   deadline = @now + @arrivals[car].search_patience
   @calendar.add(deadline, :tires_of_search(car))
   @searchers[car] = Searcher { driver: Driver(random.stream(@settings.seed, car), deadline) }
+  @signs.search_began(car, @arrivals[car].car, @layout.plan.floor_of(entrance.lane))
   @reach(car, entrance)
   true
 }
@@ -93,7 +94,7 @@ fn Garage.reach(edit self, car: Int, spot: Spot) {
     floor: @layout.plan.floor_of(spot.lane),
     vacancies: sight.vacancies(@layout, @occupancy, spot, @settings.sight),
     signpost,
-    board: if sees_board { @signs.board[..] } else { none },
+    board: if sees_board { @signs.as_read_by(car)[..] } else { none },
   }
 
   trusted = searcher.driver.promise()
@@ -108,6 +109,8 @@ fn Garage.reach(edit self, car: Int, spot: Spot) {
     :turn(lane) => @head_for(car, Spot { lane, position: 0 })
     :park(vacancy) => {
       _ = @searchers.swap_remove(car)
+      @signs.search_ended(car)
+      @signs.pulling_in_began(vacancy.bay)
       @occupancy.start_pulling_in(car, vacancy.bay)
       @visits[car].end_search(vacancy.bay, @now)
       @busy_for(car, @settings.pull_in_seconds)
@@ -145,6 +148,7 @@ fn Garage.give_up_in_jam(edit self) -> Bool {
 
 fn Garage.give_up(edit self, car: Int) {
   searcher = @searchers.swap_remove(car) else panic("only a searcher can give up")
+  @signs.search_ended(car)
   if searcher.driver.promise() is some(promise) { @judge(car, promise, searcher.reading) }
   @visits[car].end_search(none, @now)
 }
@@ -216,10 +220,15 @@ fn Garage.move_onto(edit self, car: Int, spot: Spot) -> Spot? {
     @busy_for(car, @settings.back_out_seconds)
   } else {
     @occupancy.drive(car, spot)
+    @tell_signs_of_move(car, spot)
     @reach(car, spot)
   }
 
   freed
+}
+
+fn Garage.tell_signs_of_move(edit self, car: Int, spot: Spot) {
+  if spot.position == 0 { @signs.lane_entered(car, @layout.plan.floor_of(spot.lane)) }
 }
 
 // Gives a spot that has just cleared to the next car in line, and that car's spot to the next.
@@ -234,9 +243,13 @@ fn Garage.hand_on(edit self, cleared: Spot) {
 // Moves each car of a ring onto the spot of the next, and the last onto that of the first.
 fn Garage.move_up_together(edit self, ring: [Int]) {
   for index in 1..ring.size { @occupancy.exchange(ring[index - 1], ring[index]) }
-  for car in ring {
+  spots = ring.map(car => @occupancy.spot_of(car) else panic("the cars of a ring are on the road"))
+
+  // They move at once, so the signs have them all on their new floors before anyone reads one.
+  for index, car in ring { @tell_signs_of_move(car, spots[index]) }
+  for index, car in ring {
     @stop_waiting(car)
-    @reach(car, @occupancy.spot_of(car) else panic("the cars of a ring are on the road"))
+    @reach(car, spots[index])
   }
 }
 

@@ -34,14 +34,30 @@ pub type Cause =
 // coarse to say what a sign counted, since a bay can be emptied in the same second as it's read.
 pub data Mark { emptyings: Int = 0 }
 
-type Sensor { floor: Int, kind: BayKind, emptied: Mark = Mark {} }
+type Sensor { floor: Int, kind: BayKind, is_counted: Bool = true, emptied: Mark = Mark {} }
 
 // All that goes into one floor's sign.
-type Tally { bays: FloorSign = FloorSign {}, reserve: u32 = 0 }
+type Tally {
+  bays: FloorSign = FloorSign {},
+  searchers_with_permits: Size = 0,
+  other_searchers: Size = 0,
+  reserve: u32 = 0,
+}
+
+fn Tally.add_searchers(edit self, car: Car, change: Int) {
+  if car.has_permit { @searchers_with_permits += change } else { @other_searchers += change }
+}
 
 fn Tally.sign(self) -> FloorSign {
-  FloorSign { general: max(@bays.general - @reserve, 0), accessible: @bays.accessible }
+  off_accessible = min(@searchers_with_permits, @bays.accessible)
+  off_general = @other_searchers + @searchers_with_permits - off_accessible + @reserve
+  FloorSign {
+    general: max(@bays.general - off_general, 0),
+    accessible: @bays.accessible - off_accessible,
+  }
 }
+
+type CountedCar { floor: Int, car: Car }
 
 pub type FloorSigns {
   // A sign for each floor. Every board shows all of them.
@@ -49,33 +65,79 @@ pub type FloorSigns {
   pub readonly mark: Mark = Mark {},
   sensors: List<Sensor>,
   tallies: List<Tally>,
+  allows_for_searchers: Bool,
+  // The searchers that the tallies include, by visitor. Without that cure, there are none.
+  searchers: Map<Int, CountedCar> = Map(),
 }
 
 // Returns the signs of an empty garage.
-pub fn FloorSigns.new(plan: Plan, reserves: [u32] = []) -> FloorSigns {
+pub fn FloorSigns.new(
+  plan: Plan,
+  allows_for_searchers: Bool = false,
+  reserves: [u32] = [],
+) -> FloorSigns {
   sensors = plan.bays.map(bay => Sensor { floor: plan.floor_of(bay.spot.lane), kind: bay.kind })
   var tallies = List.filled_by(plan.floor_count(), _ => Tally {})
   for sensor in sensors { tallies[sensor.floor].bays.add(sensor.kind, 1) }
   for floor, reserve in reserves { tallies[floor].reserve = reserve }
-  FloorSigns { board: tallies.map(tally => tally.sign()), sensors, tallies }
+  FloorSigns { board: tallies.map(tally => tally.sign()), sensors, tallies, allows_for_searchers }
+}
+
+// Returns the board as it would be without this visitor's car, which is how they read it.
+pub fn FloorSigns.as_read_by(self, visitor: Int) -> List<FloorSign> {
+  own = @searchers.get(visitor) else return @board
+  var tally = @tallies[own.floor], board = @board
+  tally.add_searchers(own.car, -1)
+  board[own.floor] = tally.sign()
+  board
 }
 
 pub fn FloorSigns.show_room_for(self, car: Car) -> Bool {
   @board.any(sign => sign.room_for(car) > 0)
 }
 
-pub fn FloorSigns.bay_filled(edit self, bay: Int) { @count_bay(bay, -1) }
+pub fn FloorSigns.search_began(edit self, visitor: Int, car: Car, floor: Int) {
+  if not @allows_for_searchers { return }
+  searcher = CountedCar { floor, car }
+  @searchers[visitor] = searcher
+  @count_searcher(searcher, 1)
+}
+
+// Follows any car into a lane that ends on this floor. Only a searcher changes the counts.
+pub fn FloorSigns.lane_entered(edit self, visitor: Int, floor: Int) {
+  searcher = @searchers.get(visitor) else return
+  if searcher.floor == floor { return }
+  @search_ended(visitor)
+  @search_began(visitor, searcher.car, floor)
+}
+
+pub fn FloorSigns.search_ended(edit self, visitor: Int) {
+  if @searchers.swap_remove(visitor) is some(searcher) { @count_searcher(searcher, -1) }
+}
+
+fn FloorSigns.count_searcher(edit self, searcher: CountedCar, change: Int) {
+  edit tally = @tallies[searcher.floor]
+  tally.add_searchers(searcher.car, change)
+  @board[searcher.floor] = tally.sign()
+}
+
+pub fn FloorSigns.pulling_in_began(edit self, bay: Int) {
+  if @allows_for_searchers { @count_bay(bay, false) }
+}
+
+pub fn FloorSigns.bay_filled(edit self, bay: Int) { @count_bay(bay, false) }
 
 pub fn FloorSigns.bay_emptied(edit self, bay: Int) {
   @mark.emptyings += 1
   @sensors[bay].emptied = @mark
-  @count_bay(bay, 1)
+  @count_bay(bay, true)
 }
 
-fn FloorSigns.count_bay(edit self, bay: Int, change: Int) {
-  sensor = @sensors[bay]
+fn FloorSigns.count_bay(edit self, bay: Int, is_counted: Bool) {
+  edit sensor = @sensors[bay]
   edit tally = @tallies[sensor.floor]
-  tally.bays.add(sensor.kind, change)
+  tally.bays.add(sensor.kind, Int(is_counted) - Int(sensor.is_counted))
+  sensor.is_counted = is_counted
   @board[sensor.floor] = tally.sign()
 }
 

@@ -1,7 +1,7 @@
 // Small days on which a planner tries a cure, as a caller sees them.
 
 import /garage { Cures, Garage, Settings }
-import /src/floor_signs { FloorSign }
+import /src/floor_signs { Cause, FloorSign }
 import /src/occupancy { Car }
 import /src/plan { Bay, Plan }
 import /src/samples { bay, exit_road, lane, one_loop }
@@ -9,6 +9,7 @@ import /src/visit { Arrival, SearchTimes }
 
 const permit_holder = Car { has_permit: true }
 const large = Car { is_large: true }
+const for_searchers = Cures { signs_allow_for_searchers: true }
 
 // This is `one_loop` with an aisle of 12. A car reaches its position n 4 + 2n seconds after the
 // barrier.
@@ -44,6 +45,78 @@ fn turned_away(garage: Garage) -> List<(Int, Int?, Bool)> {
 fn signs_at(edit garage: Garage, time: Int) -> List<(Int, Int)> {
   garage.run_until(time)
   garage.floor_signs().map(sign => (sign.general, sign.accessible))
+}
+
+// Returns each misled visitor, the floor, the count that they read, and why it was wrong.
+fn blame(garage: Garage) -> List<(Int, Int, Int, Cause)> {
+  garage.misled().map(misled => {
+    (misled.visitor, misled.promise.floor, misled.promise.spaces, misled.cause)
+  })
+}
+
+test "signs that allow for searchers keep a second car from coming in for the only bay" {
+  plan = long_loop([bay(1, 3)])
+  arrivals = [visitor(0), visitor(20)]
+  uncured = finished(plan, arrivals, Cures {})
+  expect uncured.visits()[1].stage == :gave_up and blame(uncured) == [(1, 0, 1, :taken)]
+
+  var cured = started(plan, arrivals, for_searchers)
+  for time in 0..=620 { expect signs_at(edit cured, time) == [(0, 0)] }
+  cured.run_to_end()
+  expect turned_away(cured) == [(1, 600, false)] and blame(cured) == []
+
+  times = SearchTimes { median: 25, percentile_90: 25, longest: 25 }
+  expect uncured.summary().times_to_park == times and cured.summary().times_to_park == times
+}
+
+test "a searcher is counted on the floor that their ramp leads to, and allows for their own car" {
+  var garage = started(bays_out_and_up(), [visitor(0, large)], for_searchers)
+  for time in 0..28 { expect signs_at(edit garage, time) == [(0, 0), (1, 0)] }
+  expect signs_at(edit garage, 28) == [(1, 0), (0, 0)]
+  garage.run_to_end()
+  expect blame(garage) == [(0, 0, 1, :too_small)]
+  expect garage.visits()[0].bay == 1 and garage.visits()[0].search_seconds == 38
+}
+
+test "a permit holder comes off the accessible count until they begin to pull into another bay" {
+  plan = long_loop([bay(1, 3), bay(1, 10, :accessible)])
+  var garage = started(plan, [visitor(0, permit_holder)], for_searchers)
+  for time in 0..10 { expect signs_at(edit garage, time) == [(1, 0)] }
+  expect signs_at(edit garage, 10) == [(0, 1)]
+}
+
+test "permit holders come off the general count once the accessible one is 0, before the reserve" {
+  plan = long_loop([bay(1, 11, :accessible)] + List.filled(4, bay(1, 11)))
+  arrivals = List.filled(3, visitor(0, permit_holder))
+  var garage = started(plan, arrivals, Cures { ..for_searchers, reserves: [1] })
+  for (time, general) in [(0, 3), (6, 2), (12, 1)] {
+    expect signs_at(edit garage, time) == [(general, 0)]
+  }
+}
+
+test "a driver who has given up takes nothing off, but still counts toward the limit" {
+  plan = long_loop([bay(1, 3, :compact)])
+  arrivals = [Arrival { ..visitor(0, large), search_patience: 10 }, visitor(1)]
+  expect finished(plan, arrivals, for_searchers).visits()[1].entered_at == 10
+
+  // It's 16 car lengths from the barrier to the street.
+  expect finished(plan, arrivals, Cures { ..for_searchers, limit: 1 }).visits()[1].entered_at == 32
+}
+
+test "a permit holder isn't let past the limit for an accessible space that a searcher took off" {
+  plan = long_loop([bay(1, 11, :accessible), bay(1, 11)])
+  arrivals = List.filled(2, visitor(0, permit_holder))
+  expect finished(plan, arrivals, Cures { limit: 1 }).visits()[1].entered_at == 6
+  expect turned_away(finished(plan, arrivals, Cures { ..for_searchers, limit: 1 }))
+    == [(1, 600, true)]
+}
+
+test "a vacant bay excuses a sign even if a cure took it off the count" {
+  // The second reads a count of 1 and gives up at once, when the first has taken one of two bays.
+  plan = long_loop([bay(1, 3), bay(1, 11)])
+  arrivals = [visitor(0), Arrival { ..visitor(9), search_patience: 1 }]
+  garage = finished(plan, arrivals, each(for_searchers, Cures { reserves: [1] }))
+  expect garage.visits()[1].stage == :gave_up and blame(garage) == []
 }
 
 test "a reserve can turn a visitor away from a vacant bay" {

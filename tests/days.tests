@@ -66,6 +66,7 @@ pub fn Day.cured(self) -> Day {
   var rng = random.stream(@settings.seed, @arrivals.size)
   floors = if rng.chance(0.5) { @plan.floor_count() } else { 0 }
   cures = Cures {
+    signs_allow_for_searchers: rng.chance(0.6),
     reserves: List.filled_by(floors, _ => u32(rng.below(3))),
     limit: if rng.chance(0.5) { u32(rng.below(8)) } else { none },
   }

@@ -60,13 +60,30 @@ fn Model.vacant_bays(self) -> List<Int> {
   })
 }
 
-fn Model.board(self) -> List<FloorSign> {
+// Given a reader, it returns the signs as they'd be without that visitor's car.
+fn Model.board(self, reader: Int? = none) -> List<FloorSign> {
   top = @day.plan.junctions.map(junction => junction.floor).max() else 0
-  List.filled_by(top + 1, floor => @sign(floor))
+  List.filled_by(top + 1, floor => @sign(floor, reader))
 }
 
-fn Model.sign(self, floor: Int) -> FloorSign {
+fn Model.sign(self, floor: Int, reader: Int?) -> FloorSign {
   var sign = @day.recount(@places, floor)
+  if @day.cures.signs_allow_for_searchers {
+    for place in @places {
+      :pulling_in(bay) = place else continue
+      if @day.floor_of(bay) != floor { continue }
+      if @day.plan.bays[bay].kind is :accessible { sign.accessible -= 1 } else { sign.general -= 1 }
+    }
+
+    for car, place in @places {
+      :driving(spot) = place else continue
+      is_on_floor = @day.plan.junctions[@day.plan.lanes[spot.lane].to].floor == floor
+      if not is_on_floor or @visits[car].stage is not :searching or car == reader { continue }
+      has_permit = @day.arrivals[car].car.has_permit
+      if has_permit and sign.accessible > 0 { sign.accessible -= 1 } else { sign.general -= 1 }
+    }
+  }
+
   if @day.cures.reserves.get(floor) is some(reserve) { sign.general -= reserve }
   if sign.general < 0 { sign.general = 0 }
   sign
@@ -221,7 +238,7 @@ fn Model.ask_driver(edit self, car: Int, spot: Spot) -> driver.Choice {
   floor = plan.junctions[junction].floor
   at_ramp = @day.is_end(spot)
     and plan.lanes.any(lane => lane.from == junction and plan.junctions[lane.to].floor != floor)
-  board = @board()
+  board = @board(reader: car)
   view = View {
     floor,
     vacancies: @vacancies_from(spot),
