@@ -5,7 +5,7 @@ import /garage { Cures, Garage, Settings }
 import /src/floor_signs { FloorSign }
 import /src/occupancy { Car, Place }
 import /src/plan { Plan, Spot }
-import /src/samples { odd_plan, random_plan }
+import /src/samples { bay, lane, odd_plan, on_floors, random_plan }
 import /src/visit { Arrival }
 
 pub data Day { plan: Plan, arrivals: List<Arrival>, settings: Settings, cures: Cures = Cures {} }
@@ -59,6 +59,32 @@ pub fn odd_day(seed: u64) -> Day {
   }
 
   Day { plan, arrivals, settings }
+}
+
+// Returns a day on which large cars fill a ring of two aisles and two ramps, drawn by the count of
+// compact bays. The ring then moves up at once, with cars changing floors as others read the signs.
+pub fn full_ring_day(seed: u64) -> Day {
+  var rng = random.new(seed)
+  links = [(0, 1), (1, 2), (2, 3), (3, 4), (4, 1), (2, 5)]
+  plan = Plan {
+    junctions: on_floors([0, 0, 0, 1, 1, 0]),
+    lanes: links.map(((from, to)) => lane(from, to, u16(rng.between(1, 2)))),
+    bays: List.filled_by(12, _ => bay(if rng.chance(0.5) { 1 } else { 3 }, 0, :compact)),
+    entrance: 0,
+    exit: 5,
+  }
+
+  arrivals = List.filled_by(16, _ => Arrival {
+    at: 0,
+    car: Car { is_large: true },
+    due: 0,
+    stay: 0,
+    street_patience: 100,
+    search_patience: u32(rng.below(80)),
+  })
+
+  settings = Settings { barrier_seconds: 0, seed }
+  Day { plan, arrivals, settings, cures: Cures { signs_allow_for_searchers: true } }
 }
 
 // Returns the same day with a random mix of cures.

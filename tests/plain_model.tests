@@ -11,7 +11,7 @@ import /src/plan { Spot }
 import /src/signposts { Signpost }
 import /src/street { StreetQueue }
 import /src/visit { SearchTimes, Visit }
-import ./days { Day, odd_day, random_day }
+import ./days { Day, full_ring_day, odd_day, random_day }
 
 type Busy { car: Int, until: Int }
 type Wait { car: Int, spot: Spot, since: Int }
@@ -418,4 +418,8 @@ test "the same goes for odd plans, and for parking that takes no time" (seed: u6
 test "the same goes for any mix of cures" (seed: u64) {
   expect_same_as_model(random_day(seed).cured())
   expect_same_as_model(odd_day(seed).cured())
+}
+
+test "the same goes for signs that are read as a full ring moves between floors" (seed: u64) {
+  expect_same_as_model(full_ring_day(seed))
 }
