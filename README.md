@@ -19,6 +19,18 @@ visiting hours, and then reports on the afternoon:
     Street queue from 13:52 to 14:01, of up to 14 cars.
     Signs misled a driver 446 times.
 
+It ends by running the same afternoon with each cure:
+
+                                 Times    Gave   Drove     Of them      Seconds to park
+                        Parked  misled      up    away  needlessly  median  90th  longest
+    No cure                345     446      55       0           0     105   271      916
+    Allow for searchers    359      25       5      36           0     105   867     1581
+    Reserve 4 a floor      354      11       0      46          20     101   898     1590
+    Limit of 228 cars      337      94       0      63          63     109   832     1135
+
+Each cure means fewer drivers misled and fewer giving up inside, and each moves some of the wait to
+the street. The time to park includes that wait, but covers only those who parked.
+
 ## Call it
 A plan is a set of junctions joined by one-way lanes. A lane is an aisle if it stays on one floor, and
 a ramp if it doesn't. Lengths are in car lengths, and times are in seconds. End the exit lane at a

@@ -22,6 +22,10 @@ grep -qx '345 parked, and 10 of them were late. 55 gave up inside, and 0 in the 
 grep -qx 'Searches: median 102 s, 90th percentile 720 s, longest 727 s.' dist/busy.txt
 grep -qx 'Signs misled a driver 446 times.' dist/busy.txt
 
+# It ends with the comparison, which README.md shows, and in which each cure changes the figures.
+tail -n 6 dist/busy.txt | while IFS= read -r row; do grep -qxF "    $row" README.md; done
+test "$(tail -n 4 dist/busy.txt | cut -c 21- | sort -u | wc -l)" -eq 4
+
 dist/planner 1 > dist/quiet.txt
 grep -q '^1 parked, and 0 of them were late' dist/quiet.txt
 grep -q '^Signs misled a driver 0 times' dist/quiet.txt

@@ -1,5 +1,6 @@
 // A small planning tool. It describes a three-floor garage and an afternoon's visitors, draws the
-// garage at the start of visiting hours, and prints what the library found.
+// garage at the start of visiting hours, and prints what the library found. Then it runs the same
+// afternoon with each cure, and compares them.
 //
 // Usage: planner [VISITORS]
 #include <inttypes.h>
@@ -170,6 +171,51 @@ static void report(const garage_Garage *garage) {
   }
 }
 
+// Starts the afternoon, or says why it can't and exits.
+static garage_Garage start(const garage_Plan *plan, garage_ArrivalSlice arrivals,
+                           garage_Cures cures) {
+  garage_Settings settings = garage_default_settings();
+  garage_GarageOrRefusal made = garage_Garage_with_cures(plan, arrivals, &settings, &cures);
+  if (made.kind == garage_GarageOrRefusal_ok) return made.ok;
+
+  garage_Text message = garage_Refusal_message(&made.failed);
+  fprintf(stderr, "planner: %.*s\n", (int)message.size, message.data);
+  garage_drop_Text(&message);
+  exit(1);
+}
+
+static void print_row(const char *name, garage_Summary summary) {
+  printf("%-20s%6" PRId64 "%8" PRId64 "%8" PRId64 "%8" PRId64 "%12" PRId64, name, summary.parked,
+         summary.times_misled, summary.gave_up, summary.drove_away, summary.needlessly_turned_away);
+  if (summary.times_to_park.is_some) {
+    garage_SearchTimes times = summary.times_to_park.value;
+    printf("%8" PRId64 "%6" PRId64 "%9" PRId64, times.median, times.percentile_90, times.longest);
+  }
+  putchar('\n');
+}
+
+static void compare_cures(const garage_Plan *plan, garage_ArrivalSlice arrivals) {
+  uint32_t reserves[FLOORS] = {4, 4, 4};
+  struct {
+    const char *name;
+    garage_Cures cures;
+  } trials[] = {
+    {"No cure", {0}},
+    {"Allow for searchers", {.signs_allow_for_searchers = true}},
+    {"Reserve 4 a floor", {.reserves = {reserves, FLOORS, 0}}},
+    {"Limit of 228 cars", {.limit = {.is_some = true, .value = 228}}},
+  };
+
+  puts("\n                             Times    Gave   Drove     Of them      Seconds to park");
+  puts("                    Parked  misled      up    away  needlessly  median  90th  longest");
+  for (size_t index = 0; index < sizeof trials / sizeof *trials; index++) {
+    garage_Garage garage = start(plan, arrivals, trials[index].cures);
+    garage_Garage_run_to_end(&garage);
+    print_row(trials[index].name, garage_Garage_summary(&garage));
+    garage_drop_Garage(&garage);
+  }
+}
+
 int main(int argc, char **argv) {
   char *rest = "";
   long count = argc > 1 ? strtol(argv[1], &rest, 10) : 400;
@@ -186,20 +232,14 @@ int main(int argc, char **argv) {
   for (long index = 0; index < count; index++) arrivals[index] = random_arrival();
 
   garage_Plan plan = describe_garage();
-  garage_Settings settings = garage_default_settings();
-  garage_GarageOrRefusal made =
-      garage_Garage_new(&plan, (garage_ArrivalSlice){arrivals, count}, &settings);
-  free(arrivals);
-  if (made.kind == garage_GarageOrRefusal_failed) {
-    garage_Text message = garage_Refusal_message(&made.failed);
-    fprintf(stderr, "planner: %.*s\n", (int)message.size, message.data);
-    garage_drop_Text(&message);
-    return 1;
-  }
+  garage_ArrivalSlice afternoon = {arrivals, count};
+  garage_Garage garage = start(&plan, afternoon, (garage_Cures){0});
+  garage_Garage_run_until(&garage, VISITING_STARTS);
+  draw(&plan, &garage);
+  garage_Garage_run_to_end(&garage);
+  report(&garage);
+  garage_drop_Garage(&garage);
 
-  garage_Garage_run_until(&made.ok, VISITING_STARTS);
-  draw(&plan, &made.ok);
-  garage_Garage_run_to_end(&made.ok);
-  report(&made.ok);
-  garage_drop_Garage(&made.ok);
+  compare_cures(&plan, afternoon);
+  free(arrivals);
 }
