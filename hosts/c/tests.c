@@ -49,6 +49,15 @@ static garage_Garage start(const garage_Plan *plan, const garage_Arrival *arriva
   return made.ok;
 }
 
+static garage_Garage start_with(const garage_Cures *cures, const garage_Plan *plan,
+                                const garage_Arrival *arrivals, size_t count) {
+  garage_Settings settings = garage_default_settings();
+  garage_ArrivalSlice slice = {arrivals, count};
+  garage_GarageOrRefusal made = garage_Garage_with_cures(plan, slice, &settings, cures);
+  EXPECT(made.kind == garage_GarageOrRefusal_ok);
+  return made.ok;
+}
+
 static void test_only_a_permit_holder_gets_the_accessible_bay(void) {
   garage_Arrival arrivals[] = {visitor(0, false), visitor(6, true)};
   garage_Garage garage = start(&loop, arrivals, COUNT(arrivals));
@@ -156,8 +165,40 @@ static void test_an_exit_that_ends_where_the_entrance_begins_is_refused(void) {
   EXPECT(made.failed.bad_plan.lane_after_exit == 0);
 }
 
+static void test_the_cures_work_together(void) {
+  uint32_t reserves[] = {1};
+  garage_Cures cures = {
+    .signs_allow_for_searchers = true, .reserves = LIST(reserves), .limit = {true, 0},
+  };
+  garage_Arrival arrivals[] = {visitor(0, true), visitor(20, false)};
+  garage_Garage garage = start_with(&cures, &loop, arrivals, COUNT(arrivals));
+  reserves[0] = 0;  // The library has its own copy.
+
+  garage_Garage_run_until(&garage, 0);
+  garage_FloorSign sign = garage_Garage_floor_signs(&garage).data[0];
+  EXPECT(sign.general == 0 && sign.accessible == 0);
+
+  garage_Garage_run_to_end(&garage);
+  const garage_Visit *visits = garage_Garage_visits(&garage).data;
+  EXPECT(is(visits[0].seconds_to_park, 21) && visits[1].was_needlessly_turned_away);
+  garage_Summary summary = garage_Garage_summary(&garage);
+  EXPECT(summary.times_to_park.is_some && summary.times_to_park.value.longest == 21);
+  EXPECT(summary.needlessly_turned_away == 1);
+  garage_drop_Garage(&garage);
+}
+
+static void test_too_many_reserves_are_refused(void) {
+  uint32_t reserves[] = {0, 0};
+  garage_Cures cures = {.reserves = LIST(reserves)};
+  garage_Settings settings = garage_default_settings();
+  garage_GarageOrRefusal made =
+      garage_Garage_with_cures(&loop, (garage_ArrivalSlice){0}, &settings, &cures);
+  EXPECT(made.kind == garage_GarageOrRefusal_failed);
+  EXPECT(made.failed.kind == garage_Refusal_bad_reserves);
+}
+
 // Ten floors of ten aisles, with 5,000 bays, and more visitors in a week than they can hold.
-static void test_a_crowded_week_in_a_large_garage(void) {
+static garage_Summary run_a_crowded_week(garage_Cures cures) {
   enum { FLOORS = 10, AISLES = 10, LENGTH = 25, BAYS = FLOORS * AISLES * LENGTH * 2 };
   enum { VISITORS = 70000, DAY = 24 * 3600 };
   static garage_Junction floors[2 * FLOORS + 2];
@@ -189,7 +230,7 @@ static void test_a_crowded_week_in_a_large_garage(void) {
   }
 
   garage_Plan plan = {LIST(floors), LIST(roads), LIST(spaces), AISLES + 1, AISLES + 2};
-  garage_Garage garage = start(&plan, arrivals, VISITORS);
+  garage_Garage garage = start_with(&cures, &plan, arrivals, VISITORS);
   int64_t most_inside = 0;
   for (int64_t now = 0; now < 7 * DAY; now += 3600) {
     garage_Garage_run_until(&garage, now);
@@ -210,13 +251,27 @@ static void test_a_crowded_week_in_a_large_garage(void) {
 
   garage_Garage_run_to_end(&garage);
   garage_Summary summary = garage_Garage_summary(&garage);
-  EXPECT(most_inside > BAYS * 9 / 10 && summary.times_misled > 0 && summary.cars_inside == 0);
+  EXPECT(most_inside > BAYS * 9 / 10 && summary.cars_inside == 0);
   EXPECT(summary.parked + summary.gave_up + summary.drove_away == VISITORS);
+  garage_drop_Garage(&garage);
+  return summary;
+}
+
+static void test_a_crowded_week_in_a_large_garage(void) {
+  garage_Summary summary = run_a_crowded_week((garage_Cures){0});
 
   // These are from the version before the cures.
   EXPECT(summary.parked == 48333 && summary.gave_up == 19409 && summary.times_misled == 217451);
   EXPECT(summary.search_times.value.median == 836 && summary.now == 637738);
-  garage_drop_Garage(&garage);
+}
+
+static void test_the_same_week_with_every_cure(void) {
+  uint32_t reserves[] = {5, 5, 5, 5, 5, 5, 5, 5, 5, 5};
+  garage_Summary summary = run_a_crowded_week((garage_Cures){
+    .signs_allow_for_searchers = true, .reserves = LIST(reserves), .limit = {true, 4800},
+  });
+  EXPECT(summary.gave_up < 100 && summary.times_misled < 100);
+  EXPECT(summary.needlessly_turned_away > 0);
 }
 
 int main(void) {
@@ -227,6 +282,9 @@ int main(void) {
   test_a_day_with_no_visitors();
   test_a_bad_plan_is_refused_with_a_message();
   test_an_exit_that_ends_where_the_entrance_begins_is_refused();
+  test_the_cures_work_together();
+  test_too_many_reserves_are_refused();
   test_a_crowded_week_in_a_large_garage();
+  test_the_same_week_with_every_cure();
   puts("The C tests passed.");
 }
