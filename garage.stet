@@ -117,6 +117,8 @@ pub type Garage {
   claim every method {
     @layout.plan == old @layout.plan and @arrivals == old @arrivals
   }
+  claim every method { @cures == old @cures }
+  claim @signs.agree_with(@layout.plan, @occupancy.places)
   // The reports say what really happened.
   claim @visits.size == @arrivals.size
   claim every car, visit in @visits { visit.agrees_with(@occupancy.places[car]) }
@@ -157,6 +159,7 @@ export fn Garage.with_cures(
   cures: Cures,
 ) -> Garage fails Refusal {
   claim if succeeds { result.layout.plan == plan and result.arrivals == arrivals }
+  claim if succeeds { result.cures == cures }
 
   // Otherwise a driver could circle forever without the clock moving.
   if settings.seconds_per_length == 0 { fail :no_driving_time }
@@ -235,7 +238,13 @@ export fn Garage.places(self) -> [Place] {
 
 // Returns what each floor's sign shows now, with all that the cures take off. It's valid until the
 // next run.
-export fn Garage.floor_signs(self) -> [FloorSign] { @signs.board }
+export fn Garage.floor_signs(self) -> [FloorSign] {
+  // No count is below 0, or above its floor's bays of that sort with no car fully in them.
+  claim floor_signs.is_within_bays(result, @layout.plan, @places())
+
+  proof floor_signs.counts_stay_within_bays(@signs, @signs.board, @layout.plan, @occupancy.places)
+  @signs.board
+}
 
 // Returns what has become of each visitor so far. It's valid until the next run.
 export fn Garage.visits(self) -> [Visit] {

@@ -5,6 +5,15 @@
 part of garage
 
 fn Garage.run_second(edit self, second: Int) {
+  // No car comes in while the limit is reached, except a permit holder to whom a sign shows an
+  // accessible space.
+  claim before Occupancy.enter(occupancy, car, _) {
+    if is_at_limit(occupancy.places, old @cures) {
+      occupancy.cars.get(car)?.has_permit == true
+        and last FloorSigns.show_accessible_space returned true
+    }
+  }
+
   @now = second
   var tired = Deque<Int>()
   loop {
@@ -47,10 +56,19 @@ fn Garage.drive_away(edit self, car: Int) {
   @drove_away += 1
 }
 
+spec fn is_at_limit(places: [Place], cures: Cures) -> Bool {
+  cures.limit is some(limit) and places.count(place => place is not :outside) >= limit
+}
+
 // Whether the signs and the limit let this car in.
 fn Garage.may_come_in(self, car: Car) -> Bool {
+  // The limit keeps nobody out until it's reached, and never a permit holder who is shown a space.
+  spec has_own_space = car.has_permit and @floor_signs().any(sign => sign.accessible > 0)
+  spec has_general_space = @floor_signs().any(sign => sign.general > 0)
+  claim result == (has_own_space or (has_general_space and not is_at_limit(@places(), @cures)))
+
   if @cures.limit is some(limit) and @occupancy.entries - @occupancy.exits >= limit {
-    return car.has_permit and @signs.board.any(sign => sign.accessible > 0)
+    return car.has_permit and @signs.show_accessible_space()
   }
 
   @signs.show_room_for(car)
@@ -58,6 +76,11 @@ fn Garage.may_come_in(self, car: Car) -> Bool {
 
 // Lets in the first car in the street, and returns false if it can't.
 fn Garage.admit_next(edit self) -> Bool {
+  // The signs and the limit are taken as they stand at that moment.
+  claim before Occupancy.enter(_, car, _) {
+    (old @arrivals).get(car) is some(arrival) and (old self).may_come_in(arrival.car)
+  }
+
   entrance = @layout.entrance()
   if not @is_barrier_ready or @occupancy.car_on(entrance) is not none { return false }
   car = @street.first() else return false

@@ -2,8 +2,8 @@
 // car only once it's fully in, so a sign goes on counting a space that someone is about to take.
 // A planner's cures can take spaces off those counts.
 
-import ./occupancy { Car, Occupancy }
-import ./plan { BayKind, Plan }
+import ./occupancy { Car, Occupancy, Place }
+import ./plan { Bay, BayKind, Plan }
 
 pub data FloorSign {
   // Standard and compact bays together, so it can promise a large car a bay that it won't fit.
@@ -69,6 +69,71 @@ pub type FloorSigns {
   // The searchers that the tallies include, by visitor. Without that cure, there are none.
   searchers: Map<Int, CountedCar> = Map(),
 }
+  claim every floor, tally in @tallies {
+    tally.bays.general == counted(@sensors, floor, false)
+      and tally.bays.accessible == counted(@sensors, floor, true)
+  }
+  claim @could_show(@board)
+
+spec fn counted(sensors: [Sensor], floor: Int, is_accessible: Bool) -> Int {
+  sensors.count(sensor => {
+    sensor.is_counted and sensor.floor == floor and (sensor.kind is :accessible) == is_accessible
+  })
+}
+
+// No count on this board is below 0, or above the bays that the sensors count.
+pub spec fn FloorSigns.could_show(self, board: [FloorSign]) -> Bool {
+  board.size == @tallies.size and every floor, sign in board {
+    0 <= sign.general <= @tallies[floor].bays.general
+      and 0 <= sign.accessible <= @tallies[floor].bays.accessible
+  }
+}
+
+// The sensors are in this plan's bays, and none of them counts a bay that has a car fully in it.
+pub spec fn FloorSigns.agree_with(self, plan: Plan, places: [Place]) -> Bool {
+  @sensors.size == plan.bays.size and every bay, sensor in @sensors {
+    sensor.kind == plan.bays[bay].kind
+      and is_on_floor(plan.bays[bay], sensor.floor, plan)
+      and not (sensor.is_counted and is_filled(bay, places))
+  }
+}
+
+spec fn is_on_floor(bay: Bay, floor: Int, plan: Plan) -> Bool {
+  plan.lanes.get(bay.spot.lane) is some(lane) and plan.junctions.get(lane.to)?.floor == floor
+}
+
+spec fn is_filled(bay: Int, places: [Place]) -> Bool {
+  any place in places { place == :parked(bay) or place == :backing_out(bay) }
+}
+
+// Returns how many of a floor's accessible bays, or of its others, have no car fully in them.
+spec fn unfilled(plan: Plan, places: [Place], floor: Int, is_accessible: Bool) -> Int {
+  range_list(0, plan.bays.size).count(bay => {
+    plan.bays.get(bay) is some(found)
+      and is_on_floor(found, floor, plan)
+      and (found.kind is :accessible) == is_accessible
+      and not is_filled(bay, places)
+  })
+}
+
+// No count is below 0, or above its floor's bays of that sort with no car fully in them.
+pub spec fn is_within_bays(board: [FloorSign], plan: Plan, places: [Place]) -> Bool {
+  every floor, sign in board {
+    0 <= sign.general <= unfilled(plan, places, floor, false)
+      and 0 <= sign.accessible <= unfilled(plan, places, floor, true)
+  }
+}
+
+// This covers both the display's board and the one that a driver reads.
+pub proof fn counts_stay_within_bays(
+  signs: FloorSigns,
+  board: [FloorSign],
+  plan: Plan,
+  places: [Place],
+) {
+  require signs.could_show(board) and signs.agree_with(plan, places)
+  claim is_within_bays(board, plan, places)
+}
 
 // Returns the signs of an empty garage.
 pub fn FloorSigns.new(
@@ -76,6 +141,8 @@ pub fn FloorSigns.new(
   allows_for_searchers: Bool = false,
   reserves: [u32] = [],
 ) -> FloorSigns {
+  claim result.agree_with(plan, [])
+
   sensors = plan.bays.map(bay => Sensor { floor: plan.floor_of(bay.spot.lane), kind: bay.kind })
   var tallies = List.filled_by(plan.floor_count(), _ => Tally {})
   for sensor in sensors { tallies[sensor.floor].bays.add(sensor.kind, 1) }
@@ -85,6 +152,8 @@ pub fn FloorSigns.new(
 
 // Returns the board as it would be without this visitor's car, which is how they read it.
 pub fn FloorSigns.as_read_by(self, visitor: Int) -> List<FloorSign> {
+  claim @could_show(result)
+
   own = @searchers.get(visitor) else return @board
   var tally = @tallies[own.floor], board = @board
   tally.add_searchers(own.car, -1)
@@ -95,6 +164,8 @@ pub fn FloorSigns.as_read_by(self, visitor: Int) -> List<FloorSign> {
 pub fn FloorSigns.show_room_for(self, car: Car) -> Bool {
   @board.any(sign => sign.room_for(car) > 0)
 }
+
+pub fn FloorSigns.show_accessible_space(self) -> Bool { @board.any(sign => sign.accessible > 0) }
 
 pub fn FloorSigns.search_began(edit self, visitor: Int, car: Car, floor: Int) {
   if not @allows_for_searchers { return }
