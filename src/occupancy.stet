@@ -78,7 +78,26 @@ pub type Occupancy {
   }
   // The cars inside equal entries minus exits.
   claim @places.count(place => place is not :outside) == @entries - @exits
+  // The counts of vacant bays are up to date.
+  claim every kind: BayKind {
+    @vacant_by_kind[Int(kind)] == count_vacant(@bays, @car_in_bay, kind)
+  }
   claim every method { @bays == old @bays and @cars == old @cars }
+
+spec fn count_vacant(bays: [Bay], car_in_bay: [Int?], kind: BayKind) -> Int {
+  range_list(0, bays.size).count(bay => bays.get(bay)?.kind == kind and car_in_bay[bay] is none)
+}
+
+// Taking a vacant bay, or freeing it, changes the count of its own kind by one, and no other.
+proof fn count_with_holder(bays: [Bay], car_in_bay: [Int?], bay: Int, holder: Int?) {
+  require 0 <= bay < bays.size and car_in_bay.size == bays.size
+
+  spec change = Int(holder is none) - Int(car_in_bay[bay] is none)
+  claim every kind: BayKind {
+    count_vacant(bays, car_in_bay.with_item_at(bay, holder), kind)
+      == count_vacant(bays, car_in_bay, kind) + if bays[bay].kind == kind { change } else { 0 }
+  }
+}
 
 // Returns an empty garage, with every car outside.
 pub fn Occupancy.new(take bays: List<Bay>, take cars: List<Car>) -> Occupancy {
@@ -100,6 +119,10 @@ pub fn Occupancy.is_vacant(self, bay: Int) -> Bool {
 
 // Returns how many vacant bays this car may use, in the whole garage.
 pub fn Occupancy.vacant_bays_for(self, car: Car) -> Int {
+  claim result == range_list(0, @bays.size).count(bay => {
+    car.may_use(@bays[bay].kind) and not @places.any(place => bay_held(place) == bay)
+  })
+
   BayKind.all.sum(kind => if car.may_use(kind) { @vacant_by_kind[Int(kind)] } else { 0 })
 }
 
@@ -146,6 +169,7 @@ pub fn Occupancy.start_pulling_in(edit self, car: Int, bay: Int) {
   proved require @is_vacant(bay) and @cars[car].may_use(@bays[bay].kind)
   require @places[car] == :driving(@bays[bay].spot)
 
+  proof count_with_holder(@bays, @car_in_bay, bay, car)
   @car_in_bay[bay] = car
   @vacant_by_kind[Int(@bays[bay].kind)] -= 1
   @places[car] = :pulling_in(bay)
@@ -167,6 +191,7 @@ pub fn Occupancy.start_backing_out(edit self, car: Int) {
 
 pub fn Occupancy.finish_backing_out(edit self, car: Int) {
   :backing_out(bay) = @places[car] else panic("the car isn't backing out")
+  proof count_with_holder(@bays, @car_in_bay, bay, none)
   @car_in_bay[bay] = none
   @vacant_by_kind[Int(@bays[bay].kind)] += 1
   @places[car] = :driving(@bays[bay].spot)
