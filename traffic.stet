@@ -77,8 +77,8 @@ fn Garage.may_come_in(self, car: Car) -> Bool {
 // Lets in the first car in the street, and returns false if it can't.
 fn Garage.admit_next(edit self) -> Bool {
   // The signs and the limit are taken as they stand at that moment.
-  claim before Occupancy.enter(_, car, _) {
-    (old @arrivals).get(car) is some(arrival) and (old self).may_come_in(arrival.car)
+  claim if @occupancy.entries != old @occupancy.entries {
+    (old @street).first() is some(car) and (old self).may_come_in(@arrivals[car].car)
   }
 
   entrance = @layout.entrance()
