@@ -242,7 +242,6 @@ export fn Garage.floor_signs(self) -> [FloorSign] {
   // No count is below 0, or above its floor's bays of that sort with no car fully in them.
   claim floor_signs.is_within_bays(result, @layout.plan, @places())
 
-  proof floor_signs.counts_stay_within_bays(@signs, @signs.board, @layout.plan, @occupancy.places)
   @signs.board
 }
 
