@@ -115,9 +115,9 @@ pub type Garage {
   claim @occupancy.bays == @layout.plan.bays
   claim @occupancy.cars == @arrivals.map(arrival => arrival.car)
   claim every method {
-    @layout.plan == old @layout.plan and @arrivals == old @arrivals
+    @layout.plan == old @layout.plan and @arrivals == old @arrivals and @cures == old @cures
   }
-  claim every method { @cures == old @cures }
+  // The signs count the caller's own bays, and none that has a car fully in it.
   claim @signs.agree_with(@layout.plan, @occupancy.places)
   // The reports say what really happened.
   claim @visits.size == @arrivals.size
@@ -184,7 +184,7 @@ export fn Garage.with_cures(
 
 // Simulates everything up to and including the second `time`. The clock never goes back.
 export fn Garage.run_until(edit self, time: Int) {
-  claim @layout.plan == old @layout.plan and @arrivals == old @arrivals
+  claim @layout.plan == old @layout.plan and @arrivals == old @arrivals and @cures == old @cures
   claim every car, visit in old @visits { visit.bay is none or @visits[car].bay == visit.bay }
 
   while @calendar.next_time() is some(next) and next <= time { @run_second(next) }
@@ -193,7 +193,7 @@ export fn Garage.run_until(edit self, time: Int) {
 
 // Simulates until every visitor has come and gone.
 export fn Garage.run_to_end(edit self) {
-  claim @layout.plan == old @layout.plan and @arrivals == old @arrivals
+  claim @layout.plan == old @layout.plan and @arrivals == old @arrivals and @cures == old @cures
   claim every car, visit in old @visits { visit.bay is none or @visits[car].bay == visit.bay }
 
   while @occupancy.exits + @drove_away < @arrivals.size {
