@@ -2,7 +2,7 @@
 A library, called from C, that simulates drivers hunting for spaces in a hospital garage. You give it
 ramps, aisles, bays and arrivals. Its drivers know only the signs and bays that they can see, and
 block the aisle as they park or back out. You get search times, street queues, and each occasion when
-a floor sign misled someone. The display is yours.
+a floor sign misled someone, and you can try three cures. The display is yours.
 
 ## Build it, and run the demo
 
@@ -75,29 +75,58 @@ int main(void) {
 |-|-|
 | `run_until`, `run_to_end` | Moves the clock on, by a frame of your display or until everyone has gone |
 | `places`, `floor_signs` | Where each car is, and what each floor's sign shows |
-| `visits` | Each visitor's street wait, search time, delay behind other cars, bay and lateness |
+| `visits` | Each visitor's street wait, search time, time to park, delay behind other cars, bay and lateness, and whether they were needlessly turned away |
 | `street_queues` | Each period with a queue outside, and how long the queue got |
 | `misled` | Who was misled, by which floor's sign, what it showed and why it was wrong |
-| `summary` | Totals, and the median, 90th percentile and longest search |
+| `summary` | Totals, and the median, 90th percentile and longest search and time to park |
 
 The lists belong to the garage. Don't free them, and fetch them again after each run. The header,
 out/garage.h, describes every field, and [NOTES.md](NOTES.md) says how drivers and signs behave. The
 default timings are guesses, so set them from your own garage. A crowded week of 70,000 visitors in a
-5,000-bay garage takes 10 to 15 seconds and 30 MB. Give drivers a real `search_patience`, and not
-UINT32_MAX for "forever", since all of their circling is simulated.
+5,000-bay garage takes 10 to 15 seconds and 33 MB, and about that or less with cures. Give drivers a
+real `search_patience`, and not UINT32_MAX for "forever", since all of their circling is simulated.
 
 Bays beside a one-way road with no way back, such as the exit road, make the figures less sure. A
 driver who sees no bay down it leaves it alone while they know of a safer floor. With no safer floor,
 they take it last, even if they then have to leave with patience to spare. That's a guess about what
 drivers do, and they're counted as giving up.
 
-Such a bay can also slow the whole garage. While it stays empty, its floor's sign never shows 0, so
-drivers search that floor when the rest of it is full. In the crowded week above, one bay out of
-sight beside the exit road jams the ground floor, and about 6,400 park in place of 48,600. A bay that
-can be seen from the junction doesn't do that, so compare your plan with and without any that can't.
+Such a bay can also slow the whole garage, unless it can be seen from the junction. It's counted by
+default, so while it stays empty its floor's sign never shows 0, and drivers search that floor when
+the rest of it is full. In the crowded week above, one bay out of sight beside the exit road jams the
+ground floor, and about 6,400 park in place of 48,600. The remedy is a reserve on its floor, of one
+for each such bay. With a reserve of 1 there, about 48,900 park. A reserve can't do that for an
+accessible bay, since it never touches the accessible count.
+
+## Try a cure
+Start the garage with `garage_Garage_with_cures` in place of `garage_Garage_new`. Each cure is off if
+you leave it out, is fixed for the run, and works with the others.
+
+```c
+uint32_t reserves[] = {2};  // One for each floor, or none. Other sizes are refused as bad_reserves.
+garage_Cures cures = {
+  .signs_allow_for_searchers = true,
+  .reserves = {reserves, 1, 0},
+  .limit = {.is_some = true, .value = 450},
+};
+garage_GarageOrRefusal made =
+    garage_Garage_with_cures(&plan, (garage_ArrivalSlice){arrivals, 2}, &settings, &cures);
+```
+
+| Cure | What it does |
+|-|-|
+| `signs_allow_for_searchers` | A sign leaves out the bays that cars are pulling into, and takes a space off for each car that's searching its floor |
+| `reserves` | Takes a number off each floor's general count. The bays stay open to drivers who see them |
+| `limit` | Keeps the barrier shut while that many cars or more are inside, except to a permit holder to whom a sign shows an accessible space |
+
+A cure can look good just by moving the wait outside, so compare the summary's `times_to_park`, which
+begin in the street, and `needlessly_turned_away`. That counts those who drove away while the vacant
+bays that they could use outnumbered the cars searching inside.
+
+A tool that was written before the cures needs only to be compiled again, and gets the same results.
 
 ## What's proved
-For every plan and list of arrivals that's accepted, whenever you look:
+For every plan, list of arrivals and mix of cures that's accepted, whenever you look:
 - No two cars are in the same bay, or on the same car length of road. A car that's pulling in or
   backing out counts as being on both.
 - A car in an accessible bay has a permit, and a car in a compact bay isn't large.
@@ -106,7 +135,15 @@ For every plan and list of arrivals that's accepted, whenever you look:
 - The number of cars inside equals entries minus exits, and those are the numbers of visits that
   have an `entered_at` and a `left_at`.
 - No lane begins where the exit ends.
-- Running the garage never changes the plan or the arrivals that these rules are about.
+- No count on a sign is below 0, or above its floor's bays of that sort with no car fully in them.
+  The same goes for the signs as they'd be without any one driver's car. The exact counts are only
+  tested.
+- No car comes in while the limit is reached, except a permit holder to whom a sign shows an
+  accessible space. Nobody comes in unless a sign shows room for them. That the barrier opens as soon
+  as it may is only tested.
+- The count of vacant bays that a visitor could use is right. That it's compared with the searchers
+  as they drive away, to say whether that was needless, is only tested.
+- Running the garage never changes the plan, the arrivals or the cures that these rules are about.
 
 And for each choice that a driver makes:
 - They're shown only vacant bays that are in sight, as NOTES.md defines that, and which ones doesn't
@@ -131,14 +168,15 @@ out/garage.h lists two `every method` claims on `garage_Garage` as "not proved".
 `stet prove --list-claims` shows, and the header has both as proved on `run_until` and `run_to_end`.
 
 ## What's only tested
-Random, crowded garages are watched from outside, and compared each second with a slow, plain
-version in tests/plain_model.tests. That checks:
+Random, crowded garages, with and without cures, are watched from outside, and compared each second
+with a slow, plain version in tests/plain_model.tests. That checks:
 - That a sign is blamed on every occasion when it misled someone, with the right cause, and on no
-  other, and that the signs' counts are right.
+  other, and that the signs' counts are right, for the display and as each driver reads them.
 - That cars move one spot at a time, who has the right of way, and that every visit ends.
 - That a car that drives off the end of the exit lane has left, and is counted as an exit.
 - That a driver is shown every vacancy in sight, and the floor signs only where they can be read.
-- The barrier, delays, queues, each visit's stage and times, and the rest of the summary.
+- The barrier, delays, queues, each visit's stage and times, who was needlessly turned away, and the
+  rest of the summary.
 
 The plain version uses the real drivers and signposts. Other tests check:
 - That nothing else gives a vacancy away. In random garages, moving a floor's one vacancy doesn't
@@ -151,8 +189,11 @@ The plain version uses the real drivers and signposts. Other tests check:
   road never make a patient visitor give up.
 - That signposts show the right ways, that bad plans are refused and sound ones accepted, and the
   C interface, with the demo under valgrind.
+- That a wrong number of reserves is refused, that a tool from before the cures still builds, and
+  that with no cure the demo and the crowded week give the figures that they gave then.
 
 ## What's checked as it runs
 That a car moves only onto clear road is checked on every move, and that a visitor comes in only
-once, on every entry. A bay's `kind` is checked to be one of the three. A failed check, or running
-out of memory, aborts the process unless the call is inside `garage_TRY`.
+once, on every entry. A bay's `kind` is checked to be one of the three, and a floor's tally of
+searchers never to go below 0. A failed check, or running out of memory, aborts the process unless
+the call is inside `garage_TRY`.
