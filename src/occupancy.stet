@@ -1,7 +1,6 @@
 // Where every car is. Only this module can move one, so the rules below hold whatever the rest of
 // the simulation asks for. Cars are known by their indexes.
 
-import arrays
 import ./plan { Bay, BayKind, Spot }
 
 pub data Car {
@@ -101,11 +100,16 @@ proof fn count_with_holder(bays: [Bay], car_in_bay: [Int?], bay: Int, holder: In
 
 // Returns an empty garage, with every car outside.
 pub fn Occupancy.new(take bays: List<Bay>, take cars: List<Car>) -> Occupancy {
+  var vacant_by_kind = [0; 3]
+  for kind in BayKind.all {
+    vacant_by_kind[Int(kind)] = bays.count(bay => bay.kind == kind)
+  }
+
   Occupancy {
     places: List.filled(cars.size, Place.outside),
     car_in_bay: List<Int?>.filled(bays.size, none),
     car_on_spot: Map(),
-    vacant_by_kind: arrays.map(BayKind.all, kind => bays.count(bay => bay.kind == kind)),
+    vacant_by_kind,
     bays,
     cars,
   }
