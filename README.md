@@ -139,8 +139,8 @@ For every plan, list of arrivals and mix of cures that's accepted, whenever you 
   The same goes for the signs as they'd be without any one driver's car. The exact counts are only
   tested.
 - No car comes in while the limit is reached, except a permit holder to whom a sign shows an
-  accessible space. Nobody comes in unless a sign shows room for them. That the barrier opens as soon
-  as it may is only tested.
+  accessible space. The barrier opens only if a sign shows room for the first car in the street.
+  That it opens as soon as it may is only tested.
 - The count of vacant bays that a visitor could use is right. That it's compared with the searchers
   as they drive away, to say whether that was needless, is only tested.
 - Running the garage never changes the plan, the arrivals or the cures that these rules are about.

@@ -165,7 +165,12 @@ pub fn FloorSigns.show_room_for(self, car: Car) -> Bool {
   @board.any(sign => sign.room_for(car) > 0)
 }
 
-pub fn FloorSigns.show_accessible_space(self) -> Bool { @board.any(sign => sign.accessible > 0) }
+pub fn FloorSigns.show_accessible_space(self) -> Bool {
+  // The rule about the limit relies on this answer.
+  claim result == any sign in @board { sign.accessible >= 1 }
+
+  @board.any(sign => sign.accessible > 0)
+}
 
 pub fn FloorSigns.search_began(edit self, visitor: Int, car: Car, floor: Int) {
   if not @allows_for_searchers { return }
