@@ -1,5 +1,13 @@
 # Notes
 
+## Open questions
+- The ticket puts a car that's already parked in "the lowest-numbered empty bay on its floor", which
+  could be an accessible bay for a car with no permit. Rule 2 comes first, so it gets the lowest one
+  that it may use, and a large car passes over compact bays too. Is that what you want?
+- The ticket doesn't say whether such a car is an entry. It's counted as one at second 0, to keep
+  rule 4, so the summary's `entries` is more than the cars that passed the barrier. Is that all
+  right?
+
 ## Rules that must always hold
 1. A bay holds at most one car.
 2. An accessible bay goes only to a driver with a permit.
@@ -20,6 +28,9 @@
     them.
 13. A planning tool that was written before the cures still builds, and gets the same results. So
     the structs that it fills in get no new fields, and new results and refusals go last.
+14. A car that was already parked is never counted in the search times, the times to park, or the
+    numbers who parked or were late.
+15. With an empty list of parked cars, every result is as it was before there was such a list.
 
 ## Other rules that a user would notice
 The plan
@@ -30,7 +41,21 @@ The plan
   the lowest-numbered such lane is named. A lane may end where the entrance begins.
 - Bays can't be on a ramp. Give a sloping deck as an aisle followed by a short ramp.
 - A bay is reached from one lane only, and parking there doesn't block the opposite lane.
-- The garage starts empty. Cars that are there all day are early arrivals with long stays.
+
+Cars that are already parked
+- The garage starts empty but for these. In the order of their list, each is put in the
+  lowest-numbered empty bay on its floor that it may use. So a permit holder has no preference for an
+  accessible bay here, and no car is moved to make room for a later one.
+- They're fully parked before anything else happens, so the signs leave their bays out from the start.
+- A run with no other fault is refused if a car's floor doesn't exist, or has no bay left that it
+  may use. The first such car is named by its place in their list, from 0.
+- They're numbered after the arrivals, in the order of their list.
+- Each asks to back out at its `ready_at`, which may be 0, and then leaves as any parked car does.
+  Those turns come before other moves that end in the same second, in the order of the list.
+- Each counts as an entry, and as a car inside until it has left. They don't pass the barrier, so
+  there may be more of them than the limit. A run to the end waits for them.
+- Each has a visit whose stage is `parked`, with its bay, its delay and when it left. Its
+  `entered_at` and `parked_at` are 0. It has no street wait, search, time to park or lateness.
 
 The street
 - The barrier opens whenever the signs show room for the first car in the street, even if cars
