@@ -1,5 +1,6 @@
 // Simulates drivers hunting for spaces in a hospital garage. This file is what a caller sees, and
-// traffic.stet moves the cars. A visitor is known by their index in the list of arrivals.
+// traffic.stet moves the cars. A visitor is known by their index in the list of arrivals, and the
+// cars that were already parked are numbered after them.
 
 part traffic
 
@@ -13,7 +14,7 @@ import ./src/plan { BadPlan, Plan, Spot }
 import ./src/right_of_way { RightOfWay }
 import ./src/sight
 import ./src/street { Street, StreetQueue }
-import ./src/visit { Arrival, SearchTimes, Visit, search_times, times_to_park }
+import ./src/visit { Arrival, ParkedCar, SearchTimes, Visit, search_times, times_to_park }
 
 pub data Settings {
   // The time to drive one car length. It can't be 0.
@@ -45,7 +46,13 @@ pub data Cures {
   limit: u32? = none,
 }
 
-pub type Refusal = bad_plan(BadPlan) | no_driving_time | bad_reserves
+pub type Refusal =
+  | bad_plan(BadPlan)
+  | no_driving_time
+  | bad_reserves
+  // The floor of the car at this place in the list of parked cars doesn't exist, or has no bay left
+  // that the car may use.
+  | no_bay_for_parked_car(Int)
 
 // Returns a sentence that says what's wrong.
 export fn Refusal.message(self) -> Text {
@@ -53,6 +60,7 @@ export fn Refusal.message(self) -> Text {
     :bad_plan(problem) => "{problem}"
     :no_driving_time => "seconds_per_length has to be at least 1"
     :bad_reserves => "give no reserves, or one for each floor"
+    :no_bay_for_parked_car(n) => "parked car {n}'s floor doesn't exist, or has no bay left for it"
   }
 }
 
@@ -63,12 +71,14 @@ pub data Misled { visitor: Int, promise: Promise, gave_up_at: Int, cause: Cause 
 // The totals so far.
 pub data Summary {
   now: Int,
+  // Each car that was already parked counts as one, at time 0.
   entries: Int,
   exits: Int,
   cars_inside: Int,
   cars_in_street: Int,
   longest_street_queue: Int,
-  // The visitors who found a bay, whether or not they're still in it.
+  // The visitors who found a bay, whether or not they're still in it. Cars that were already
+  // parked are left out of this, and of the lateness and the times below.
   parked: Int,
   // Those of them who missed the start of visiting hours.
   parked_late: Int,
@@ -95,6 +105,7 @@ pub type Garage {
   settings: Settings,
   cures: Cures,
   arrivals: List<Arrival>,
+  parked_cars: List<ParkedCar>,
   occupancy: Occupancy,
   signs: FloorSigns,
   visits: List<Visit>,
@@ -113,17 +124,18 @@ pub type Garage {
 }
   // The rules that Occupancy keeps are about the caller's own bays and cars.
   claim @occupancy.bays == @layout.plan.bays
-  claim @occupancy.cars == @arrivals.map(arrival => arrival.car)
+  claim @occupancy.cars == cars_given(@arrivals, @parked_cars)
   claim every method {
     @layout.plan == old @layout.plan and @arrivals == old @arrivals and @cures == old @cures
   }
+  claim every method { @parked_cars == old @parked_cars }
   // The signs count the caller's own bays, and none that has a car fully in it.
   claim @signs.agree_with(@layout.plan, @occupancy.places)
   // The reports say what really happened.
-  claim @visits.size == @arrivals.size
+  claim @visits.size == @arrivals.size + @parked_cars.size
   claim every car, visit in @visits { visit.agrees_with(@occupancy.places[car]) }
   claim every car, visit in @visits {
-    if visit.bay is some(bay) { is_allowed(@arrivals[car].car, bay, @layout.plan) }
+    if visit.bay is some(bay) { is_allowed(@occupancy.cars[car], bay, @layout.plan) }
   }
   claim @occupancy.entries == @visits.count(visit => visit.entered_at is not none)
   claim @occupancy.exits == @visits.count(visit => visit.left_at is not none)
@@ -134,6 +146,11 @@ pub type Garage {
   claim every method {
     every car, visit in old @visits { visit.bay is none or @visits[car].bay == visit.bay }
   }
+
+// The caller's cars, in the order of their numbers.
+spec fn cars_given(arrivals: [Arrival], parked_cars: [ParkedCar]) -> [Car] {
+  arrivals.map(arrival => arrival.car) + parked_cars.map(parked => parked.car)
+}
 
 // The plan has this bay, and the car may use it. This is written apart from `Car.may_use`.
 spec fn is_allowed(car: Car, bay: Int, plan: Plan) -> Bool {
@@ -161,6 +178,22 @@ export fn Garage.with_cures(
   claim if succeeds { result.layout.plan == plan and result.arrivals == arrivals }
   claim if succeeds { result.cures == cures }
 
+  Garage.with_parked_cars(plan, arrivals, settings, cures, [])
+}
+
+// Starts as `with_cures` does, with cars that are already parked. In the order of the list, each is
+// put in the lowest-numbered empty bay on its floor that it may use. They're numbered after the
+// arrivals.
+export fn Garage.with_parked_cars(
+  plan: Plan,
+  arrivals: [Arrival],
+  settings: Settings,
+  cures: Cures,
+  parked_cars: [ParkedCar],
+) -> Garage fails Refusal {
+  claim if succeeds { result.layout.plan == plan and result.arrivals == arrivals }
+  claim if succeeds { result.cures == cures and result.parked_cars == parked_cars }
+
   // Otherwise a driver could circle forever without the clock moving.
   if settings.seconds_per_length == 0 { fail :no_driving_time }
   layout = Layout(plan) catch problem { fail Refusal.bad_plan(problem) }
@@ -169,43 +202,74 @@ export fn Garage.with_cures(
   var calendar = Calendar()
   for car, arrival in arrivals { calendar.add(arrival.at, :reaches_street(car)) }
 
-  Garage {
+  cars = arrivals.map(arrival => arrival.car) + parked_cars.map(parked => parked.car)
+  var garage = Garage {
     layout,
     settings,
     cures,
     arrivals,
-    occupancy: Occupancy(plan.bays, arrivals.map(arrival => arrival.car)),
+    parked_cars,
+    occupancy: Occupancy(plan.bays, cars),
     signs: FloorSigns(plan, cures.signs_allow_for_searchers, cures.reserves),
     // List.filled would read a Visit's padding, which a caller's valgrind reports.
-    visits: List.filled_by(arrivals.size, _ => Visit {}),
+    visits: List.filled_by(cars.size, _ => Visit {}),
     calendar,
   }
+
+  for index in 0..parked_cars.size { garage.start_parked(index) }
+  garage
+}
+
+// Puts the car at this place in the list of parked cars in its bay.
+fn Garage.start_parked(edit self, index: Int) fails Refusal {
+  parked = @parked_cars[index]
+  car = @arrivals.size + index
+  bay = @lowest_bay_for(parked) else fail :no_bay_for_parked_car(index)
+  @signs.bay_filled(bay)
+  @occupancy.start_parked(car, bay)
+  @visits[car].start_parked(bay)
+
+  // No move has begun yet, so this comes before any that ends in the same second.
+  @calendar.add(parked.ready_at, :is_ready(car))
+}
+
+fn Garage.lowest_bay_for(self, parked: ParkedCar) -> Int? {
+  for index, bay in @layout.plan.bays {
+    if not @occupancy.is_vacant(index) or not parked.car.may_use(bay.kind) { continue }
+    if @layout.plan.floor_of(bay.spot.lane) == parked.floor { return index }
+  }
+
+  none
 }
 
 // Simulates everything up to and including the second `time`. The clock never goes back.
 export fn Garage.run_until(edit self, time: Int) {
   claim @layout.plan == old @layout.plan and @arrivals == old @arrivals and @cures == old @cures
+  claim @parked_cars == old @parked_cars
   claim every car, visit in old @visits { visit.bay is none or @visits[car].bay == visit.bay }
 
   while @calendar.next_time() is some(next) and next <= time { @run_second(next) }
   @now = max(@now, time)
 }
 
-// Simulates until every visitor has come and gone.
+// Simulates until every visitor has come and gone, and every car that was already parked has left.
 export fn Garage.run_to_end(edit self) {
   claim @layout.plan == old @layout.plan and @arrivals == old @arrivals and @cures == old @cures
+  claim @parked_cars == old @parked_cars
   claim every car, visit in old @visits { visit.bay is none or @visits[car].bay == visit.bay }
 
-  while @occupancy.exits + @drove_away < @arrivals.size {
+  while @occupancy.exits + @drove_away < @visits.size {
     @run_second(@calendar.next_time() else panic("traffic never locks solid"))
   }
 }
 
-// Returns where each visitor's car is now, for a display. It's valid until the next run.
+// Returns where each car is now, for a display, with those that were already parked after the
+// visitors'. It's valid until the next run.
 export fn Garage.places(self) -> [Place] {
   spec bays = @layout.plan.bays
+  spec cars = cars_given(@arrivals, @parked_cars)
 
-  claim result.size == @arrivals.size
+  claim result.size == @arrivals.size + @parked_cars.size
 
   // A bay holds at most one car, and so does a spot.
   claim every car, place in result {
@@ -227,8 +291,8 @@ export fn Garage.places(self) -> [Place] {
     if bay_held(place) is some(bay) {
       match bays[bay].kind {
         :standard => true
-        :compact => not @arrivals[car].car.is_large
-        :accessible => @arrivals[car].car.has_permit
+        :compact => not cars[car].is_large
+        :accessible => cars[car].has_permit
       }
     }
   }
@@ -245,9 +309,12 @@ export fn Garage.floor_signs(self) -> [FloorSign] {
   @signs.board
 }
 
-// Returns what has become of each visitor so far. It's valid until the next run.
+// Returns what has become of each visitor so far, and then of each car that was already parked.
+// It's valid until the next run.
 export fn Garage.visits(self) -> [Visit] {
-  claim result.size == @arrivals.size
+  spec cars = cars_given(@arrivals, @parked_cars)
+
+  claim result.size == @arrivals.size + @parked_cars.size
 
   // A visit names the bay that its car is in, and no bay before the car begins to pull into one.
   claim every car, visit in result { visit.agrees_with(@places()[car]) }
@@ -255,7 +322,7 @@ export fn Garage.visits(self) -> [Visit] {
   // Even after the car has gone, an accessible bay is named only for a permit holder, and a compact
   // one only for a car that isn't large.
   claim every car, visit in result {
-    if visit.bay is some(bay) { is_allowed(@arrivals[car].car, bay, @layout.plan) }
+    if visit.bay is some(bay) { is_allowed(cars[car], bay, @layout.plan) }
   }
 
   @visits
@@ -273,6 +340,7 @@ export fn Garage.summary(self) -> Summary {
   claim result.entries == @visits().count(visit => visit.entered_at is not none)
   claim result.exits == @visits().count(visit => visit.left_at is not none)
 
+  visitors = @visits[..@arrivals.size]
   Summary {
     now: @now,
     entries: @occupancy.entries,
@@ -280,13 +348,13 @@ export fn Garage.summary(self) -> Summary {
     cars_inside: @occupancy.places.count(place => place is not :outside),
     cars_in_street: @street.length(),
     longest_street_queue: @street.queues.map(queue => queue.longest).max() else 0,
-    parked: @visits.count(visit => visit.stage is :parked),
-    parked_late: @visits.count(visit => visit.seconds_late is some(seconds) and seconds > 0),
-    gave_up: @visits.count(visit => visit.stage is :gave_up),
+    parked: visitors.count(visit => visit.stage is :parked),
+    parked_late: visitors.count(visit => visit.seconds_late is some(seconds) and seconds > 0),
+    gave_up: visitors.count(visit => visit.stage is :gave_up),
     drove_away: @drove_away,
     times_misled: @misled.size,
-    search_times: search_times(@visits),
-    times_to_park: times_to_park(@visits),
-    needlessly_turned_away: @visits.count(visit => visit.was_needlessly_turned_away),
+    search_times: search_times(visitors),
+    times_to_park: times_to_park(visitors),
+    needlessly_turned_away: visitors.count(visit => visit.was_needlessly_turned_away),
   }
 }

@@ -418,6 +418,7 @@ test "a ring with a gate at its side may lead back to where the entrance begins"
 test Refusal.message {
   :no_driving_time                     => "seconds_per_length has to be at least 1"
   :bad_reserves                        => "give no reserves, or one for each floor"
+  :no_bay_for_parked_car(2)            => "parked car 2's floor doesn't exist, or has no bay left for it"
   :bad_plan(:junction_on_bad_floor(2)) => "junction 2's floor isn't numbered from 0 with no gaps"
   :bad_plan(:lane_without_junction(2)) => "lane 2 names a junction that doesn't exist"
   :bad_plan(:lane_without_length(2))   => "lane 2 has no length"

@@ -1,6 +1,6 @@
 // The things that are due to happen, in order of time, and then of when they were added.
 
-// A number is a visitor's index.
+// A number is a car's index.
 pub type Event =
   | reaches_street(Int)
   | tires_of_street(Int)

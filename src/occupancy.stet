@@ -141,6 +141,19 @@ pub fn Occupancy.spot_of(self, car: Int) -> Spot? {
   }
 }
 
+// Puts a car straight into a bay. That's an entry too, since the car's leaving will be an exit.
+pub fn Occupancy.start_parked(edit self, car: Int, bay: Int) {
+  proved require 0 <= bay < @bays.size and 0 <= car < @cars.size
+  proved require @is_vacant(bay) and @cars[car].may_use(@bays[bay].kind)
+  require @places[car] is :outside
+
+  proof count_with_holder(@bays, @car_in_bay, bay, car)
+  @car_in_bay[bay] = car
+  @vacant_by_kind[Int(@bays[bay].kind)] -= 1
+  @places[car] = :parked(bay)
+  @entries += 1
+}
+
 pub fn Occupancy.enter(edit self, car: Int, spot: Spot) {
   require @places[car] is :outside, @car_on(spot) is none
 

@@ -41,6 +41,12 @@ pub fn one_loop(bays: [Bay]) -> Plan {
   }
 }
 
+// This is `one_loop` with an aisle of 12. By default, a car reaches its position n 4 + 2n seconds
+// after the barrier.
+pub fn long_loop(bays: [Bay]) -> Plan {
+  Plan { ..one_loop(bays), lanes: [lane(0, 1, 2), lane(1, 2, 12), lane(2, 1, 4), lane(2, 3, 2)] }
+}
+
 // Floor 0 is `one_loop`. Ramp 4 goes up from the end of its aisle. On floor 1, aisles 5 and 6 run
 // side by side, lane 7 leads back to their start, and ramp 8 goes down from their end.
 pub fn two_floors(bays: [Bay]) -> Plan {

@@ -19,6 +19,14 @@ pub data Arrival {
   search_patience: Seconds,
 }
 
+// A car that's already parked when the run starts.
+pub data ParkedCar {
+  floor: Int,
+  car: Car = Car {},
+  // When it's ready to back out, which may be 0.
+  ready_at: Seconds,
+}
+
 pub type Stage =
   | expected
   | in_street
@@ -29,7 +37,9 @@ pub type Stage =
   // They came in, and stopped searching without a bay.
   | gave_up
 
-// A field is none until it's known, and stays none if the visit never gets that far.
+// A field is none until it's known, and stays none if the visit never gets that far. A car that was
+// already parked has an `entered_at` and a `parked_at` of 0, and no street wait, search, lateness
+// or time to park.
 pub data Visit {
   // It stays `parked` or `gave_up` after the car has left.
   stage: Stage = :expected,
@@ -69,6 +79,15 @@ pub spec fn Visit.agrees_with(self, place: Place) -> Bool {
     :pulling_in(bay) => is_inside and @bay == bay and @parked_at is none
     :parked(bay) | :backing_out(bay) => is_inside and @bay == bay and @parked_at is not none
   }
+}
+
+pub fn Visit.start_parked(edit self, bay: Int) {
+  require @entered_at is none, "a visitor comes in only once"
+
+  @stage = :parked
+  @entered_at = 0
+  @bay = bay
+  @parked_at = 0
 }
 
 pub fn Visit.begin_search(edit self, now: Int) {

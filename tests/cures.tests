@@ -3,19 +3,13 @@
 import /garage { Cures, Garage, Settings }
 import /src/floor_signs { Cause, FloorSign }
 import /src/occupancy { Car }
-import /src/plan { Bay, Plan }
-import /src/samples { bay, exit_road, lane, one_loop }
+import /src/plan { Plan }
+import /src/samples { bay, exit_road, long_loop }
 import /src/visit { Arrival, SearchTimes }
 
 const permit_holder = Car { has_permit: true }
 const large = Car { is_large: true }
 const for_searchers = Cures { signs_allow_for_searchers: true }
-
-// This is `one_loop` with an aisle of 12. A car reaches its position n 4 + 2n seconds after the
-// barrier.
-fn long_loop(bays: [Bay]) -> Plan {
-  Plan { ..one_loop(bays), lanes: [lane(0, 1, 2), lane(1, 2, 12), lane(2, 1, 4), lane(2, 3, 2)] }
-}
 
 // A compact bay is far down the exit road, and a standard one is upstairs.
 fn bays_out_and_up() -> Plan { exit_road([bay(3, 6, :compact), bay(5, 1)]) }
