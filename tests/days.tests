@@ -6,9 +6,15 @@ import /src/floor_signs { FloorSign }
 import /src/occupancy { Car, Place }
 import /src/plan { Plan, Spot }
 import /src/samples { bay, lane, odd_plan, on_floors, random_plan }
-import /src/visit { Arrival }
+import /src/visit { Arrival, ParkedCar }
 
-pub data Day { plan: Plan, arrivals: List<Arrival>, settings: Settings, cures: Cures = Cures {} }
+pub data Day {
+  plan: Plan,
+  arrivals: List<Arrival>,
+  settings: Settings,
+  cures: Cures = Cures {},
+  parked_cars: List<ParkedCar> = [],
+}
 
 pub fn random_day(seed: u64) -> Day {
   var rng = random.new(seed)
@@ -105,7 +111,50 @@ pub fn Day.either_way(self) -> Day {
   if each(false, true) { @cured() } else { self }
 }
 
-pub fn Day.start(self) -> Garage { Garage.with_cures(@plan, @arrivals, @settings, @cures) }
+// Returns the same day with cars already parked, in anything from none of its bays to all. Many are
+// ready in the same second, or at 0.
+pub fn Day.part_filled(self) -> Day {
+  var rng = random.stream(@settings.seed, @plan.bays.size + 100), day = self
+  latest = rng.between(1, 80)
+  for _ in 0..rng.below(3 * @plan.bays.size + 1) {
+    day.parked_cars.push(ParkedCar {
+      floor: rng.below(@plan.floor_count()),
+      car: Car { has_permit: rng.chance(0.3), is_large: rng.chance(0.3) },
+      ready_at: u32(rng.below(latest)),
+    })
+
+    if day.starting_bays().has(none) { day.parked_cars.pop() }
+  }
+
+  day
+}
+
+// A test that calls this runs twice, with no cars already parked and with some.
+pub fn Day.empty_or_not(self) -> Day {
+  if each(false, true) { @part_filled() } else { self }
+}
+
+// Returns the bay that each parked car should start in, or none if there's none left for it.
+pub fn Day.starting_bays(self) -> List<Int?> {
+  var taken = List<Int?>()
+  for parked in @parked_cars {
+    open = List.filled_by(@plan.bays.size, bay => bay).filter(bay => {
+      @floor_of(bay) == parked.floor and not taken.has(bay) and match @plan.bays[bay].kind {
+        :standard => true
+        :compact => not parked.car.is_large
+        :accessible => parked.car.has_permit
+      }
+    })
+
+    taken.push(open.min())
+  }
+
+  taken
+}
+
+pub fn Day.start(self) -> Garage {
+  Garage.with_parked_cars(@plan, @arrivals, @settings, @cures, @parked_cars)
+}
 
 pub fn Day.floor_of(self, bay: Int) -> Int {
   @plan.junctions[@plan.lanes[@plan.bays[bay].spot.lane].from].floor

@@ -37,12 +37,21 @@ type Model {
 }
 
 fn Model.new(day: Day) -> Model {
-  Model {
+  var model = Model {
     day,
     signposts: signposts.for_plan(day.plan),
     places: List.filled(day.arrivals.size, Place.outside),
     visits: List.filled(day.arrivals.size, Visit {}),
   }
+
+  for index, starting_bay in day.starting_bays() {
+    bay = starting_bay else panic("the day has a bay for each parked car")
+    model.busy.push(Busy { car: model.places.size, until: day.parked_cars[index].ready_at })
+    model.places.push(:parked(bay))
+    model.visits.push(Visit { stage: :parked, entered_at: 0, bay, parked_at: 0 })
+  }
+
+  model
 }
 
 fn Model.car_on(self, spot: Spot) -> Int? {
@@ -140,10 +149,9 @@ fn Model.tick(edit self) {
 fn Model.first_to_give_up(self) -> Wait? {
   tired = @waits.filter(wait => {
     :driving(spot) = @places[wait.car] else return false
+    if @visits[wait.car].stage is not :searching { return false }
     car = @day.arrivals[wait.car].car
-    @visits[wait.car].stage is :searching
-      and @deadline(wait.car) <= @now
-      and not @vacancies_from(spot).any(seen => car.may_use(seen.kind))
+    @deadline(wait.car) <= @now and not @vacancies_from(spot).any(seen => car.may_use(seen.kind))
   })
 
   tired.min_by(wait => (@deadline(wait.car), @day.arrivals[wait.car].at, wait.car))
@@ -374,7 +382,7 @@ fn Model.summary(self) -> Summary {
     cars_inside: @places.count(place => place is not :outside),
     cars_in_street: @street.size,
     longest_street_queue: @street_lengths.max() else 0,
-    parked: @visits.count(each_visit => each_visit.bay is not none),
+    parked: @visits.count(each_visit => each_visit.bay is not none) - @day.parked_cars.size,
     parked_late: @visits.count(each_visit => (each_visit.seconds_late else 0) > 0),
     gave_up: @visits.count(each_visit => each_visit.stage is :gave_up),
     drove_away: @visits.count(each_visit => each_visit.stage is :drove_away),
@@ -391,6 +399,8 @@ fn Model.is_over(self) -> Bool {
 
 fn expect_same_as_model(day: Day) {
   var garage = day.start(), model = Model(day)
+  expect garage.places() == model.places and garage.visits() == model.visits
+  expect garage.floor_signs() == model.board()
   while not model.is_over() {
     if model.now > 10_000 { panic("the garage should have emptied long ago") }
     model.tick()
@@ -418,6 +428,14 @@ test "the same goes for odd plans, and for parking that takes no time" (seed: u6
 test "the same goes for any mix of cures" (seed: u64) {
   expect_same_as_model(random_day(seed).cured())
   expect_same_as_model(odd_day(seed).cured())
+}
+
+test "the same goes for a run that starts with cars already parked" (seed: u64) {
+  expect_same_as_model(random_day(seed).part_filled().either_way())
+}
+
+test "the same goes for cars that are already parked in an odd plan" (seed: u64) {
+  expect_same_as_model(odd_day(seed).part_filled().either_way())
 }
 
 test "the same goes for signs that are read as a full ring moves between floors" (seed: u64) {

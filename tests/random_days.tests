@@ -6,12 +6,12 @@ import /garage { Garage, Misled, Settings }
 import /src/occupancy { Car, Place }
 import /src/plan { Bay, BayKind, Lane, Plan, Spot }
 import /src/samples { bay, can_drive, can_see, lane, odd_plan, on_floors, random_plan }
-import /src/visit { Arrival }
+import /src/visit { Arrival, ParkedCar }
 import ./days { Day, odd_day, random_day }
 
 fn any_day(seed: u64) -> Day {
   day = if seed % 2 == 0 { random_day(seed) } else { odd_day(seed) }
-  day.either_way()
+  day.either_way().empty_or_not()
 }
 
 fn Day.follows(self, from: Spot, to: Spot) -> Bool {
@@ -42,14 +42,14 @@ fn Day.is_step(self, car: Int, from: Place, to: Place, seconds: Int) -> Bool {
   }
 }
 
-// Returns every car's place at the end of each second, until the last visitor has gone.
+// Returns every car's place at the end of each second, until the last car has gone.
 fn Day.watch(self, edit garage: Garage) -> List<List<Place>> {
   var history = List<List<Place>>()
   loop {
     garage.run_until(history.size)
     history.push(garage.places())
     summary = garage.summary()
-    if summary.exits + summary.drove_away == @arrivals.size { return history }
+    if summary.exits + summary.drove_away == @arrivals.size + @parked_cars.size { return history }
     if history.size > 10_000 { panic("the garage should have emptied long ago") }
   }
 }
@@ -96,7 +96,7 @@ test "a car that drives off the end of the exit lane has left, and counts as an 
 }
 
 test "no cure takes a count below 0, or above the bays with no car fully in them" (seed: u64) {
-  day = random_day(seed).cured()
+  day = random_day(seed).cured().empty_or_not()
   var garage = day.start()
   for now in 0..300 {
     garage.run_until(now)
@@ -108,11 +108,11 @@ test "no cure takes a count below 0, or above the bays with no car fully in them
 }
 
 test "only a permit holder ever takes the cars inside past the limit" (seed: u64) {
-  day = random_day(seed).cured()
+  day = random_day(seed).cured().empty_or_not()
   limit = day.cures.limit else return
   var garage = day.start()
   for now, places in day.watch(edit garage) {
-    for car, visit in garage.visits() {
+    for car, visit in garage.visits()[..day.arrivals.size] {
       if visit.entered_at != now or day.arrivals[car].car.has_permit { continue }
       expect places.count(place => place is not :outside) <= limit
     }
@@ -135,7 +135,7 @@ test "nobody goes on searching with their patience gone and no bay in sight" (se
   day = any_day(seed)
   var garage = day.start()
   history = day.watch(edit garage)
-  for car, visit in garage.visits() {
+  for car, visit in garage.visits()[..day.arrivals.size] {
     entered_at = visit.entered_at else continue
     ended_at = entered_at + (visit.search_seconds else panic("every search has ended"))
 
@@ -164,7 +164,7 @@ fn Day.kinds_left(self, misled: Misled, history: [List<Place>]) -> List<BayKind>
 }
 
 test "a sign is never blamed while a bay that the driver could use stood empty" (seed: u64) {
-  day = random_day(seed).either_way()
+  day = random_day(seed).either_way().empty_or_not()
   var garage = day.start()
   history = day.watch(edit garage)
   for misled in garage.misled() {
@@ -178,7 +178,7 @@ test "a sign is never blamed while a bay that the driver could use stood empty" 
 }
 
 test "every visit ends, and the same way however the caller steps the clock" (seed: u64) {
-  day = random_day(seed).either_way()
+  day = random_day(seed).either_way().empty_or_not()
   var stepped = day.start(), at_once = day.start()
   _ = day.watch(edit stepped)
   at_once.run_to_end()
@@ -191,11 +191,26 @@ test "every visit ends, and the same way however the caller steps the clock" (se
 }
 
 test "every visit ends when parking takes no time" (seed: u64) {
-  day = random_day(seed).either_way()
+  day = random_day(seed).either_way().empty_or_not()
   settings = Settings { ..day.settings, pull_in_seconds: 0, back_out_seconds: 0 }
   var garage = Day { ..day, settings }.start()
   garage.run_to_end()
   expect garage.summary().cars_inside == 0
+}
+
+test "a list of parked cars is refused just if one has no bay, and the first is named" (seed: u64) {
+  var rng = random.new(seed), day = odd_day(seed).part_filled()
+  for _ in 0..rng.below(3) {
+    car = Car { has_permit: rng.chance(0.5), is_large: rng.chance(0.5) }
+    extra = ParkedCar { floor: rng.between(-1, day.plan.floor_count()), car, ready_at: 0 }
+    day.parked_cars.insert(rng.between(0, day.parked_cars.size), extra)
+  }
+
+  if day.starting_bays().find(none) is some(index) {
+    expect day.start() fails :no_bay_for_parked_car(named) and named == index
+  } else {
+    expect day.start().summary().cars_inside == day.parked_cars.size
+  }
 }
 
 test "a lone, patient driver finds a bay if there's one, and can always drive back" (seed: u64) {
