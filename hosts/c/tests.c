@@ -58,6 +58,15 @@ static garage_Garage start_with(const garage_Cures *cures, const garage_Plan *pl
   return made.ok;
 }
 
+static garage_Garage start_with_parked(garage_ParkedCarSlice parked, const garage_Cures *cures,
+                                       const garage_Plan *plan, garage_ArrivalSlice arrivals) {
+  garage_Settings settings = garage_default_settings();
+  garage_GarageOrRefusal made =
+      garage_Garage_with_parked_cars(plan, arrivals, &settings, cures, parked);
+  EXPECT(made.kind == garage_GarageOrRefusal_ok);
+  return made.ok;
+}
+
 static void test_only_a_permit_holder_gets_the_accessible_bay(void) {
   garage_Arrival arrivals[] = {visitor(0, false), visitor(6, true)};
   garage_Garage garage = start(&loop, arrivals, COUNT(arrivals));
@@ -120,6 +129,7 @@ static void test_a_tool_that_lists_every_field_still_builds(void) {
       garage_Garage_new(&plan, (garage_ArrivalSlice){&arrival, 1}, &settings);
   EXPECT(made.kind == garage_GarageOrRefusal_ok);
   EXPECT(garage_Refusal_bad_plan == 0 && garage_Refusal_no_driving_time == 1);
+  EXPECT(garage_Refusal_bad_reserves == 2);
 
   garage_Garage_run_to_end(&made.ok);
   EXPECT(is(garage_Garage_visits(&made.ok).data[0].parked_at, 25));
@@ -197,14 +207,49 @@ static void test_too_many_reserves_are_refused(void) {
   EXPECT(made.failed.kind == garage_Refusal_bad_reserves);
 }
 
+static void test_a_run_starts_with_cars_already_parked(void) {
+  garage_ParkedCar parked[] = {{.ready_at = 100}, {.car = {.has_permit = true}, .ready_at = 5000}};
+  garage_Arrival arrival = visitor(0, false);
+  garage_Garage garage = start_with_parked((garage_ParkedCarSlice){parked, COUNT(parked)},
+                                           &(garage_Cures){0}, &loop,
+                                           (garage_ArrivalSlice){&arrival, 1});
+  memset(parked, 0, sizeof parked);  // The library has its own copy.
+
+  // The first has no permit, so it passes over bay 0.
+  garage_PlaceSlice places = garage_Garage_places(&garage);
+  EXPECT(places.size == 3 && places.data[0].kind == garage_Place_outside);
+  EXPECT(places.data[1].kind == garage_Place_parked && places.data[1].parked == 1);
+  EXPECT(places.data[2].kind == garage_Place_parked && places.data[2].parked == 0);
+
+  garage_Garage_run_to_end(&garage);
+  const garage_Visit *visits = garage_Garage_visits(&garage).data;
+  EXPECT(is(visits[0].entered_at, 120) && is(visits[1].left_at, 134));
+  EXPECT(visits[1].stage == garage_Stage_parked && !visits[1].search_seconds.is_some);
+  garage_Summary summary = garage_Garage_summary(&garage);
+  EXPECT(summary.parked == 1 && summary.entries == 3 && summary.exits == 3 && summary.now == 5038);
+  garage_drop_Garage(&garage);
+}
+
+static void test_a_parked_car_with_no_bay_is_refused(void) {
+  garage_ParkedCar parked[] = {{.floor = 0}, {.floor = 0}};
+  garage_Settings settings = garage_default_settings();
+  garage_GarageOrRefusal made =
+      garage_Garage_with_parked_cars(&loop, (garage_ArrivalSlice){0}, &settings, &(garage_Cures){0},
+                                     (garage_ParkedCarSlice){parked, COUNT(parked)});
+  EXPECT(made.kind == garage_GarageOrRefusal_failed);
+  EXPECT(made.failed.kind == garage_Refusal_no_bay_for_parked_car);
+  EXPECT(made.failed.no_bay_for_parked_car == 1);
+}
+
 // Ten floors of ten aisles, with 5,000 bays, and more visitors in a week than they can hold.
-static garage_Summary run_a_crowded_week(garage_Cures cures) {
+static garage_Summary run_a_crowded_week(garage_Cures cures, bool starts_full) {
   enum { FLOORS = 10, AISLES = 10, LENGTH = 25, BAYS = FLOORS * AISLES * LENGTH * 2 };
   enum { VISITORS = 70000, DAY = 24 * 3600 };
   static garage_Junction floors[2 * FLOORS + 2];
   static garage_Lane roads[FLOORS * (AISLES + 3)];
   static garage_Bay spaces[BAYS];
   static garage_Arrival arrivals[VISITORS];
+  static garage_ParkedCar residents[BAYS];
 
   int lane = 0, bay = 0;
   for (int floor = 0; floor < FLOORS; floor++) {
@@ -229,8 +274,19 @@ static garage_Summary run_a_crowded_week(garage_Cures cures) {
     };
   }
 
+  // Each floor's permit holders come last, when only its accessible bays are left.
+  for (int index = 0; index < BAYS; index++) {
+    residents[index] = (garage_ParkedCar){
+      .floor = index % FLOORS, .car = {.has_permit = index >= BAYS - BAYS / 20},
+      .ready_at = index % 1013 * 40,
+    };
+  }
+
   garage_Plan plan = {LIST(floors), LIST(roads), LIST(spaces), AISLES + 1, AISLES + 2};
-  garage_Garage garage = start_with(&cures, &plan, arrivals, VISITORS);
+  garage_ParkedCarSlice parked = {residents, starts_full ? BAYS : 0};
+  garage_Garage garage =
+      start_with_parked(parked, &cures, &plan, (garage_ArrivalSlice){arrivals, VISITORS});
+  EXPECT(garage_Garage_summary(&garage).cars_inside == (int64_t)parked.size);
   int64_t most_inside = 0;
   for (int64_t now = 0; now < 7 * DAY; now += 3600) {
     garage_Garage_run_until(&garage, now);
@@ -244,7 +300,8 @@ static garage_Summary run_a_crowded_week(garage_Cures cures) {
       if (places.data[car].kind != garage_Place_parked) continue;
       int64_t held = places.data[car].parked;
       EXPECT(!is_taken[held]);
-      EXPECT(spaces[held].kind != garage_BayKind_accessible || arrivals[car].car.has_permit);
+      garage_Car given = car < VISITORS ? arrivals[car].car : residents[car - VISITORS].car;
+      EXPECT(spaces[held].kind != garage_BayKind_accessible || given.has_permit);
       is_taken[held] = true;
     }
   }
@@ -258,7 +315,7 @@ static garage_Summary run_a_crowded_week(garage_Cures cures) {
 }
 
 static void test_a_crowded_week_in_a_large_garage(void) {
-  garage_Summary summary = run_a_crowded_week((garage_Cures){0});
+  garage_Summary summary = run_a_crowded_week((garage_Cures){0}, false);
 
   // These are from the version before the cures.
   EXPECT(summary.parked == 48333 && summary.gave_up == 19409 && summary.times_misled == 217451);
@@ -269,9 +326,14 @@ static void test_the_same_week_with_every_cure(void) {
   uint32_t reserves[] = {5, 5, 5, 5, 5, 5, 5, 5, 5, 5};
   garage_Summary summary = run_a_crowded_week((garage_Cures){
     .signs_allow_for_searchers = true, .reserves = LIST(reserves), .limit = {true, 4800},
-  });
+  }, false);
   EXPECT(summary.gave_up < 100 && summary.times_misled < 100);
   EXPECT(summary.needlessly_turned_away > 0);
+}
+
+static void test_the_same_week_with_every_bay_taken_at_the_start(void) {
+  garage_Summary summary = run_a_crowded_week((garage_Cures){.limit = {true, 4700}}, true);
+  EXPECT(summary.exits == summary.parked + summary.gave_up + 5000);
 }
 
 int main(void) {
@@ -284,7 +346,10 @@ int main(void) {
   test_an_exit_that_ends_where_the_entrance_begins_is_refused();
   test_the_cures_work_together();
   test_too_many_reserves_are_refused();
+  test_a_run_starts_with_cars_already_parked();
+  test_a_parked_car_with_no_bay_is_refused();
   test_a_crowded_week_in_a_large_garage();
   test_the_same_week_with_every_cure();
+  test_the_same_week_with_every_bay_taken_at_the_start();
   puts("The C tests passed.");
 }
