@@ -141,11 +141,13 @@ pub type Garage {
   claim @occupancy.exits == @visits.count(visit => visit.left_at is not none)
   // A visitor takes one bay at most, and their report goes on naming it.
   claim every car, _ in @searchers {
-    0 <= car < @visits.size and @visits[car].entered_at is not none and @visits[car].bay is none
+    0 <= car < @arrivals.size and @visits[car].entered_at is not none and @visits[car].bay is none
   }
   claim every method {
     every car, visit in old @visits { visit.bay is none or @visits[car].bay == visit.bay }
   }
+  // A car that was already parked has no street wait, search, time to park or lateness.
+  claim every car, visit in @visits { car < @arrivals.size or visit.has_no_arrival_times() }
 
 // The caller's cars, in the order of their numbers.
 spec fn cars_given(arrivals: [Arrival], parked_cars: [ParkedCar]) -> [Car] {
@@ -216,12 +218,42 @@ export fn Garage.with_parked_cars(
     calendar,
   }
 
-  for index in 0..parked_cars.size { garage.start_parked(index) }
+  for index in 0..parked_cars.size {
+    invariant garage.layout.plan == plan and garage.arrivals == arrivals
+    invariant garage.cures == cures and garage.parked_cars == parked_cars
+
+    garage.start_parked(index)
+  }
+
   garage
+}
+
+// The bay is on this car's floor, the car may use it, and none of these places holds it.
+spec fn is_open_to(parked: ParkedCar, bay: Int, plan: Plan, places: [Place]) -> Bool {
+  is_allowed(parked.car, bay, plan)
+    and floor_signs.is_on_floor(plan.bays[bay], parked.floor, plan)
+    and not places.any(place => bay_held(place) == bay)
 }
 
 // Puts the car at this place in the list of parked cars in its bay.
 fn Garage.start_parked(edit self, index: Int) fails Refusal {
+  proved require 0 <= index < @parked_cars.size
+
+  // The car is refused only if no bay is open to it, and otherwise it's fully in the lowest one.
+  spec given = (old @parked_cars)[index]
+  spec plan = old @layout.plan
+  spec before = old @occupancy.places
+  claim if fails {
+    every bay in 0..plan.bays.size { not is_open_to(given, bay, plan, before) }
+  }
+
+  claim if succeeds {
+    @occupancy.places[@arrivals.size + index] is :parked(bay)
+      and @occupancy.places == before.with_item_at(@arrivals.size + index, :parked(bay))
+      and is_open_to(given, bay, plan, before)
+      and every lower in 0..bay { not is_open_to(given, lower, plan, before) }
+  }
+
   parked = @parked_cars[index]
   car = @arrivals.size + index
   bay = @lowest_bay_for(parked) else fail :no_bay_for_parked_car(index)
@@ -325,6 +357,9 @@ export fn Garage.visits(self) -> [Visit] {
     if visit.bay is some(bay) { is_allowed(cars[car], bay, @layout.plan) }
   }
 
+  // A car that was already parked has no street wait, search, time to park or lateness.
+  claim every car, visit in result { car < @arrivals.size or visit.has_no_arrival_times() }
+
   @visits
 }
 
@@ -339,6 +374,13 @@ export fn Garage.summary(self) -> Summary {
   claim result.cars_inside == result.entries - result.exits
   claim result.entries == @visits().count(visit => visit.entered_at is not none)
   claim result.exits == @visits().count(visit => visit.left_at is not none)
+
+  // These figures cover every visitor, and no car that was already parked.
+  spec arrived = @visits()[..@arrivals.size]
+  claim result.parked == arrived.count(visit => visit.stage is :parked)
+  claim result.parked_late == arrived.count(visit => (visit.seconds_late else 0) > 0)
+  claim result.search_times == search_times(arrived)
+  claim result.times_to_park == times_to_park(arrived)
 
   visitors = @visits[..@arrivals.size]
   Summary {

@@ -98,7 +98,7 @@ pub spec fn FloorSigns.agree_with(self, plan: Plan, places: [Place]) -> Bool {
   }
 }
 
-spec fn is_on_floor(bay: Bay, floor: Int, plan: Plan) -> Bool {
+pub spec fn is_on_floor(bay: Bay, floor: Int, plan: Plan) -> Bool {
   plan.lanes.get(bay.spot.lane) is some(lane) and plan.junctions.get(lane.to)?.floor == floor
 }
 

@@ -81,6 +81,14 @@ pub spec fn Visit.agrees_with(self, place: Place) -> Bool {
   }
 }
 
+// The visit has none of the times that come of driving in.
+pub spec fn Visit.has_no_arrival_times(self) -> Bool {
+  @street_seconds is none
+    and @search_seconds is none
+    and @seconds_to_park is none
+    and @seconds_late is none
+}
+
 pub fn Visit.start_parked(edit self, bay: Int) {
   require @entered_at is none, "a visitor comes in only once"
 
