@@ -196,6 +196,13 @@ export fn Garage.with_parked_cars(
   claim if succeeds { result.layout.plan == plan and result.arrivals == arrivals }
   claim if succeeds { result.cures == cures and result.parked_cars == parked_cars }
 
+  // Each is fully parked on its own floor.
+  claim if succeeds {
+    every index, parked in parked_cars {
+      is_parked_on(result.places()[arrivals.size + index], parked.floor, plan)
+    }
+  }
+
   // Otherwise a driver could circle forever without the clock moving.
   if settings.seconds_per_length == 0 { fail :no_driving_time }
   layout = Layout(plan) catch problem { fail Refusal.bad_plan(problem) }
@@ -222,10 +229,20 @@ export fn Garage.with_parked_cars(
     invariant garage.layout.plan == plan and garage.arrivals == arrivals
     invariant garage.cures == cures and garage.parked_cars == parked_cars
 
+    invariant every done in 0..index {
+      is_parked_on(garage.occupancy.places[arrivals.size + done], parked_cars[done].floor, plan)
+    }
+
     garage.start_parked(index)
   }
 
   garage
+}
+
+spec fn is_parked_on(place: Place, floor: Int, plan: Plan) -> Bool {
+  place is :parked(bay)
+    and plan.bays.get(bay) is some(found)
+    and floor_signs.is_on_floor(found, floor, plan)
 }
 
 // The bay is on this car's floor, the car may use it, and none of these places holds it.
