@@ -22,8 +22,8 @@
 9. A car that drives off the end of the exit lane has left, and counts as an exit.
 10. A driver never gambles on a turn with no way back while they know of a safer floor, unless it's
     the only way to the floor that they're making for.
-11. No car comes in while the limit is reached, except a permit holder to whom a sign shows an
-    accessible space.
+11. No car comes in from the street while the limit is reached, except a permit holder to whom a
+    sign shows an accessible space.
 12. No count on a sign is ever below 0, or above its floor's bays of that sort with no car fully in
     them.
 13. A planning tool that was written before the cures still builds, and gets the same results. So

@@ -1,8 +1,9 @@
 # Circling the Visitor Garage
 A library, called from C, that simulates drivers hunting for spaces in a hospital garage. You give it
-ramps, aisles, bays and arrivals. Its drivers know only the signs and bays that they can see, and
-block the aisle as they park or back out. You get search times, street queues, and each occasion when
-a floor sign misled someone, and you can try three cures. The display is yours.
+ramps, aisles, bays, arrivals and any cars that are already parked. Its drivers know only the signs
+and bays that they can see, and block the aisle as they park or back out. You get search times, street
+queues, and each occasion when a floor sign misled someone, and you can try three cures. The display
+is yours.
 
 ## Build it, and run the demo
 
@@ -125,25 +126,61 @@ bays that they could use outnumbered the cars searching inside.
 
 A tool that was written before the cures needs only to be compiled again, and gets the same results.
 
+## Start with cars already parked
+To study part of a day, list the cars that are there when the run starts, and give the list to
+`garage_Garage_with_parked_cars`. Here the only bay is taken until its car backs out, from 100 to 120.
+
+```c
+garage_ParkedCar parked[] = {
+  {.floor = 0, .car = {.has_permit = false, .is_large = true}, .ready_at = 100},
+};
+garage_Cures cures = {0};  // Or any of the cures above.
+garage_GarageOrRefusal made = garage_Garage_with_parked_cars(
+    &plan, (garage_ArrivalSlice){arrivals, 2}, &settings, &cures, (garage_ParkedCarSlice){parked, 1});
+```
+
+- In the order of the list, each is put in the lowest-numbered empty bay on its floor **that it may
+  use**. So a car with no permit passes over accessible bays, and a large one over compact bays. A
+  permit holder just takes the lowest, so on a full floor, list permit holders last and large cars
+  first.
+- If a car's floor doesn't exist, or has no such bay left, the run is refused as
+  `no_bay_for_parked_car`. `made.failed.no_bay_for_parked_car` is the first such car's place in the
+  list, from 0.
+- They're numbered after the arrivals in `places` and `visits`, so the one above is car 2. **Both
+  lists are then longer than your arrivals.**
+- Each is ready to back out at its `ready_at`, which may be 0, and leaves as any parked car does.
+  Until it has left it's a car inside, also toward a limit, and `run_to_end` waits for it.
+- Its visit is `parked`, with its bay, its delay and when it left, and with `entered_at` and
+  `parked_at` at 0. It has no street wait, search, time to park or lateness.
+- The summary leaves them out of `parked`, `parked_late`, `search_times` and `times_to_park`. They do
+  count in `entries` and `exits`, so that the cars inside still equal the one minus the other.
+
 ## What's proved
-For every plan, list of arrivals and mix of cures that's accepted, whenever you look:
+For every plan, list of arrivals, list of parked cars and mix of cures that's accepted, whenever you
+look:
 - No two cars are in the same bay, or on the same car length of road. A car that's pulling in or
   backing out counts as being on both.
 - A car in an accessible bay has a permit, and a car in a compact bay isn't large.
-- A visit names the bay that its car holds. It names none before the car begins to pull in, and never
-  changes to another. That bay is one that the visitor may use, even after they've gone.
+- A visit names the bay that its car holds. A visitor's names none before the car begins to pull in,
+  and none ever changes to another. That bay is one that the car may use, even after it has gone.
 - The number of cars inside equals entries minus exits, and those are the numbers of visits that
   have an `entered_at` and a `left_at`.
+- A car that was already parked has no street wait, search, time to park or lateness. The summary's
+  search times, times to park and numbers who parked or were late come from the visitors alone.
+- Each of those cars starts fully parked on its own floor. As it's placed, it gets the lowest-numbered
+  empty bay there that it may use, and is refused only if there's none. That they're placed in the
+  order of the list, which car a refusal names, and when they back out are only tested.
 - No lane begins where the exit ends.
 - No count on a sign is below 0, or above its floor's bays of that sort with no car fully in them.
   The same goes for the signs as they'd be without any one driver's car. The exact counts are only
   tested.
-- No car comes in while the limit is reached, except a permit holder to whom a sign shows an
-  accessible space. The barrier opens only if a sign shows room for the first car in the street.
-  That it opens as soon as it may is only tested.
+- No car comes in from the street while the limit is reached, except a permit holder to whom a sign
+  shows an accessible space. The barrier opens only if a sign shows room for the first car in the
+  street. That it opens as soon as it may is only tested.
 - The count of vacant bays that a visitor could use is right. That it's compared with the searchers
   as they drive away, to say whether that was needless, is only tested.
-- Running the garage never changes the plan, the arrivals or the cures that these rules are about.
+- Running the garage never changes the plan, the arrivals, the list of parked cars or the cures that
+  these rules are about.
 
 And for each choice that a driver makes:
 - They're shown only vacant bays that are in sight, as NOTES.md defines that, and which ones doesn't
@@ -164,12 +201,12 @@ only tested. So is that they're asked when they should be, as when their patienc
 that they're never denied a kind of bay that they may use. The proofs are about calls that return,
 and don't say that a run ends or never aborts.
 
-out/garage.h lists two `every method` claims on `garage_Garage` as "not proved". They are proved, as
-`stet prove --list-claims` shows, and the header has both as proved on `run_until` and `run_to_end`.
+out/garage.h lists three `every method` claims on `garage_Garage` as "not proved". They are proved, as
+`stet prove --list-claims` shows, and the header has them as proved on `run_until` and `run_to_end`.
 
 ## What's only tested
-Random, crowded garages, with and without cures, are watched from outside, and compared each second
-with a slow, plain version in tests/plain_model.tests. That checks:
+Random, crowded garages, with and without cures and cars already parked, are watched from outside, and
+compared each second with a slow, plain version in tests/plain_model.tests. That checks:
 - That a sign is blamed on every occasion when it misled someone, with the right cause, and on no
   other, and that the signs' counts are right, for the display and as each driver reads them.
 - That cars move one spot at a time, who has the right of way, and that every visit ends.
@@ -190,7 +227,8 @@ The plain version uses the real drivers and signposts. Other tests check:
 - That signposts show the right ways, that bad plans are refused and sound ones accepted, and the
   C interface, with the demo under valgrind.
 - That a wrong number of reserves is refused, that a tool from before the cures still builds, and
-  that with no cure the demo and the crowded week give the figures that they gave then.
+  that with no cure and no parked cars the demo and the crowded week give the figures that they gave
+  then.
 
 ## What's checked as it runs
 That a car moves only onto clear road is checked on every move, and that a visitor comes in only
