@@ -156,50 +156,59 @@ garage_GarageOrRefusal made = garage_Garage_with_parked_cars(
   count in `entries` and `exits`, so that the cars inside still equal the one minus the other.
 
 ## What's proved
-For every plan, list of arrivals, list of parked cars and mix of cures that's accepted, whenever you
-look:
-- No two cars are in the same bay, or on the same car length of road. A car that's pulling in or
-  backing out counts as being on both.
+These hold for every run that's accepted, whenever you look. The proofs don't say that a run ends, or
+that it never aborts.
+
+Bays and counts:
+- No two cars are in the same bay. A car holds its bay while it pulls in and backs out, too.
 - A car in an accessible bay has a permit, and a car in a compact bay isn't large.
-- A visit names the bay that its car holds. A visitor's names none before the car begins to pull in,
-  and none ever changes to another. That bay is one that the car may use, even after it has gone.
-- The number of cars inside equals entries minus exits, and those are the numbers of visits that
-  have an `entered_at` and a `left_at`.
-- A car that was already parked has no street wait, search, time to park or lateness. The summary's
-  search times, times to park and numbers who parked or were late come from the visitors alone.
-- Each of those cars starts fully parked on its own floor. As it's placed, it gets the lowest-numbered
-  empty bay there that it may use, and is refused only if there's none. That they're placed in the
-  order of the list, which car a refusal names, and when they back out are only tested.
+- A visit names the bay that its car is in. Once it names a bay, that never changes, and it's one
+  that the car may use.
+- The number of cars inside equals entries minus exits. Those are the numbers of visits that have an
+  `entered_at` and a `left_at`.
+- Running the garage never changes your plan, arrivals, parked cars or cures.
+
+The road:
+- No two cars are on the same car length of road, counting those that are pulling in or backing out.
+  This rests on a check at every move, which would abort the run if the road weren't clear.
 - No lane begins where the exit ends.
-- No count on a sign is below 0, or above its floor's bays of that sort with no car fully in them.
-  The same goes for the signs as they'd be without any one driver's car. The exact counts are only
-  tested.
-- No car comes in from the street while the limit is reached, except a permit holder to whom a sign
-  shows an accessible space. The barrier opens only if a sign shows room for the first car in the
-  street. That it opens as soon as it may is only tested.
-- The count of vacant bays that a visitor could use is right. That it's compared with the searchers
-  as they drive away, to say whether that was needless, is only tested.
-- Running the garage never changes the plan, the arrivals, the list of parked cars or the cures that
-  these rules are about.
 
-And for each choice that a driver makes:
-- They're shown only vacant bays that are in sight, as NOTES.md defines that, and which ones doesn't
-  depend on the bays that are out of sight.
-- They park only in a bay that they were shown and may use. If they're shown one alongside, they
-  pass it only for an accessible one ahead.
+Signs and the barrier:
+- No count on a sign is below 0, or above its floor's bays of that sort with no car fully in them,
+  on the display or as a driver reads it. The exact counts are only tested.
+- The barrier opens only if a sign shows room for the first car in the street. That it opens as soon
+  as it may is only tested.
+- No car comes in while the limit is reached, except a permit holder to whom a sign shows an
+  accessible space.
+- Whether a visitor was needlessly turned away is judged from a true count of the vacant bays that
+  they could use. The rest of that judgment is only tested.
+
+Cars that are already parked:
+- They have no street wait, search, time to park or lateness. The summary's search times, times to
+  park and numbers who parked or were late come from the visitors alone.
+- Each starts fully parked on its own floor. When its turn comes, it gets the lowest-numbered empty
+  bay there that it may use, and is refused only if there's none. So a list can be refused though it
+  would fit in another order.
+- That they're placed in the order of the list, which car a refusal names, and when they back out are
+  only tested.
+
+Each choice that a driver makes:
+- They're shown only vacant bays that are in sight, as NOTES.md defines that. The bays that are out of
+  sight make no difference to which ones they're shown.
+- They choose only a bay that they were shown and may use. They pass such a bay only for an
+  accessible one ahead.
 - They give up only if their patience has ended and they're shown no bay that they may use, or if the
-  signpost offers no way on but the exit.
-- At the end of the exit lane, they're given no spot to drive on to.
-- The counts that they remember are the ones on the last board that they were shown.
+  only way on is the exit. At the end of the exit lane, they can't choose to drive on.
+- The counts that they remember are the ones that the signs showed when they last read them.
 - While they know of a safer floor, they take a turn with no way back only for a usable bay in sight,
-  or because it's signposted to another floor that they're making for. That signposts mark the right
-  turns and floors, and point down such a turn only when there's no other way, is only tested. So is
-  which signs they doubt.
+  or because it's signposted to another floor that they're making for. A safer floor is another one
+  whose sign showed them room, that they believe, and that they can reach without such a turn.
+  **If there's none, nothing proved keeps them from taking the exit road out of a garage that has
+  room,** and [REVIEWS.md](REVIEWS.md) has plans where they do.
 
-That each driver is given the view from their own spot, with your `sight` and their own patience, is
-only tested. So is that they're asked when they should be, as when their patience ends in a jam, and
-that they're never denied a kind of bay that they may use. The proofs are about calls that return,
-and don't say that a run ends or never aborts.
+Those rules are about the choice alone. It's only tested that a driver is asked at the right moments,
+with the view from their own spot, your `sight` and their own patience, and that the car then does what
+they chose. It's also only tested that the signposts are right, and which signs a driver believes.
 
 out/garage.h lists three `every method` claims on `garage_Garage` as "not proved". They are proved, as
 `stet prove --list-claims` shows, and the header has them as proved on `run_until` and `run_to_end`.
@@ -222,8 +231,9 @@ The plain version uses the real drivers and signposts. Other tests check:
   and that the seed decides between equal turns.
 - That on one floor, a lone driver never leaves behind a bay that they could have tried and come back
   from, and that nobody searches on with their patience gone and no bay in sight.
-- That where each floor is a loop and there's a bay for everyone, bays out of sight beside the exit
-  road never make a patient visitor give up.
+- That bays out of sight beside the exit road never make a patient visitor give up, in one kind of
+  garage: each floor is a loop, ramps run both ways, the entrance leads straight onto a loop, and
+  there's a bay for everyone.
 - That signposts show the right ways, that bad plans are refused and sound ones accepted, and the
   C interface, with the demo under valgrind.
 - That a wrong number of reserves is refused, that a tool from before the cures still builds, and
