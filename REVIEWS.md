@@ -63,3 +63,81 @@ All of it was through C, against a release build.
   for a hidden bay and its reserve hold (6,407 and 48,921 park), but with no such bay 48,333 park, and
   not its "48,600".
 - README.md's three C examples and the demo's figures.
+
+## 2027-01-07, a second review, at 1a68760
+The code hasn't changed, so the bug above is still open. Cases are written as above, bays are standard
+unless it says otherwise, and in the two small cases a visitor stays 3600 s.
+
+### Bug: where a floor has two parts, a sign misleads drivers and none of it is reported
+**Input.** One road goes up a floor and comes back down. Junctions 3 and 4 are on floor 1, and the
+rest of 0 to 7 on floor 0. The lanes are 0→1 (2), the entrance; 1→2 (20); 2→3 (2); 3→4 (20); 4→5 (2);
+5→6 (20); and 6→7 (2), the exit. Bay 0 is beside lane 1 at position 10, and holds a parked car that's
+ready at 3600. Bay 1 is beside lane 5 at position 19. Eight visitors come, at 0, 10, … 70.
+
+**Right answer.** 7 were misled. Floor 0's sign shows 1 to all eight, the first takes that bay, and the
+other seven drive to it, find it taken and leave. That's SPEC.md's sign that counts a space which
+another is about to take, and rule 6 in NOTES.md has every such occasion reported. Nobody overlooked
+a bay. The library does report 7 if bay 0, with its car, is moved to lane 5, or if every junction is
+on floor 0.
+
+**What it did.** 1 parked, 7 gave up, and **0 were misled**.
+
+- This is the shape of a double helix. Take three floors, each with an aisle (20) of 40 bays on the way
+  up and another on the way down, joined only at the top. Fill all but the last bay on the way down,
+  and send 20 visitors 10 s apart. 19 give up, and 0 are misled. With a lane back to the start, the 19
+  circle for all of their 600 s, and it's still 0.
+- NOTES.md lets a driver give up on a floor without trying a part that's reached by way of another
+  floor, so the letter of its rules allows this. I call it a bug since the planner is told that the
+  signs misled nobody, in just the case that the library is for.
+
+### Bug: a parked car is shut in for hours, far beyond the searchers' patience
+**Input.** Plan L of the ticket: 0→1 (2), the entrance; 1→2 (12); 2→1 (4); and 2→3 (2), the exit. Bay 0
+is beside lane 2 at position 1, and holds a parked car that's ready at 1000. Bay 1 is compact, beside
+lane 1 at position 3. A large car comes every 15 s from 0, for four hours (960 cars).
+
+**Right answer.** It begins to back out by about 1600. NOTES.md says that cars waiting to back into a
+full loop "wait until one leaves it", and "can be shut in for as long as the searchers' patience",
+which is 600 s. With bay 0 beside lane 1 instead, it begins at 1218.
+
+**What it did.** It began at **15,230, almost four hours late**. While it waited, 416 cars left and
+414 came in from the street. With eight hours of arrivals it waits until 29,408, and only 1 visitor
+ever parks.
+
+It takes a loop that stays full. In a loop of two aisles (20), each with 36 standard bays and then 4
+compact, and a large car every 10 s for six hours, 17 cars were shut in for longer than the 720 s of
+search patience, one for over 1,100 s. I didn't see it with 30% large cars, or in the demo's garage.
+
+### For the owner to decide
+1. **Signs that allow for searchers can look better than they are.** In the demo's garage, park 80, 80
+   and 79 permit holders all day, and send 20 visitors 10 s apart. With no cure, 17 are let in for the
+   one space and give up, and 17 are misled. With the cure, 10 are let in for it and give up after
+   600 s, and **0 are misled**. Over 100 seeds, 1,005 gave up with the cure and 2 were misled. A driver
+   who sees the sign fall to 0 while the car ahead is still on its way to the bay doesn't count. Should
+   they? "Times misled" is the figure on which README.md's table shows this cure doing so well.
+2. **README.md's order for a full floor doesn't place a large car with a permit.** It says "permit
+   holders last and large cars first". Take that car and a small one with no permit. Listed last, it's
+   refused with a standard bay 0 and a compact bay 1. Listed first, it has the other refused if bay 1
+   is accessible. Of 100 lists taken at 14:00 from afternoons like the demo's, 32 were refused with all
+   permit holders last, and 2 with all large cars first. This adds to the first review's question 1.
+3. **Drivers take a one-way ramp down though a safer floor is just as near.** Take three floors like the
+   demo's, with no accessible bays. The entrance is on floor 1, ramps run both ways to floor 2, and one
+   runs down to floor 0, which has the exit. Send 200 large cars 30 s apart, to stay all day. 56 go down
+   for the 8 compact bays and give up there, and floor 2 stays empty. With a ramp back up, all park.
+   Should a floor with a way back come before the lower of two?
+4. **Bays in sight beside the exit road lose drivers too.** README.md dwells on those out of sight. Make
+   the demo's exit 6 long, with two bays at each of positions 0 to 3. In 100 afternoons of 250 visitors,
+   45 gave up, each within 230 s of their 720, while the signs showed 45 spaces or more. Without those
+   bays, none did. Should a driver turn for a bay that a car ahead will reach first?
+
+### What else was tried, with no bug found
+All of it was through C, against a release build.
+- A known answer: a lone, patient driver in 189,000 random plans of up to four floors, with a usable
+  bay and a way back from every turn. All parked. With a bay added out of sight beside the exit, 2,052
+  left without parking. The seven that I read each had a floor in two parts, as in the first bug.
+- 300 afternoons with parked cars gave the same visits, queues and misleadings on four threads at
+  once, with every time moved up near UINT32_MAX, with zero reserves and a limit that's never reached,
+  and with the caller's bays overwritten after the start.
+- Memory stayed flat over those runs and 20,000 refusals. `garage_TRY` catches a bad bay kind, and the
+  next run is right. The header builds as C++.
+- Two-way grids, helixes with crossovers, and `sight` from 0 to 65,535. A start with 40,000 parked
+  cars takes 0.3 s, and a run in which 5,000 are all ready at 0 takes 0.1 s.
