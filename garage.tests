@@ -1,7 +1,7 @@
 import ./src/occupancy { Car }
 import ./src/plan { Bay }
 import ./src/samples {
-  bay, can_see, exit_road, lane, lobby, on_floors, one_loop, random_plan, spot, two_floors,
+  bay, can_see, exit_road, fork, lane, lobby, on_floors, one_loop, random_plan, spot, two_floors,
 }
 
 // With the default settings, a car reaches position n of `one_loop`'s aisle 4 + 2n seconds after
@@ -236,6 +236,45 @@ test "a driver takes a ramp with no way back if it's the only way to the floor t
   }
 
   expect finished(plan, [ordinary(0)]).visits[0].bay == 0
+}
+
+test "at a fork on the way in, a driver makes for the aisles and not the exit road" (seed: u64) {
+  plan = fork([bay(2, 3), bay(6, 6, :accessible)])
+  visit = finished(plan, [ordinary(0)], Settings { seed }).visits[0]
+  expect visit.bay == 0 and visit.search_seconds == 18
+}
+
+// Moves the turn to the aisles to the far end of a drop-off loop.
+fn fork_with_drop_off(bays: [Bay]) -> Plan {
+  var plan = fork(bays)
+  plan.junctions += on_floors([0])
+  plan.lanes[1].from = 6
+  plan.lanes += [lane(1, 6, 2), lane(6, 1, 2)]
+  plan
+}
+
+test "they do so too if the two turns are at different junctions" (seed: u64) {
+  plan = fork_with_drop_off([bay(2, 3), bay(6, 6, :accessible)])
+  expect finished(plan, [ordinary(0)], Settings { seed }).visits[0].bay == 0
+}
+
+test "they do so too if a bay beside the short cut has them searching already" (seed: u64) {
+  bays = [bay(2, 3), bay(2, 4), bay(5, 1, :accessible)]
+  plan = each(fork(bays), fork_with_drop_off(bays))
+  expect finished(plan, [ordinary(0)], Settings { sight: 0, seed }).visits[0].bay == 0
+}
+
+test "a usable bay in sight comes before the turn that leads to more" {
+  expect finished(fork([bay(2, 3), bay(2, 4), bay(5, 1)]), [ordinary(0)]).visits[0].bay == 2
+}
+
+test "the seed decides between turns with no way back that lead to as many bays" {
+  plan = fork([bay(2, 3), bay(5, 1)])
+  bays = List.filled_by(16, seed => {
+    finished(plan, [ordinary(0)], Settings { sight: 0, seed: u64(seed) }).visits[0].bay
+  })
+
+  expect bays.has(0) and bays.has(1)
 }
 
 // Returns the aisle that each of 16 visitors picks, when both have room that's out of sight.

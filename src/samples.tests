@@ -82,6 +82,20 @@ pub fn exit_road(bays: [Bay]) -> Plan {
   }
 }
 
+// One floor, whose entrance ends at a fork with no way back. Lane 1 leads to a loop of lanes 2 and
+// 3, and lane 4 from there to the exit road, which is lane 6. Lane 5 is a short cut to that road.
+pub fn fork(bays: [Bay]) -> Plan {
+  to_loop = [lane(0, 1, 2), lane(1, 2, 4), lane(2, 3, 12), lane(3, 2, 4)]
+  to_street = [lane(3, 4, 2), lane(1, 4, 2), lane(4, 5, 8)]
+  Plan {
+    junctions: on_floors([0, 0, 0, 0, 0, 0]),
+    lanes: to_loop[..] + to_street,
+    bays,
+    entrance: 0,
+    exit: 6,
+  }
+}
+
 // Returns a small garage of up to three floors. A chain of lanes runs from the entrance to the exit
 // through every junction, and more lanes join junctions at random. With `has_way_back`, one more
 // leads from the end of the chain to its start, so that no turn to a bay is final.
