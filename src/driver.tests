@@ -1,5 +1,8 @@
 import ./plan { Plan }
-import ./samples { bay, can_drive, exit_road, odd_plan, one_loop, random_plan, two_floors }
+import ./samples {
+  bay, bays_down, can_drive, exit_road, final_lanes, forked_plan, odd_plan, one_loop, random_plan,
+  two_floors,
+}
 import ./signposts
 
 const permit_holder = Car { has_permit: true }
@@ -325,6 +328,52 @@ test "a driver who knows of a safer floor gambles on a turn only to get to anoth
   for _ in 0..20 {
     expect_no_needless_gamble(odd_plan(edit rng), edit rng)
     expect_no_needless_gamble(random_plan(edit rng, has_way_back: false), edit rng)
+  }
+}
+
+// Returns the turns with no way back that a driver has to choose from. On the way to a floor, those
+// are the ones that lead to it. As they search it, they're the ones onto it that they've passed.
+fn Driver.final_choices(self, plan: Plan, junction: Int, passed: Set<Int>) -> List<Int> {
+  final_lanes(plan, junction).filter(lane => {
+    goal = @goal else return true
+    if goal.is_reached {
+      plan.floor_of(lane) == goal.floor() and passed.has(plan.lanes[lane].from)
+    } else {
+      bays_down(plan, lane).any(each_bay => plan.floor_of(each_bay.spot.lane) == goal.floor())
+    }
+  })
+}
+
+// Rides with a driver who never sees a vacancy, through a garage whose signs change at random.
+fn expect_most_bays_kept(plan: Plan, edit rng: random.Rng) {
+  posts = signposts.for_plan(plan)
+  var searcher = driver(rng.below(100)), passed = Set<Int>()
+  var junction = plan.lanes[plan.entrance].to
+  for now in 0..30 {
+    signpost = posts[junction]
+    signs = List.filled_by(plan.floor_count(), _ => FloorSign { general: rng.below(3) })
+    board = if now == 0 or signpost.has_board { some(signs[..]) } else { none }
+    view = View { floor: plan.junctions[junction].floor, vacancies: [], signpost, board }
+    :turn(lane) = searcher.choose(Car {}, view, now) else return
+
+    passed.add(junction)
+    if not can_drive(plan, plan.lanes[lane].to, junction) {
+      choices = searcher.final_choices(plan, junction, passed)
+      expect choices.has(lane)
+      expect choices.map(other => bays_down(plan, other).size).max() == bays_down(plan, lane).size
+    }
+
+    junction = plan.lanes[lane].to
+  }
+}
+
+test "of several turns with no way back, a driver takes one that leads to the most bays" (
+  seed: u64,
+) {
+  var rng = random.new(seed)
+  for _ in 0..20 {
+    expect_most_bays_kept(forked_plan(edit rng), edit rng)
+    expect_most_bays_kept(odd_plan(edit rng), edit rng)
   }
 }
 

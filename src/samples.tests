@@ -21,6 +21,24 @@ pub fn can_drive(plan: Plan, from: Int, to: Int) -> Bool {
     .has(to)
 }
 
+// Returns the lanes with no way back that a car at a junction could take as its next such lane.
+pub fn final_lanes(plan: Plan, junction: Int) -> List<Int> {
+  List.filled_by(plan.lanes.size, index => index).filter(index => {
+    road = plan.lanes[index]
+    can_drive(plan, junction, road.from)
+      and can_drive(plan, road.from, junction)
+      and not can_drive(plan, road.to, junction)
+  })
+}
+
+// Returns the bays that a car could still drive to once it has turned into a lane.
+pub fn bays_down(plan: Plan, lane: Int) -> List<Bay> {
+  plan.bays.filter(each_bay => {
+    aisle = each_bay.spot.lane
+    aisle == lane or can_drive(plan, plan.lanes[lane].to, plan.lanes[aisle].from)
+  })
+}
+
 // This is written apart from Layout's own rule.
 pub fn can_see(from: Spot, target: Spot, plan: Plan, sight: Int) -> Bool {
   lane = plan.lanes[from.lane]
@@ -123,6 +141,25 @@ pub fn random_plan(edit rng: random.Rng, has_way_back: Bool) -> Plan {
     entrance: 0,
     exit: last - 1,
   })
+}
+
+// Returns a garage of one or two floors with many turns that have no way back. A chain of lanes
+// runs from the entrance to the exit, with short cuts ahead and small loops on the way.
+pub fn forked_plan(edit rng: random.Rng) -> Plan {
+  last = rng.between(4, 8)
+  var floors: List<Int> = [0]
+  for _ in 0..last { floors.push(Int(rng.chance(0.3))) }
+
+  var links = List.filled_by(last, junction => (junction, junction + 1))
+  for from in 1..last - 1 {
+    if rng.chance(0.6) { links.push((from, rng.between(from + 1, last - 1))) }
+    if rng.chance(0.4) { links.push((from, rng.between(max(from - 2, 1), from))) }
+  }
+
+  lanes = links.map(((from, to)) => lane(from, to, u16(rng.between(1, 4))))
+  aisles = lanes.map(_ => rng.chance(0.6))
+  bays = random_bays(edit rng, floors, lanes).filter(each_bay => aisles[each_bay.spot.lane])
+  Plan { junctions: on_floors(floors), lanes, bays, entrance: 0, exit: last - 1 }
 }
 
 // If the plan is refused because lanes lead on from its exit, adds a short exit at their side.

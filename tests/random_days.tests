@@ -5,7 +5,10 @@ import random
 import /garage { Garage, Misled, Settings }
 import /src/occupancy { Car, Place }
 import /src/plan { Bay, BayKind, Lane, Plan, Spot }
-import /src/samples { bay, can_drive, can_see, lane, odd_plan, on_floors, random_plan }
+import /src/samples {
+  bay, bays_down, can_drive, can_see, final_lanes, forked_plan, lane, odd_plan, on_floors,
+  random_plan,
+}
 import /src/visit { Arrival, ParkedCar }
 import ./days { Day, odd_day, random_day }
 
@@ -258,6 +261,29 @@ test "a lone, patient driver never leaves behind a bay that they could have trie
 
     if passed.any(junction => has_bay_on_round_trip(plan, junction)) {
       expect garage.visits()[0].stage == :parked
+    }
+  }
+}
+
+test "on one floor, a driver with no bay in sight never gives up more bays than they have to" (
+  seed: u64,
+) {
+  var rng = random.new(seed)
+  car = Car { is_large: true }
+  arrival = Arrival { at: 0, car, due: 0, stay: 0, street_patience: 0, search_patience: 500 }
+  for _ in 0..20 {
+    drawn = forked_plan(edit rng)
+    plan = Plan { ..drawn, junctions: on_floors(drawn.junctions.map(_ => 0)) }
+    var garage = Garage(plan, [arrival], Settings { sight: 0, seed })
+    garage.run_until(0)
+    while garage.visits()[0].stage is :searching and garage.places()[0] is :driving(spot) {
+      choices = final_lanes(plan, plan.lanes[spot.lane].from)
+      if choices.has(spot.lane) {
+        most = choices.map(other => bays_down(plan, other).size).max()
+        expect most == bays_down(plan, spot.lane).size
+      }
+
+      garage.run_until(garage.summary().now + 2)
     }
   }
 }
