@@ -13,6 +13,7 @@
 2. An accessible bay goes only to a driver with a permit.
 3. Drivers choose from what they have seen. A vacancy that's out of sight reaches them only as a
    number on a sign. They know what a sign showed when they read it, and not what it shows now.
+   A signpost never gives away a vacancy.
 4. The cars inside always equal entries minus exits.
 5. Nobody drives through another car, so a car that parks or backs out holds up those behind it.
 6. A sign is blamed only if it showed room, and none of its floor's bays that were vacant at the
@@ -26,11 +27,12 @@
     sign shows an accessible space.
 12. No count on a sign is ever below 0, or above its floor's bays of that sort with no car fully in
     them.
-13. A planning tool that was written before the cures still builds, and gets the same results. So
-    the structs that it fills in get no new fields, and new results and refusals go last.
+13. An older planning tool still builds. So the structs that it fills in get no new fields, and new
+    results and refusals go last.
 14. A car that was already parked is never counted in the search times, the times to park, or the
     numbers who parked or were late.
-15. With an empty list of parked cars, every result is as it was before there was such a list.
+15. With no cures and an empty list of parked cars, every result is the one that an older tool gets.
+    Those change only where a ticket changes a rule for all tools.
 
 ## Other rules that a user would notice
 The plan
@@ -72,6 +74,8 @@ Signs and sight
 - A bay is counted again once its car has finished backing out.
 - Signposts at each junction show the way to each floor and to the exit, and mark exit-only lanes
   and turns with no way back. The way to a floor takes such a turn only if there's no other.
+- They also give the bays that each turn leads to: all that can still be driven to, of any kind and
+  on any floor, vacant or not.
 - A driver sees bays alongside and up to `sight` car lengths ahead in their lane, and into the next
   lanes only from its end. Other cars don't block the view.
 
@@ -121,6 +125,12 @@ Turns with no way back
   blamed nor doubted.
 - With no safer floor, they take such a turn once they've tried the other lanes of the floor or lap,
   even if they then have to leave.
+- Of several, even at different junctions, they take one that leads to the most bays. On the way to a
+  floor, they choose among those that lead to it, and a tie goes to the shortest way. In a search,
+  it goes to the one that's fewest lanes away, and at one junction the seed decides.
+- As they search a floor, they choose among the turns onto it that they've seen and can get back to.
+  If the best can be reached only by way of another floor, they give up on the floor rather than
+  take a lesser one.
 - A bay that's out of sight down such a turn therefore stays empty while there's a safer floor. Its
   sign goes on counting it, unless a reserve takes it off, and drivers go on searching its floor
   when the rest of that is full.

@@ -91,6 +91,7 @@ Bays beside a one-way road with no way back, such as the exit road, make the fig
 driver who sees no bay down it leaves it alone while they know of a safer floor. With no safer floor,
 they take it last, even if they then have to leave with patience to spare. That's a guess about what
 drivers do, and they're counted as giving up.
+Of several turns with no way back, they take the one that leads to the most bays, vacant or not.
 
 Such a bay can also slow the whole garage, unless it can be seen from the junction. It's counted by
 default, so while it stays empty its floor's sign never shows 0, and drivers search that floor when
@@ -204,7 +205,7 @@ Each choice that a driver makes:
   or because it's signposted to another floor that they're making for. A safer floor is another one
   whose sign showed them room, that they believe, and that they can reach without such a turn.
   **If there's none, nothing proved keeps them from taking the exit road out of a garage that has
-  room,** and [REVIEWS.md](REVIEWS.md) has plans where they do.
+  room.** That they take the turn that leads to the most bays is only tested.
 
 Those rules are about the choice alone. It's only tested that a driver is asked at the right moments,
 with the view from their own spot, your `sight` and their own patience, and that the car then does what

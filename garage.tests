@@ -1,7 +1,8 @@
 import ./src/occupancy { Car }
 import ./src/plan { Bay }
 import ./src/samples {
-  bay, can_see, exit_road, fork, lane, lobby, on_floors, one_loop, random_plan, spot, two_floors,
+  bay, can_see, exit_road, fork, fork_with_bridge, lane, lobby, on_floors, one_loop, random_plan,
+  spot, two_floors,
 }
 
 // With the default settings, a car reaches position n of `one_loop`'s aisle 4 + 2n seconds after
@@ -262,6 +263,11 @@ test "they do so too if a bay beside the short cut has them searching already" (
   bays = [bay(2, 3), bay(2, 4), bay(5, 1, :accessible)]
   plan = each(fork(bays), fork_with_drop_off(bays))
   expect finished(plan, [ordinary(0)], Settings { sight: 0, seed }).visits[0].bay == 0
+}
+
+test "they do so too if the way back to that turn is over another floor" (seed: u64) {
+  plan = fork_with_bridge([bay(2, 3), bay(2, 4), bay(5, 1, :accessible)])
+  expect finished(plan, [ordinary(0)], Settings { seed }).visits[0].bay == 0
 }
 
 test "a usable bay in sight comes before the turn that leads to more" {

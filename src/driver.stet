@@ -34,7 +34,7 @@ pub type Driver {
   rng: random.Rng,
   // When they stop looking, unless there's a bay in sight.
   deadline: Int,
-  // The turns at each junction that they've passed.
+  // The turns at each junction that they've passed, and could get back to.
   turns_seen: Map<Int, List<Turn>> = Map(),
   // The lanes that they've driven on this lap.
   searched: Set<Turn> = Set(),
@@ -125,7 +125,9 @@ pub fn Driver.choose(edit self, car: Car, view: View, now: Int) -> Choice {
   signpost = view.signpost else return :carry_on
   lane = if wanted is some(vacancy) { vacancy.lane } else { @pick_lane(signpost) }
   turn = signpost.turns.first_where(each_turn => each_turn.lane == lane)
-  @searched.add(turn else panic("a driver only takes a turn that's on the signpost"))
+    else panic("a driver only takes a turn that's on the signpost")
+  @searched.add(turn)
+  if not turn.has_way_back { @turns_seen.clear() }
   :turn(lane)
 }
 
@@ -244,7 +246,7 @@ fn Driver.pick_lane(edit self, signpost: Signpost) -> Int {
 
 // Returns the turns to take toward an unsearched lane, if there's one. Given a floor, it keeps to
 // that floor. A turn with no way back comes last, since the other lanes are then lost, and only if
-// there's no safer floor.
+// there's no safer floor. It has to lead to as many bays as any other that they've seen.
 fn Driver.toward_unsearched(self, signpost: Signpost, floor: Int?) -> List<Int> {
   claim if @has_safer_floor(signpost) {
     every lane in result { is_safe_turn(lane, signpost) }
@@ -252,7 +254,21 @@ fn Driver.toward_unsearched(self, signpost: Signpost, floor: Int?) -> List<Int> 
 
   safe = @toward_nearest(signpost, turn => keeps_to(floor, turn) and turn.has_way_back)
   if not safe.is_empty() or @knows_safer_floor(signpost) { return safe }
-  @toward_nearest(signpost, turn => keeps_to(floor, turn))
+  most = @most_bays_with_no_way_back(floor)
+  @toward_nearest(signpost, turn => {
+    keeps_to(floor, turn) and (turn.has_way_back or turn.bays == most)
+  })
+}
+
+fn Driver.most_bays_with_no_way_back(self, floor: Int?) -> Int {
+  var most = 0
+  for _, turns in @turns_seen {
+    for turn in turns {
+      if keeps_to(floor, turn) and not turn.has_way_back { most = max(most, turn.bays) }
+    }
+  }
+
+  most
 }
 
 fn keeps_to(floor: Int?, turn: Turn) -> Bool { floor is none or floor == turn.floor }

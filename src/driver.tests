@@ -1,7 +1,7 @@
 import ./plan { Plan }
 import ./samples {
-  bay, bays_down, can_drive, exit_road, final_lanes, forked_plan, odd_plan, one_loop, random_plan,
-  two_floors,
+  bay, bays_down, can_drive, exit_road, final_lanes, fork_with_bridge, forked_plan, odd_plan,
+  one_loop, random_plan, two_floors,
 }
 import ./signposts
 
@@ -255,6 +255,16 @@ test "a driver doesn't pass over that floor if they see a bay down the exit road
   expect searcher.goal_at_exit_road([1, 1], [vacancy(:standard, 2, 3)]) == 0
 }
 
+test "a driver who picks a floor where its only turn is a lesser one keeps their way back" {
+  posts = signposts.for_plan(fork_with_bridge([bay(2, 3), bay(2, 4), bay(5, 1)]))
+  var searcher = driver()
+  for (junction, general, lane) in [(1, 0, 7), (6, 1, 8)] {
+    board = [FloorSign { general }, FloorSign {}]
+    view = View { floor: 0, vacancies: [], signpost: posts[junction], board: board[..] }
+    expect searcher.choose(Car {}, view, 0) == :turn(lane)
+  }
+}
+
 // What a passenger remembers of the signs. For each floor, that's the last count that they read,
 // and the count that it has to pass for the driver to believe it.
 type Memory { shown: List<Int>, to_beat: List<Int> }
@@ -378,15 +388,29 @@ test "of several turns with no way back, a driver takes one that leads to the mo
 }
 
 // What a passenger notes of a search, to check the driver's turns against.
-type Notebook { posts: List<Signpost>, tried: Set<Turn> = Set() }
+type Notebook {
+  posts: List<Signpost>,
+  tried: Set<Turn> = Set(),
+  // The turns with no way back that they've passed since they last took one.
+  final_turns: List<Turn> = [],
+}
 
 // Returns the turns at a junction that begin a way with the fewest lanes to one that hasn't been
 // tried. Given a floor, it keeps to that. It takes a turn with no way back only if it has to, and
-// may.
+// may, and no other leads to more bays.
 fn Notebook.best_turns(self, junction: Int, floor: Int?, may_gamble: Bool) -> List<Int> {
   turns = @posts.map(post => post.turns.filter(turn => floor is none or turn.floor == floor))
   safe = @best_of(turns.map(some_turns => some_turns.filter(turn => turn.has_way_back)), junction)
-  if safe.is_empty() and may_gamble { @best_of(turns, junction) } else { safe }
+  if not safe.is_empty() or not may_gamble { return safe }
+  worthy = turns.map(some_turns => some_turns.filter(turn => not @is_outdone(turn, floor)))
+  @best_of(worthy, junction)
+}
+
+fn Notebook.is_outdone(self, turn: Turn, floor: Int?) -> Bool {
+  not turn.has_way_back
+    and @final_turns.any(
+      other => (floor is none or other.floor == floor) and other.bays > turn.bays
+    )
 }
 
 fn Notebook.best_of(self, turns: [List<Turn>], junction: Int) -> List<Int> {
@@ -408,12 +432,8 @@ test "in any garage, a driver heads for the nearest untried lane, and tries all 
   seed: u64,
 ) {
   var rng = random.new(seed)
-  plan = if rng.chance(0.5) {
-    odd_plan(edit rng)
-  } else {
-    random_plan(edit rng, has_way_back: rng.chance(0.5))
-  }
-
+  has_way_back = rng.chance(0.5)
+  plan = each(odd_plan(edit rng), random_plan(edit rng, has_way_back), forked_plan(edit rng))
   var notes = Notebook { posts: signposts.for_plan(plan) }, searcher = Driver(random.new(seed), 100)
   var board = List.filled(plan.floor_count(), FloorSign {}), memory = Memory(plan)
   var junction = plan.lanes[plan.entrance].to, has_arrived = false
@@ -422,6 +442,7 @@ test "in any garage, a driver heads for the nearest untried lane, and tries all 
     signpost = notes.posts[junction]
     if signpost.turns.is_empty() { return }
     if rng.chance(0.1) { board[rng.below(board.size)].general += 1 }
+    notes.final_turns += signpost.turns.filter(turn => not turn.has_way_back)
 
     before = searcher.promise()
     floor = plan.junctions[junction].floor
@@ -457,12 +478,14 @@ test "in any garage, a driver heads for the nearest untried lane, and tries all 
     if after is some(promise) and not has_arrived {
       expect signpost.to_floor[promise.floor] == :along(lane)
     } else if best.is_empty() {
-      expect after is none and can_drive(plan, plan.lanes[lane].to, junction)
+      expect after is none or signpost.turns.any(turn => notes.is_outdone(turn, after?.floor))
+      expect can_drive(plan, plan.lanes[lane].to, junction)
       notes.tried.clear()
     } else {
       expect best.has(lane)
     }
 
+    if not can_drive(plan, plan.lanes[lane].to, junction) { notes.final_turns.clear() }
     junction = plan.lanes[lane].to
     notes.tried.extend(signpost.turns.filter(turn => turn.lane == lane))
   }

@@ -114,6 +114,16 @@ pub fn fork(bays: [Bay]) -> Plan {
   }
 }
 
+// This is `fork` with the short cut at the end of lane 7. The way back from there is over floor 1,
+// by ramps 8 and 9.
+pub fn fork_with_bridge(bays: [Bay]) -> Plan {
+  var plan = fork(bays)
+  plan.junctions += on_floors([0, 1])
+  plan.lanes[5].from = 6
+  plan.lanes += [lane(1, 6, 2), lane(6, 7, 2), lane(7, 1, 2)]
+  plan
+}
+
 // Returns a small garage of up to three floors. A chain of lanes runs from the entrance to the exit
 // through every junction, and more lanes join junctions at random. With `has_way_back`, one more
 // leads from the end of the chain to its start, so that no turn to a bay is final.

@@ -4,9 +4,16 @@
 import graph
 import ./plan { Plan }
 
-// A lane that leaves a junction, with the junction and the floor where it ends, and whether a car
-// that takes it can ever come back.
-pub data Turn { lane: Int, to: Int, floor: Int, has_way_back: Bool }
+// A lane that leaves a junction, with the junction and the floor where it ends.
+pub data Turn {
+  lane: Int,
+  to: Int,
+  floor: Int,
+  // Whether a car that takes it can ever come back.
+  has_way_back: Bool,
+  // How many bays that car can still drive to, on any floor, vacant or not.
+  bays: Int,
+}
 
 pub type Direction = here | along(Int) | no_way
 
@@ -15,7 +22,7 @@ pub data Signpost {
   // The turns that lead to bays sooner or later. The others are marked as exit only.
   turns: List<Turn>,
   // For each floor, the lane that's the shortest way to an aisle with bays there. It takes a turn
-  // with no way back only if every way does.
+  // with no way back only if every way does, and then one that leads to the most bays.
   to_floor: List<Direction>,
   // The floors, other than this one, whose way takes no such turn.
   safe_floors: List<Int>,
@@ -33,12 +40,16 @@ pub fn for_plan(plan: Plan) -> List<Signpost> {
     starts_by_floor[plan.floor_of(aisle)].push(plan.lanes[aisle].from)
   }
 
-  has_way_back = ways_back(plan)
-  safe_ways = starts_by_floor.map(starts => directions_to(starts, plan, lane => has_way_back[lane]))
+  zones = zones_of(plan)
+  turns = turns_of(plan, zones)
+  safe_ways = starts_by_floor.map(starts => {
+    directions_to(starts, plan, lane => turns[lane].has_way_back)
+  })
+
   to_floors = List.filled_by(safe_ways.size, floor => {
     safest = safe_ways[floor]
-    shortest = directions_to(starts_by_floor[floor], plan, _ => true)
-    List.filled_by(safest.size, at => if safest[at] is :no_way { shortest[at] } else { safest[at] })
+    best = directions_by_most_bays(starts_by_floor[floor], plan, zones, turns)
+    List.filled_by(safest.size, at => if safest[at] is :no_way { best[at] } else { safest[at] })
   })
 
   to_exit = directions_to([plan.lanes[plan.exit].from], plan, _ => true)
@@ -55,26 +66,75 @@ pub fn for_plan(plan: Plan) -> List<Signpost> {
 
   for index, lane in plan.lanes {
     if plan.is_ramp(index) { signposts[lane.from].has_board = true }
-    leads_to_bays = to_floors.any(directions => directions[lane.to] is not :no_way)
-    if aisles_with_bays.has(index) or leads_to_bays {
-      signposts[lane.from].turns.push(Turn {
-        lane: index,
-        to: lane.to,
-        floor: plan.floor_of(index),
-        has_way_back: has_way_back[index],
-      })
-    }
+    if turns[index].bays > 0 { signposts[lane.from].turns.push(turns[index]) }
   }
 
   signposts
 }
 
-// Returns, for each lane, whether a car can get from its end to its start.
-fn ways_back(plan: Plan) -> List<Bool> {
+// Two junctions are in the same zone if a car can get from each to the other. So the turns with no
+// way back are those that leave a zone, and each leads to one with a lower number.
+fn zones_of(plan: Plan) -> graph.Components {
   links = plan.lanes.map(lane => (lane.from, lane.to))
   roads = graph.Graph.from_edges(plan.junctions.size, links) else panic("the plan was checked")
-  parts = roads.strongly_connected_components()
-  plan.lanes.map(lane => parts.labels[lane.from] == parts.labels[lane.to])
+  roads.strongly_connected_components()
+}
+
+// Returns the turn into each lane.
+fn turns_of(plan: Plan, zones: graph.Components) -> List<Turn> {
+  var bays_by_lane = List.filled(plan.lanes.size, 0)
+  for bay in plan.bays { bays_by_lane[bay.spot.lane] += 1 }
+
+  in_reach = bays_in_reach(plan, zones, bays_by_lane)
+  List.filled_by(plan.lanes.size, index => {
+    lane = plan.lanes[index]
+    has_way_back = zones.labels[lane.from] == zones.labels[lane.to]
+    bays = in_reach[zones.labels[lane.to]] + if has_way_back { 0 } else { bays_by_lane[index] }
+    Turn { lane: index, to: lane.to, floor: plan.floor_of(index), has_way_back, bays }
+  })
+}
+
+// Returns, for each zone, how many bays a car can drive to from there.
+fn bays_in_reach(plan: Plan, zones: graph.Components, bays_by_lane: [Int]) -> List<Int> {
+  var own = List.filled(zones.count, 0), next_zones = List.filled(zones.count, List<Int>())
+  for index, lane in plan.lanes {
+    (from, to) = (zones.labels[lane.from], zones.labels[lane.to])
+    own[from] += bays_by_lane[index]
+    if from != to { next_zones[from].push_unique(to) }
+  }
+
+  onward = graph.Graph.of_lists(next_zones)
+  var totals = List<Int>()
+  for zone, next in next_zones {
+    // Roads that fork may meet again, so their totals can't just be added.
+    totals.push(match next {
+      [only] => own[zone] + totals[only]
+      else => onward.reachable([zone]).sum(reached => own[reached])
+    })
+  }
+
+  totals
+}
+
+// Returns each junction's direction to the nearest goal, for a car that leaves each zone by a turn
+// with the most bays, of those that lead to a goal.
+fn directions_by_most_bays(
+  goals: [Int],
+  plan: Plan,
+  zones: graph.Components,
+  turns: [Turn],
+) -> List<Direction> {
+  any_way = directions_to(goals, plan, _ => true)
+  var most = List.filled(zones.count, 0)
+  for turn in turns {
+    if turn.has_way_back or any_way[turn.to] is :no_way { continue }
+    zone = zones.labels[plan.lanes[turn.lane].from]
+    most[zone] = max(most[zone], turn.bays)
+  }
+
+  directions_to(goals, plan, lane => {
+    turns[lane].has_way_back or turns[lane].bays == most[zones.labels[plan.lanes[lane].from]]
+  })
 }
 
 type Route { distance: Int, junction: Int, direction: Direction }

@@ -1,5 +1,8 @@
 import random
-import ./samples { bay, can_drive, lane, lobby, odd_plan, one_loop, random_plan, two_floors }
+import ./samples {
+  bay, bays_down, can_drive, final_lanes, forked_plan, lane, lobby, odd_plan, one_loop, random_plan,
+  two_floors,
+}
 
 test "signposts lead to each floor's bays and to the exit" {
   signposts = for_plan(two_floors([bay(1, 0), bay(6, 0)]))
@@ -27,7 +30,7 @@ test "the way out is the shortest in car lengths, and not in lanes" {
 
 test "a lane that leads only to the exit isn't offered as a turn" {
   expect for_plan(one_loop([bay(1, 0)]))[2].turns
-    == [Turn { lane: 2, to: 1, floor: 0, has_way_back: true }]
+    == [Turn { lane: 2, to: 1, floor: 0, has_way_back: true, bays: 1 }]
   expect for_plan(one_loop([bay(3, 0)]))[2].turns.map(turn => turn.lane) == [2, 3]
 }
 
@@ -64,26 +67,35 @@ fn is_shortest(direction: Direction, junction: Int, goals: [Int], plan: Plan) ->
   }
 }
 
-test "in any garage, signposts show the shortest ways, and each turn that leads to a bay" (
-  seed: u64,
-) {
-  var rng = random.new(seed)
-  plan = if rng.chance(0.5) {
-    odd_plan(edit rng)
-  } else {
-    random_plan(edit rng, has_way_back: false)
+// Returns the plan with each lane that may not be taken just leading to its own start.
+fn with_only(plan: Plan, may_take: fn(Int) -> Bool) -> Plan {
+  var lanes = plan.lanes
+  for index, edit road in lanes {
+    if not may_take(index) { road.to = road.from }
   }
 
+  Plan { ..plan, lanes }
+}
+
+fn is_safe(index: Int, plan: Plan) -> Bool {
+  can_drive(plan, plan.lanes[index].to, plan.lanes[index].from)
+}
+
+// Whether a car could take another turn with no way back to these goals, that leads to more bays.
+fn has_better_turn(index: Int, goals: [Int], plan: Plan) -> Bool {
+  final_lanes(plan, plan.lanes[index].from).any(other => {
+    goals.any(goal => can_drive(plan, plan.lanes[other].to, goal))
+      and bays_down(plan, other).size > bays_down(plan, index).size
+  })
+}
+
+test "in any garage, signposts show the best ways, and each turn that leads to a bay" (seed: u64) {
+  var rng = random.new(seed)
+  plan = each(odd_plan(edit rng), random_plan(edit rng, has_way_back: false), forked_plan(edit rng))
   starts = plan.bays.map(each_bay => plan.lanes[each_bay.spot.lane].from)
   to_bays = distances_to(starts, plan)
   exit = plan.lanes[plan.exit]
-
-  // In this plan, a lane with no way back just leads to its own start.
-  safe_lanes = plan.lanes.map(road => {
-    if can_drive(plan, road.to, road.from) { road } else { lane(road.from, road.from, road.length) }
-  })
-
-  safe_plan = Plan { ..plan, lanes: safe_lanes }
+  safe_plan = with_only(plan, index => is_safe(index, plan))
 
   for junction, signpost in for_plan(plan) {
     for floor, direction in signpost.to_floor {
@@ -91,7 +103,11 @@ test "in any garage, signposts show the shortest ways, and each turn that leads 
       has_safe_way = on_floor.any(start => can_drive(safe_plan, junction, start))
       is_other = floor != plan.junctions[junction].floor
       expect signpost.safe_floors.has(floor) == (is_other and has_safe_way)
-      expect is_shortest(direction, junction, on_floor, if has_safe_way { safe_plan } else { plan })
+      roads = with_only(plan, index => {
+        is_safe(index, plan) or not (has_safe_way or has_better_turn(index, on_floor, plan))
+      })
+
+      expect is_shortest(direction, junction, on_floor, roads)
     }
 
     if junction == exit.from {
@@ -103,8 +119,14 @@ test "in any garage, signposts show the shortest ways, and each turn that leads 
     for index, road in plan.lanes {
       has_bays = plan.bays.any(each_bay => each_bay.spot.lane == index)
       is_offered = road.from == junction and (has_bays or to_bays[road.to] is not none)
-      has_way_back = can_drive(plan, road.to, road.from)
-      turn = Turn { lane: index, to: road.to, floor: plan.junctions[road.to].floor, has_way_back }
+      turn = Turn {
+        lane: index,
+        to: road.to,
+        floor: plan.junctions[road.to].floor,
+        has_way_back: is_safe(index, plan),
+        bays: bays_down(plan, index).size,
+      }
+
       expect signpost.turns.has(turn) == is_offered
     }
   }
