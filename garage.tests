@@ -334,6 +334,37 @@ test "a driver whom two signs mislead is reported twice" {
   expect occasions == [(1, 0), (2, 0), (2, 1)]
 }
 
+// One road goes over floor 1 and comes back down. A parked car is in floor 0's first part, and its
+// second has a vacant bay.
+fn over_and_down(arrivals: [Arrival]) -> Garage {
+  lengths = [2, 20, 2, 20, 2, 20, 2]
+  plan = Plan {
+    junctions: on_floors([0, 0, 0, 1, 1, 0, 0, 0]),
+    lanes: List.filled_by(7, from => lane(from, from + 1, u16(lengths[from]))),
+    bays: [bay(1, 10), bay(5, 19)],
+    entrance: 0,
+    exit: 6,
+  }
+
+  parked = ParkedCar { floor: 0, ready_at: 3600 }
+  var garage = Garage.with_parked_cars(plan, arrivals, Settings {}, Cures {}, [parked])
+  garage.run_to_end()
+  garage
+}
+
+test "a sign that was excused is blamed if its bay has gone when the driver gives up the search" {
+  garage = over_and_down(List.filled_by(8, index => ordinary(u32(10 * index))))
+  expect garage.summary().parked == 1 and garage.summary().gave_up == 7
+  expect garage.blame() == List.filled_by(7, index => (index + 1, 0, Cause.taken))
+  expect garage.misled.all(misled => misled.promise.spaces == 1)
+  expect garage.misled[0].promise.read_at == 10 and garage.misled[0].gave_up_at == 145
+}
+
+test "it stays excused if that bay is still vacant" {
+  garage = over_and_down([Arrival { ..ordinary(0), search_patience: 60 }])
+  expect garage.visits[0].stage == :gave_up and garage.blame() == []
+}
+
 test "a bay that's freed after the sign was read doesn't excuse the sign" {
   // The third reads the sign at 46, as the second makes for the last bay, and gives up on the
   // floor at 75. The first backs out behind them, from 54 to 74.

@@ -1,7 +1,7 @@
 // Small days on which a planner tries a cure, as a caller sees them.
 
-import /garage { Cures, Garage, Settings }
-import /src/floor_signs { Cause, FloorSign }
+import /garage { Cures, Garage, Misled, Settings }
+import /src/floor_signs { Cause, FloorSign, Promise }
 import /src/occupancy { Car }
 import /src/plan { Plan }
 import /src/samples { bay, exit_road, long_loop }
@@ -111,6 +111,17 @@ test "a vacant bay excuses a sign even if a cure took it off the count" {
   arrivals = [visitor(0), Arrival { ..visitor(9), search_patience: 1 }]
   garage = finished(plan, arrivals, each(for_searchers, Cures { reserves: [1] }))
   expect garage.visits()[1].stage == :gave_up and blame(garage) == []
+}
+
+test "a driver who sees a sign fall to 0 was misled, if the searcher ahead then takes the bay" {
+  var plan = exit_road([bay(5, 2)])
+  plan.lanes[3].length = 2
+  garage = finished(plan, [visitor(0), visitor(6)], for_searchers)
+  expect garage.visits().map(visit => visit.stage) == [:parked, :gave_up]
+
+  promise = Promise { floor: 1, spaces: 1, read_at: 6 }
+  gave_up_at = 6 + (garage.visits()[1].search_seconds else panic("the search has ended"))
+  expect garage.misled() == [Misled { visitor: 1, promise, gave_up_at, cause: :taken }]
 }
 
 test "a reserve can turn a visitor away from a vacant bay" {
