@@ -16,6 +16,15 @@ import ./days { Day, full_ring_day, odd_day, random_day }
 type Busy { car: Int, until: Int }
 type Wait { car: Int, spot: Spot, since: Int }
 
+// A driver's setting out for a floor.
+type Attempt {
+  visitor: Int,
+  promise: Promise,
+  // The floor's bays that were vacant as they read its sign, and have stayed so.
+  bays_left: List<Int>,
+  is_reported: Bool = false,
+}
+
 type Model {
   day: Day,
   signposts: List<Signpost>,
@@ -32,8 +41,8 @@ type Model {
   waits: List<Wait> = [],
   drivers: Map<Int, Driver> = Map(),
   next_spots: Map<Int, Spot?> = Map(),
-  // For each driver, the floor's bays that were vacant as they read its sign, and have stayed so.
-  bays_left: Map<Int, List<Int>> = Map(),
+  // Each driver's last attempt at each floor, oldest first.
+  attempts: List<Attempt> = [],
 }
 
 fn Model.new(day: Day) -> Model {
@@ -163,8 +172,7 @@ fn Model.deadline(self, car: Int) -> Int {
 
 fn Model.give_up_waiting(edit self, wait: Wait) {
   car = wait.car
-  if @drivers[car].promise() is some(promise) { @judge(car, promise) }
-  @end_search(car, :gave_up)
+  @give_up(car)
 
   :driving(spot) = @places[car] else panic("a searcher is on the road")
   @next_spots[car] = @way_out(spot)
@@ -231,7 +239,7 @@ fn Model.decide(edit self, car: Int, spot: Spot) {
     match @ask_driver(car, spot) {
       :carry_on => {}
       :turn(lane) => next = Spot { lane, position: 0 }
-      :give_up => @end_search(car, :gave_up)
+      :give_up => @give_up(car)
       :park(vacancy) => return @park(car, vacancy.bay)
     }
   }
@@ -256,22 +264,39 @@ fn Model.ask_driver(edit self, car: Int, spot: Spot) -> driver.Choice {
 
   before = @drivers[car].promise()
   choice = @drivers[car].choose(@day.arrivals[car].car, view, @now)
-  after = if choice is :give_up { none } else { @drivers[car].promise() }
+  after = @drivers[car].promise()
   if after != before {
-    if before is some(promise) { @judge(car, promise) }
-    @bays_left[car] = @vacant_bays().filter(bay => @day.floor_of(bay) == after?.floor)
+    if before is some(promise) { @judge(car, promise.floor) }
+    if after is some(promise) { @set_out(car, promise) }
   }
 
   choice
 }
 
-fn Model.judge(edit self, visitor: Int, promise: Promise) {
+fn Model.set_out(edit self, visitor: Int, promise: Promise) {
+  @attempts.retain(attempt => attempt.visitor != visitor or attempt.promise.floor != promise.floor)
+  bays_left = @vacant_bays().filter(bay => @day.floor_of(bay) == promise.floor)
+  @attempts.push(Attempt { visitor, promise, bays_left })
+}
+
+// Judges a visitor's last attempt at a floor, or with no floor given, at each.
+fn Model.judge(edit self, visitor: Int, floor: Int?) {
   car = @day.arrivals[visitor].car
-  left = @bays_left[visitor].map(bay => @day.plan.bays[bay].kind)
-  if left.has(:standard) or (left.has(:accessible) and car.has_permit) { return }
-  if left.has(:compact) and not car.is_large { return }
-  cause = if left.has(:compact) { floor_signs.Cause.too_small } else { :taken }
-  @misled.push(Misled { visitor, promise, gave_up_at: @now, cause })
+  for edit attempt in @attempts {
+    if attempt.visitor != visitor or attempt.is_reported { continue }
+    if floor is not none and floor != attempt.promise.floor { continue }
+    left = attempt.bays_left.map(bay => @day.plan.bays[bay].kind)
+    if left.has(:standard) or (left.has(:accessible) and car.has_permit) { continue }
+    if left.has(:compact) and not car.is_large { continue }
+    cause = if left.has(:compact) { floor_signs.Cause.too_small } else { :taken }
+    @misled.push(Misled { visitor, promise: attempt.promise, gave_up_at: @now, cause })
+    attempt.is_reported = true
+  }
+}
+
+fn Model.give_up(edit self, car: Int) {
+  @judge(car, none)
+  @end_search(car, :gave_up)
 }
 
 fn Model.end_search(edit self, car: Int, stage: visit.Stage) {
@@ -283,7 +308,7 @@ fn Model.park(edit self, car: Int, bay: Int) {
   @end_search(car, :parked)
   @visits[car].bay = bay
   @places[car] = :pulling_in(bay)
-  for _, edit bays in @bays_left { bays.retain(left => left != bay) }
+  for edit attempt in @attempts { attempt.bays_left.retain(left => left != bay) }
   @keep_busy(car, @day.settings.pull_in_seconds)
 }
 

@@ -180,6 +180,44 @@ test "a sign is never blamed while a bay that the driver could use stood empty" 
   }
 }
 
+fn Day.has_vacancy_for(self, car: Int, places: [Place]) -> Bool {
+  for index, bay in @plan.bays {
+    uses: [Place; 3] = [:pulling_in(index), :parked(index), :backing_out(index)]
+    if @arrivals[car].car.may_use(bay.kind) and not places.any(place => uses.has(place)) {
+      return true
+    }
+  }
+
+  false
+}
+
+test "whoever follows a sign in, and gives up with no bay left for them, was misled" (seed: u64) {
+  day = any_day(seed)
+
+  // A signpost at the barrier could tell them that there's no way to the floor with room.
+  if day.plan.lanes[day.plan.entrance].length == 1 { return }
+
+  var garage = day.start()
+  history = day.watch(edit garage)
+  for car, visit in garage.visits() {
+    if visit.stage is not :gave_up or visit.search_seconds == 0 { continue }
+    entered_at = visit.entered_at else panic("they came in")
+    ended_at = entered_at + (visit.search_seconds else panic("their search has ended"))
+    if history[ended_at - 1..ended_at + 1].any(places => day.has_vacancy_for(car, places)) {
+      continue
+    }
+
+    expect garage.misled().any(misled => misled.visitor == car)
+  }
+}
+
+test "no reading is reported twice" (seed: u64) {
+  var garage = any_day(seed).start()
+  garage.run_to_end()
+  readings = garage.misled().map(misled => (misled.visitor, misled.promise.read_at))
+  expect Set.of(readings).size == readings.size
+}
+
 test "every visit ends, and the same way however the caller steps the clock" (seed: u64) {
   day = random_day(seed).either_way().empty_or_not()
   var stepped = day.start(), at_once = day.start()
