@@ -150,6 +150,10 @@ Results
   overlooks a space that's still there wasn't misled.
 - The report gives the count that the driver read. A usable bay that was vacant at the reading, and
   stayed so, excuses the sign even if a cure took it off the count.
+- When a driver gives up the whole search, each floor whose sign was excused the last time that they
+  set out for it is judged again, by that reading. Any report is made in that second, with the cause
+  as it is then. Several go in the order of their readings, so the floor that they were still trying
+  comes last. No reading is reported twice.
 - A search runs from the barrier until the driver starts to pull in or gives up. The summary's times
   include the searches that failed.
 - The time to park runs from reaching the street until the car is fully in a bay. The summary's

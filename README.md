@@ -25,7 +25,7 @@ It ends by running the same afternoon with each cure:
                                  Times    Gave   Drove     Of them      Seconds to park
                         Parked  misled      up    away  needlessly  median  90th  longest
     No cure                345     446      55       0           0     105   271      916
-    Allow for searchers    359      25       5      36           0     105   867     1581
+    Allow for searchers    359      28       5      36           0     105   867     1581
     Reserve 4 a floor      354      11       0      46          20     101   898     1590
     Limit of 228 cars      337      94       0      63          63     109   832     1135
 

@@ -65,7 +65,8 @@ export fn Refusal.message(self) -> Text {
 }
 
 // An occasion when a sign misled someone. They set out for its floor and gave up on it, and by then
-// none of the spaces that it had counted was left for them.
+// none of the spaces that it had counted was left for them. If one was left then, but had gone when
+// they gave up the whole search, `gave_up_at` is the end of the search.
 pub data Misled { visitor: Int, promise: Promise, gave_up_at: Int, cause: Cause }
 
 // The totals so far.
@@ -92,9 +93,12 @@ pub data Summary {
   needlessly_turned_away: Int,
 }
 
-// A driver who is looking for a bay. `reading` is when they read the sign that they're acting on.
-// It's kept outside Driver, since it would tell them of bays that were emptied out of sight.
-type Searcher { driver: Driver, reading: Mark = Mark {} }
+// A sign that a driver set out on, and when they read it.
+type Reading { promise: Promise, mark: Mark }
+
+// A driver who is looking for a bay. `readings` has their last for each floor, oldest first, unless
+// it has been reported. It's kept outside Driver, since it would tell them of bays out of sight.
+type Searcher { driver: Driver, readings: List<Reading> = [] }
 
 // A simulation in progress.
 //

@@ -122,9 +122,12 @@ fn Garage.reach(edit self, car: Int, spot: Spot) {
 
   trusted = searcher.driver.promise()
   choice = searcher.driver.choose(@occupancy.cars[car], view, @now)
-  if searcher.driver.promise() != trusted {
-    reading = replace(edit searcher.reading, @signs.mark)
-    if trusted is some(promise) { @judge(car, promise, reading) }
+  promise = searcher.driver.promise()
+  if promise != trusted {
+    if trusted is not none { @give_up_on_floor(car) }
+    if promise is some(next) {
+      @searchers[car].set_out(Reading { promise: next, mark: @signs.mark })
+    }
   }
 
   match choice {
@@ -172,14 +175,28 @@ fn Garage.give_up_in_jam(edit self) -> Bool {
 fn Garage.give_up(edit self, car: Int) {
   searcher = @searchers.swap_remove(car) else panic("only a searcher can give up")
   @signs.search_ended(car)
-  if searcher.driver.promise() is some(promise) { @judge(car, promise, searcher.reading) }
+  for reading in searcher.readings { _ = @judge(car, reading) }
   @visits[car].end_search(none, @now)
 }
 
-// Records a promise that a driver has given up on, if the sign was to blame.
-fn Garage.judge(edit self, car: Int, promise: Promise, reading: Mark) {
-  cause = @signs.why_broken(promise, reading, @arrivals[car].car, @occupancy) else return
+fn Searcher.set_out(edit self, reading: Reading) {
+  @readings.retain(earlier => earlier.promise.floor != reading.promise.floor)
+  @readings.push(reading)
+}
+
+// A reading that's excused is kept, to be judged again if they give up the whole search.
+fn Garage.give_up_on_floor(edit self, car: Int) {
+  reading = @searchers[car].readings.last() else panic("they set out for that floor")
+  if @judge(car, reading) { @searchers[car].readings.pop() }
+}
+
+// Records a reading that a driver has given up on, if the sign was to blame, and returns whether it
+// was.
+fn Garage.judge(edit self, car: Int, reading: Reading) -> Bool {
+  Reading { promise, mark } = reading
+  cause = @signs.why_broken(promise, mark, @arrivals[car].car, @occupancy) else return false
   @misled.push(Misled { visitor: car, promise, gave_up_at: @now, cause })
+  true
 }
 
 fn Garage.head_for_exit(edit self, car: Int, spot: Spot) {
