@@ -163,11 +163,26 @@ test "a car passes over the bays that it may not use, and is refused if only tho
   expect started(plan, [], List.filled(2, parked(0, car: large))) fails :no_bay_for_parked_car(1)
 }
 
-test "a permit holder gets the lowest bay too, even if a later car then has none" {
-  plan = long_loop([bay(1, 1), bay(1, 2, :accessible)])
-  first = parked(0, car: permit_holder)
+test "a permit holder gets the lowest bay too, unless a later car would then have none" {
+  plan = long_loop([bay(1, 3), bay(1, 5, :accessible)])
+  first = parked(3600, car: Car { has_permit: true, is_large: each(true, false) })
   expect started(plan, [], [first]).places() == [:parked(0)]
-  expect started(plan, [], [first, parked(0)]) fails :no_bay_for_parked_car(1)
+  expect started(plan, [], [first, parked(3600)]).places() == [:parked(1), :parked(0)]
+}
+
+fn standard_and_compact() -> Plan { long_loop([bay(1, 3), bay(1, 5, :compact)]) }
+
+test "a small car leaves the only standard bay for a large one that's later in the list" {
+  cars = [parked(3600), parked(3600, car: large)]
+  expect started(standard_and_compact(), [], cars[..1]).places() == [:parked(0)]
+  expect started(standard_and_compact(), [], cars).places() == [:parked(1), :parked(0)]
+}
+
+test "a refusal names the first car that can't be placed together with those before it" {
+  plan = standard_and_compact()
+  (small, big) = (parked(3600), parked(3600, car: large))
+  expect started(plan, [], [big, big, small]) fails :no_bay_for_parked_car(1)
+  expect started(plan, [], [small, big, small]) fails :no_bay_for_parked_car(2)
 }
 
 test "a car may be ready at the last second that a caller can give" {
