@@ -123,7 +123,7 @@ pub fn Day.part_filled(self) -> Day {
       ready_at: u32(rng.below(latest)),
     })
 
-    if day.starting_bays().has(none) { day.parked_cars.pop() }
+    if not day.can_place(day.parked_cars) { day.parked_cars.pop() }
   }
 
   day
@@ -134,19 +134,55 @@ pub fn Day.empty_or_not(self) -> Day {
   if each(false, true) { @part_filled() } else { self }
 }
 
-// Returns the bay that each parked car should start in, or none if there's none left for it.
-pub fn Day.starting_bays(self) -> List<Int?> {
-  var taken = List<Int?>()
-  for parked in @parked_cars {
-    open = List.filled_by(@plan.bays.size, bay => bay).filter(bay => {
-      @floor_of(bay) == parked.floor and not taken.has(bay) and match @plan.bays[bay].kind {
-        :standard => true
-        :compact => not parked.car.is_large
-        :accessible => parked.car.has_permit
-      }
-    })
+fn Day.bays_open_to(self, parked: ParkedCar, taken: [Int]) -> List<Int> {
+  List.filled_by(@plan.bays.size, bay => bay).filter(bay => {
+    @floor_of(bay) == parked.floor and not taken.has(bay) and match @plan.bays[bay].kind {
+      :standard => true
+      :compact => not parked.car.is_large
+      :accessible => parked.car.has_permit
+    }
+  })
+}
 
-    taken.push(open.min())
+// Whether these cars can all be put in bays that aren't taken. It finds out by moving them about.
+pub fn Day.can_place(self, cars: [ParkedCar], taken: [Int] = []) -> Bool {
+  open = cars.map(parked => @bays_open_to(parked, taken))
+  var holders = Map<Int, Int>()
+  for car in 0..cars.size {
+    var tried = Set<Int>()
+    if not squeeze_in(car, open, edit holders, edit tried) { return false }
+  }
+
+  true
+}
+
+// Gives a car a bay that's empty, or whose holder can be given another.
+fn squeeze_in(
+  car: Int,
+  open: [List<Int>],
+  edit holders: Map<Int, Int>,
+  edit tried: Set<Int>,
+) -> Bool {
+  for bay in open[car] {
+    if not tried.add(bay) { continue }
+    if holders.get(bay) is some(holder) and not squeeze_in(holder, open, edit holders, edit tried) {
+      continue
+    }
+
+    holders[bay] = car
+    return true
+  }
+
+  false
+}
+
+// Returns the bay that each parked car should start in.
+pub fn Day.starting_bays(self) -> List<Int> {
+  var taken = List<Int>()
+  for index, parked in @parked_cars {
+    later = @parked_cars[index + 1..]
+    lowest = @bays_open_to(parked, taken).first_where(bay => @can_place(later, taken + [bay]))
+    taken.push(lowest else panic("the day has a bay for each parked car"))
   }
 
   taken

@@ -53,8 +53,7 @@ fn Model.new(day: Day) -> Model {
     visits: List.filled(day.arrivals.size, Visit {}),
   }
 
-  for index, starting_bay in day.starting_bays() {
-    bay = starting_bay else panic("the day has a bay for each parked car")
+  for index, bay in day.starting_bays() {
     model.busy.push(Busy { car: model.places.size, until: day.parked_cars[index].ready_at })
     model.places.push(:parked(bay))
     model.visits.push(Visit { stage: :parked, entered_at: 0, bay, parked_at: 0 })

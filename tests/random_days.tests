@@ -239,7 +239,9 @@ test "every visit ends when parking takes no time" (seed: u64) {
   expect garage.summary().cars_inside == 0
 }
 
-test "a list of parked cars is refused just if one has no bay, and the first is named" (seed: u64) {
+test "a list of parked cars is refused just if it can't fit, at the first that doesn't" (
+  seed: u64,
+) {
   var rng = random.new(seed), day = odd_day(seed).part_filled()
   for _ in 0..rng.below(3) {
     car = Car { has_permit: rng.chance(0.5), is_large: rng.chance(0.5) }
@@ -247,11 +249,27 @@ test "a list of parked cars is refused just if one has no bay, and the first is 
     day.parked_cars.insert(rng.between(0, day.parked_cars.size), extra)
   }
 
-  if day.starting_bays().find(none) is some(index) {
+  for index in 0..day.parked_cars.size {
+    if day.can_place(day.parked_cars[..index + 1]) { continue }
     expect day.start() fails :no_bay_for_parked_car(named) and named == index
-  } else {
-    expect day.start().summary().cars_inside == day.parked_cars.size
+    return
   }
+
+  expect day.start().summary().cars_inside == day.parked_cars.size
+}
+
+test "cars that were really parked together are accepted in any order, and get the lowest bays" (
+  seed: u64,
+) {
+  var rng = random.new(seed), day = Day { ..random_day(seed), arrivals: [] }
+  for index, bay in day.plan.bays {
+    car = Car { has_permit: rng.chance(0.6), is_large: rng.chance(0.4) }
+    if not car.may_use(bay.kind) { continue }
+    day.parked_cars.push(ParkedCar { floor: day.floor_of(index), car, ready_at: 0 })
+  }
+
+  rng.shuffle(edit day.parked_cars)
+  expect day.start().places() == day.starting_bays().map(bay => Place.parked(bay))
 }
 
 test "a lone, patient driver finds a bay if there's one, and can always drive back" (seed: u64) {
