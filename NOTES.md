@@ -1,13 +1,5 @@
 # Notes
 
-## Open questions
-- The ticket puts a car that's already parked in "the lowest-numbered empty bay on its floor", which
-  could be an accessible bay for a car with no permit. Rule 2 comes first, so it gets the lowest one
-  that it may use, and a large car passes over compact bays too. Is that what you want?
-- The ticket doesn't say whether such a car is an entry. It's counted as one at second 0, to keep
-  rule 4, so the summary's `entries` is more than the cars that passed the barrier. Is that all
-  right?
-
 ## Rules that must always hold
 1. A bay holds at most one car.
 2. An accessible bay goes only to a driver with a permit.
@@ -33,6 +25,8 @@
     numbers who parked or were late.
 15. With no cures and an empty list of parked cars, every result is the one that an older tool gets.
     Those change only where a ticket changes a rule for all tools.
+16. A list of parked cars is refused only if they can't all be put on their own floors, in bays that
+    they may use.
 
 ## Other rules that a user would notice
 The plan
@@ -46,11 +40,12 @@ The plan
 
 Cars that are already parked
 - The garage starts empty but for these. In the order of their list, each is put in the
-  lowest-numbered empty bay on its floor that it may use. So a permit holder has no preference for an
-  accessible bay here, and no car is moved to make room for a later one.
+  lowest-numbered empty bay on its floor that it may use, and that leaves room for all the cars
+  after it. So a permit holder has no preference for an accessible bay here.
 - They're fully parked before anything else happens, so the signs leave their bays out from the start.
-- A run with no other fault is refused if a car's floor doesn't exist, or has no bay left that it
-  may use. The first such car is named by its place in their list, from 0.
+- A run with no other fault is refused if a car's floor doesn't exist, or it can't be placed together
+  with all those before it, however they're arranged. The first such car is named by its place in
+  their list, from 0.
 - They're numbered after the arrivals, in the order of their list.
 - Each asks to back out at its `ready_at`, which may be 0, and then leaves as any parked car does.
   Those turns come before other moves that end in the same second, in the order of the list.

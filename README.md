@@ -140,13 +140,13 @@ garage_GarageOrRefusal made = garage_Garage_with_parked_cars(
     &plan, (garage_ArrivalSlice){arrivals, 2}, &settings, &cures, (garage_ParkedCarSlice){parked, 1});
 ```
 
-- In the order of the list, each is put in the lowest-numbered empty bay on its floor **that it may
-  use**. So a car with no permit passes over accessible bays, and a large one over compact bays. A
-  permit holder just takes the lowest, so on a full floor, list permit holders last and large cars
-  first.
-- If a car's floor doesn't exist, or has no such bay left, the run is refused as
-  `no_bay_for_parked_car`. `made.failed.no_bay_for_parked_car` is the first such car's place in the
-  list, from 0.
+- In the order of the list, each is put in the lowest-numbered empty bay on its floor that it may
+  use, and that leaves room for all the cars after it. So a list that fits is accepted in any order.
+  A car with no permit passes over accessible bays, and a large one over compact bays. A permit holder
+  has no preference for an accessible bay.
+- If a car's floor doesn't exist, or it can't be placed together with all those before it, the run is
+  refused as `no_bay_for_parked_car`. `made.failed.no_bay_for_parked_car` is the first such car's
+  place in the list, from 0.
 - They're numbered after the arrivals in `places` and `visits`, so the one above is car 2. **Both
   lists are then longer than your arrivals.**
 - Each is ready to back out at its `ready_at`, which may be 0, and leaves as any parked car does.

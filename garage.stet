@@ -10,6 +10,7 @@ import ./src/driver { Driver, View }
 import ./src/floor_signs { Cause, FloorSign, FloorSigns, Mark, Promise }
 import ./src/layout { Layout }
 import ./src/occupancy { Car, Occupancy, Place, bay_held, blocks }
+import ./src/placing
 import ./src/plan { BadPlan, Plan, Spot }
 import ./src/right_of_way { RightOfWay }
 import ./src/sight
@@ -50,8 +51,8 @@ pub type Refusal =
   | bad_plan(BadPlan)
   | no_driving_time
   | bad_reserves
-  // The floor of the car at this place in the list of parked cars doesn't exist, or has no bay left
-  // that the car may use.
+  // The floor of the car at this place in the list of parked cars doesn't exist, or has no room for
+  // it together with all those before it, however they're arranged.
   | no_bay_for_parked_car(Int)
 
 // Returns a sentence that says what's wrong.
@@ -188,8 +189,8 @@ export fn Garage.with_cures(
 }
 
 // Starts as `with_cures` does, with cars that are already parked. In the order of the list, each is
-// put in the lowest-numbered empty bay on its floor that it may use. They're numbered after the
-// arrivals.
+// put in the lowest-numbered empty bay on its floor that it may use, and that leaves room for all
+// the cars after it. They're numbered after the arrivals.
 export fn Garage.with_parked_cars(
   plan: Plan,
   arrivals: [Arrival],
@@ -211,6 +212,9 @@ export fn Garage.with_parked_cars(
   if settings.seconds_per_length == 0 { fail :no_driving_time }
   layout = Layout(plan) catch problem { fail Refusal.bad_plan(problem) }
   if cures.reserves.size != 0 and cures.reserves.size != plan.floor_count() { fail :bad_reserves }
+  bays = placing.starting_bays(plan, parked_cars) catch no_room {
+    fail Refusal.no_bay_for_parked_car(no_room.index)
+  }
 
   var calendar = Calendar()
   for car, arrival in arrivals { calendar.add(arrival.at, :reaches_street(car)) }
@@ -229,7 +233,7 @@ export fn Garage.with_parked_cars(
     calendar,
   }
 
-  for index in 0..parked_cars.size {
+  for index, bay in bays {
     invariant garage.layout.plan == plan and garage.arrivals == arrivals
     invariant garage.cures == cures and garage.parked_cars == parked_cars
 
@@ -237,7 +241,7 @@ export fn Garage.with_parked_cars(
       is_parked_on(garage.occupancy.places[arrivals.size + done], parked_cars[done].floor, plan)
     }
 
-    garage.start_parked(index)
+    garage.start_parked(index, bay)
   }
 
   garage
@@ -249,50 +253,23 @@ spec fn is_parked_on(place: Place, floor: Int, plan: Plan) -> Bool {
     and floor_signs.is_on_floor(found, floor, plan)
 }
 
-// The bay is on this car's floor, the car may use it, and none of these places holds it.
-spec fn is_open_to(parked: ParkedCar, bay: Int, plan: Plan, places: [Place]) -> Bool {
-  is_allowed(parked.car, bay, plan)
-    and floor_signs.is_on_floor(plan.bays[bay], parked.floor, plan)
-    and not places.any(place => bay_held(place) == bay)
-}
-
 // Puts the car at this place in the list of parked cars in its bay.
-fn Garage.start_parked(edit self, index: Int) fails Refusal {
+fn Garage.start_parked(edit self, index: Int, bay: Int) {
   proved require 0 <= index < @parked_cars.size
+  proved require is_allowed(@parked_cars[index].car, bay, @layout.plan)
+  proved require @occupancy.is_vacant(bay)
 
-  // The car is refused only if no bay is open to it, and otherwise it's fully in the lowest one.
-  spec given = (old @parked_cars)[index]
-  spec plan = old @layout.plan
-  spec before = old @occupancy.places
-  claim if fails {
-    every bay in 0..plan.bays.size { not is_open_to(given, bay, plan, before) }
-  }
-
-  claim if succeeds {
-    @occupancy.places[@arrivals.size + index] is :parked(bay)
-      and @occupancy.places == before.with_item_at(@arrivals.size + index, :parked(bay))
-      and is_open_to(given, bay, plan, before)
-      and every lower in 0..bay { not is_open_to(given, lower, plan, before) }
-  }
+  claim @occupancy.places
+    == (old @occupancy.places).with_item_at(@arrivals.size + index, :parked(bay))
 
   parked = @parked_cars[index]
   car = @arrivals.size + index
-  bay = @lowest_bay_for(parked) else fail :no_bay_for_parked_car(index)
   @signs.bay_filled(bay)
   @occupancy.start_parked(car, bay)
   @visits[car].start_parked(bay)
 
   // No move has begun yet, so this comes before any that ends in the same second.
   @calendar.add(parked.ready_at, :is_ready(car))
-}
-
-fn Garage.lowest_bay_for(self, parked: ParkedCar) -> Int? {
-  for index, bay in @layout.plan.bays {
-    if not @occupancy.is_vacant(index) or not parked.car.may_use(bay.kind) { continue }
-    if @layout.plan.floor_of(bay.spot.lane) == parked.floor { return index }
-  }
-
-  none
 }
 
 // Simulates everything up to and including the second `time`. The clock never goes back.

@@ -274,10 +274,10 @@ static garage_Summary run_a_crowded_week(garage_Cures cures, bool starts_full) {
     };
   }
 
-  // Each floor's permit holders come last, when only its accessible bays are left.
+  // Each floor's permit holders come first, and have to leave its standard bays for the rest.
   for (int index = 0; index < BAYS; index++) {
     residents[index] = (garage_ParkedCar){
-      .floor = index % FLOORS, .car = {.has_permit = index >= BAYS - BAYS / 20},
+      .floor = index % FLOORS, .car = {.has_permit = index < BAYS / 20},
       .ready_at = index % 1013 * 40,
     };
   }
