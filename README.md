@@ -187,11 +187,12 @@ Signs and the barrier:
 Cars that are already parked:
 - They have no street wait, search, time to park or lateness. The summary's search times, times to
   park and numbers who parked or were late come from the visitors alone.
-- Each starts fully parked on its own floor. When its turn comes, it gets the lowest-numbered empty
-  bay there that it may use, and is refused only if there's none. So a list can be refused though it
-  would fit in another order.
-- That they're placed in the order of the list, which car a refusal names, and when they back out are
-  only tested.
+- Each starts fully parked on its own floor, in the lowest-numbered bay that it may use, that no car
+  before it has, and that leaves room for all the cars after it.
+- A list is refused only if there's no way to put the cars up to the one that's named on their own
+  floors, in bays that they may use.
+- That it names the first such car, that a list that fits never aborts the call, and when they back
+  out are only tested.
 
 Each choice that a driver makes:
 - They're shown only vacant bays that are in sight, as NOTES.md defines that. The bays that are out of

@@ -10,7 +10,7 @@ import ./src/driver { Driver, View }
 import ./src/floor_signs { Cause, FloorSign, FloorSigns, Mark, Promise }
 import ./src/layout { Layout }
 import ./src/occupancy { Car, Occupancy, Place, bay_held, blocks }
-import ./src/placing
+import ./src/placing { is_allowed }
 import ./src/plan { BadPlan, Plan, Spot }
 import ./src/right_of_way { RightOfWay }
 import ./src/sight
@@ -159,15 +159,6 @@ spec fn cars_given(arrivals: [Arrival], parked_cars: [ParkedCar]) -> [Car] {
   arrivals.map(arrival => arrival.car) + parked_cars.map(parked => parked.car)
 }
 
-// The plan has this bay, and the car may use it. This is written apart from `Car.may_use`.
-spec fn is_allowed(car: Car, bay: Int, plan: Plan) -> Bool {
-  0 <= bay < plan.bays.size and match plan.bays[bay].kind {
-    :standard => true
-    :compact => not car.is_large
-    :accessible => car.has_permit
-  }
-}
-
 // Starts with an empty garage at time 0, and no cures. The arrivals can be in any order.
 export fn Garage.new(plan: Plan, arrivals: [Arrival], settings: Settings) -> Garage fails Refusal {
   claim if succeeds { result.layout.plan == plan and result.arrivals == arrivals }
@@ -208,6 +199,16 @@ export fn Garage.with_parked_cars(
     }
   }
 
+  // It's in the bay that was found for it, which is the lowest that leaves room.
+  claim if succeeds and placing.starting_bays(plan, parked_cars) returns found {
+    every index, bay in found { result.places()[arrivals.size + index] == :parked(bay) }
+  }
+
+  // A list is refused only if the cars up to the one that's named don't fit in any way.
+  claim if fails :no_bay_for_parked_car(index) {
+    0 <= index < parked_cars.size and placing.has_no_placing(parked_cars[..index + 1], plan)
+  }
+
   // Otherwise a driver could circle forever without the clock moving.
   if settings.seconds_per_length == 0 { fail :no_driving_time }
   layout = Layout(plan) catch problem { fail Refusal.bad_plan(problem) }
@@ -233,17 +234,7 @@ export fn Garage.with_parked_cars(
     calendar,
   }
 
-  for index, bay in bays {
-    invariant garage.layout.plan == plan and garage.arrivals == arrivals
-    invariant garage.cures == cures and garage.parked_cars == parked_cars
-
-    invariant every done in 0..index {
-      is_parked_on(garage.occupancy.places[arrivals.size + done], parked_cars[done].floor, plan)
-    }
-
-    garage.start_parked(index, bay)
-  }
-
+  garage.start_all_parked(bays)
   garage
 }
 
@@ -251,6 +242,22 @@ spec fn is_parked_on(place: Place, floor: Int, plan: Plan) -> Bool {
   place is :parked(bay)
     and plan.bays.get(bay) is some(found)
     and floor_signs.is_on_floor(found, floor, plan)
+}
+
+fn Garage.start_all_parked(edit self, bays: [Int]) {
+  proved require placing.is_placing(bays, @parked_cars, @layout.plan)
+  proved require every place in @occupancy.places { place is :outside }
+
+  claim every index, bay in bays { @occupancy.places[@arrivals.size + index] == :parked(bay) }
+
+  for index, bay in bays {
+    invariant every car, place in @occupancy.places {
+      listed = car - @arrivals.size
+      place == if 0 <= listed < index { Place.parked(bays[listed]) } else { :outside }
+    }
+
+    @start_parked(index, bay)
+  }
 }
 
 // Puts the car at this place in the list of parked cars in its bay.

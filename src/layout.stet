@@ -45,6 +45,8 @@ pub spec fn is_in_sight(bay: Int, from: Spot, sight: Int, plan: Plan) -> Bool {
 }
 
 pub fn Layout.new(plan: Plan) -> Layout fails BadPlan {
+  claim if succeeds { result.plan == plan }
+
   plan.check()
 
   var bays_by_lane = List.filled(plan.lanes.size, List<Int>())

@@ -3,12 +3,44 @@
 // There's no need to try arrangements. A floor's cars fit unless, for some sort of car, the bays
 // that it may use are outnumbered by the cars that may use no others (Hall's marriage theorem).
 
+part placing_proof
+
+import ./floor_signs { is_on_floor }
 import ./occupancy { Car }
 import ./plan { BayKind, Plan }
 import ./visit { ParkedCar }
 
 // The car at this place in the list can't be placed together with all those before it.
 pub data NoRoom { index: Int }
+
+// The plan has this bay, and the car may use it. This is written apart from `Car.may_use`.
+pub spec fn is_allowed(car: Car, bay: Int, plan: Plan) -> Bool {
+  0 <= bay < plan.bays.size and match plan.bays[bay].kind {
+    :standard => true
+    :compact => not car.is_large
+    :accessible => car.has_permit
+  }
+}
+
+// Each car has a bay to itself, which is on its floor and which it may use.
+pub spec fn is_placing(bays: [Int], cars: [ParkedCar], plan: Plan) -> Bool {
+  bays.size == cars.size and bays.all_distinct(bay => bay) and every index, bay in bays {
+    is_allowed(cars[index].car, bay, plan) and is_on_floor(plan.bays[bay], cars[index].floor, plan)
+  }
+}
+
+// No placing that begins with these bays has a lower one next.
+pub spec fn is_lowest_after(earlier: [Int], bay: Int, cars: [ParkedCar], plan: Plan) -> Bool {
+  every other: List<Int> {
+    if is_placing(other, cars, plan) and earlier.size < other.size {
+      other[..earlier.size] != earlier or bay <= other[earlier.size]
+    }
+  }
+}
+
+pub spec fn has_no_placing(cars: [ParkedCar], plan: Plan) -> Bool {
+  every bays: List<Int> { not is_placing(bays, cars, plan) }
+}
 
 const sorts = [
   Car {},
@@ -51,10 +83,25 @@ type Space { floor: Int, kind: BayKind, is_empty: Bool = true }
 // Returns each car's bay. In the order of the list, that's the lowest-numbered empty one on its
 // floor that it may use, and that leaves room for all the cars after it.
 pub fn starting_bays(plan: Plan, cars: [ParkedCar]) -> List<Int> fails NoRoom {
+  claim if succeeds { is_placing(result, cars, plan) }
+  claim if succeeds {
+    every index, bay in result { is_lowest_after(result[..index], bay, cars, plan) }
+  }
+
+  claim if fails NoRoom { index } {
+    0 <= index < cars.size and has_no_placing(cars[..index + 1], plan)
+  }
+
   var spaces = plan.bays.map(bay => Space { floor: plan.floor_of(bay.spot.lane), kind: bay.kind })
-  var spares = spare_by_floor(spaces, cars, plan.floor_count())
+  var spares = spare_by_floor(plan, spaces, cars)
   var bays = List<Int>()
-  for parked in cars {
+  for index, parked in cars {
+    invariant describes(spaces, plan)
+    invariant is_counted(spares, spaces, cars[index..])
+    invariant is_placing(bays, cars[..index], plan)
+    invariant every bay, space in spaces { space.is_empty == not bays.has(bay) }
+    invariant every done, bay in bays { is_lowest_after(bays[..done], bay, cars, plan) }
+
     edit spare = spares[parked.floor]
     spare.add_cars(parked.car, -1)
     bay = spaces.find_where(space => {
@@ -64,6 +111,7 @@ pub fn starting_bays(plan: Plan, cars: [ParkedCar]) -> List<Int> fails NoRoom {
         and spare.can_do_without(space.kind)
     }) else panic("cars that outnumber no sort's bays can all be placed")
 
+    proof needed_bays_are_passed_over(bays, bay, cars, plan, spaces)
     spare.add_bays(spaces[bay].kind, -1)
     spaces[bay].is_empty = false
     bays.push(bay)
@@ -73,13 +121,31 @@ pub fn starting_bays(plan: Plan, cars: [ParkedCar]) -> List<Int> fails NoRoom {
 }
 
 // Counts what each floor has to spare, and fails at the first car that leaves one short.
-fn spare_by_floor(spaces: [Space], cars: [ParkedCar], floors: Size) -> List<Spare> fails NoRoom {
-  var spares = List.filled(floors, Spare {})
-  for space in spaces { spares[space.floor].add_bays(space.kind, 1) }
+fn spare_by_floor(plan: Plan, spaces: [Space], cars: [ParkedCar]) -> List<Spare> fails NoRoom {
+  proved require describes(spaces, plan) and spaces.all(space => space.is_empty)
+
+  claim if succeeds { is_counted(result, spaces, cars) }
+  claim if fails NoRoom { index } {
+    0 <= index < cars.size and has_no_placing(cars[..index + 1], plan)
+  }
+
+  var spares = List.filled(plan.floor_count(), Spare {})
+  for bay, space in spaces {
+    invariant is_counted(spares, spaces[..bay], [])
+    invariant every done in 0..bay { 0 <= spaces[done].floor < spares.size }
+
+    spares[space.floor].add_bays(space.kind, 1)
+  }
+
   for index, parked in cars {
+    invariant is_counted(spares, spaces, cars[..index])
+
     edit spare = spares.get(parked.floor) else fail NoRoom { index }
     spare.add_cars(parked.car, 1)
-    if spare.by_sort.any(count => count < 0) { fail NoRoom { index } }
+    if spare.by_sort.any(count => count < 0) {
+      proof shortage_rules_out(cars[..index + 1], plan, spaces, parked.floor)
+      fail NoRoom { index }
+    }
   }
 
   spares
