@@ -124,6 +124,35 @@ pub fn fork_with_bridge(bays: [Bay]) -> Plan {
   plan
 }
 
+// The demo's garage. Each of its three floors has two aisles of 40 bays, and a lane that leads
+// back.
+pub fn demo_garage() -> Plan {
+  var lanes = List<Lane>(), bays = List<Bay>()
+  for floor in 0..3 {
+    (west, east) = (2 * floor, 2 * floor + 1)
+    for _ in 0..2 {
+      bays += List.filled_by(40, index => bay(lanes.size, index / 2, match index / 2 {
+        0..=2 if floor == 0 => :accessible
+        18..=19 => :compact
+        else => :standard
+      }))
+
+      lanes.push(lane(west, east, 20))
+    }
+
+    lanes.push(lane(east, west, 20))
+    if floor > 0 { lanes += [lane(east - 2, west, 8), lane(east, east - 2, 8)] }
+  }
+
+  Plan {
+    junctions: on_floors([0, 0, 1, 1, 2, 2, 0, 0]),
+    lanes: lanes + [lane(6, 0, 3), lane(1, 7, 3)],
+    bays,
+    entrance: lanes.size,
+    exit: lanes.size + 1,
+  }
+}
+
 // Returns a small garage of up to three floors. A chain of lanes runs from the entrance to the exit
 // through every junction, and more lanes join junctions at random. With `has_way_back`, one more
 // leads from the end of the chain to its start, so that no turn to a bay is final.

@@ -4,8 +4,8 @@ import /garage { Cures, Garage, Misled, Settings }
 import /src/floor_signs { Cause, FloorSign, Promise }
 import /src/occupancy { Car }
 import /src/plan { Plan }
-import /src/samples { bay, exit_road, long_loop }
-import /src/visit { Arrival, SearchTimes }
+import /src/samples { bay, demo_garage, exit_road, long_loop }
+import /src/visit { Arrival, ParkedCar, SearchTimes }
 
 const permit_holder = Car { has_permit: true }
 const large = Car { is_large: true }
@@ -122,6 +122,21 @@ test "a driver who sees a sign fall to 0 was misled, if the searcher ahead then 
   promise = Promise { floor: 1, spaces: 1, read_at: 6 }
   gave_up_at = 6 + (garage.visits()[1].search_seconds else panic("the search has ended"))
   expect garage.misled() == [Misled { visitor: 1, promise, gave_up_at, cause: :taken }]
+}
+
+test "searchers who make two full floors' signs go up and down still try the third" {
+  parked = List.filled_by(60 + 72, index => {
+    ParkedCar { floor: Int(index >= 60), car: large, ready_at: 3600 }
+  })
+
+  arrivals = List.filled_by(8, index => {
+    Arrival { ..visitor(u32(30 * index), large), search_patience: 720 }
+  })
+
+  cures = each(Cures {}, for_searchers)
+  var garage = Garage.with_parked_cars(demo_garage(), arrivals, Settings {}, cures, parked)
+  garage.run_to_end()
+  expect garage.visits()[..8].count(visit => visit.bay is some(160..=239)) == 8
 }
 
 test "a reserve can turn a visitor away from a vacant bay" {
