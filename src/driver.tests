@@ -341,6 +341,44 @@ test "a driver who knows of a safer floor gambles on a turn only to get to anoth
   }
 }
 
+// Rides through a garage that has a way back from every turn, and whose signs change at random.
+fn expect_fresh_floors_first(plan: Plan, edit rng: random.Rng) {
+  posts = signposts.for_plan(plan)
+  var searcher = driver(rng.below(100)), memory = Memory(plan), given_up = Set<Int>()
+  var junction = plan.lanes[plan.entrance].to
+  for now in 0..30 {
+    signs = List.filled_by(plan.floor_count(), _ => FloorSign { general: rng.below(3) })
+    here = plan.junctions[junction].floor
+    view = View { floor: here, vacancies: [], signpost: posts[junction], board: signs[..] }
+    before = searcher.promise()
+    :turn(lane) = searcher.choose(Car {}, view, now) else return
+    after = searcher.promise()
+    memory.note(signs[..], before, after)
+
+    if before is none or after != before {
+      if before is some(promise) { given_up.add(promise.floor) }
+      believed = List.filled_by(signs.size, floor => floor).filter(floor => {
+        memory.shown[floor] > memory.to_beat[floor] and has_round_trip(plan, junction, floor)
+      })
+
+      fresh = believed.filter(floor => not given_up.has(floor))
+      preferred = if fresh.is_empty() { believed } else { fresh }
+      expect after?.floor == preferred.sorted_by(floor => (floor - here).abs()).first()
+    }
+
+    junction = plan.lanes[lane].to
+  }
+}
+
+test "a driver goes back to a floor that they gave up on only if they believe no other" (
+  seed: u64,
+) {
+  var rng = random.new(seed)
+  for _ in 0..20 {
+    expect_fresh_floors_first(random_plan(edit rng, has_way_back: true), edit rng)
+  }
+}
+
 // Returns the turns with no way back that a driver has to choose from. On the way to a floor, those
 // are the ones that lead to it. As they search it, they're the ones onto it that they've passed.
 fn Driver.final_choices(self, plan: Plan, junction: Int, passed: Set<Int>) -> List<Int> {
