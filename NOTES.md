@@ -94,8 +94,9 @@ Cures
 
 Drivers
 - They take the nearest usable bay in sight, on any floor. A permit holder prefers an accessible one.
-- They make for the nearest floor that shows room, or the lower of two, and try each of its lanes.
-  A part of it that can be reached only by way of another floor doesn't count.
+- Of the floors whose signs they believe, those that they haven't yet given up on come first, then
+  the nearest, and the lower of two. They try each lane of the floor that they pick. A part of it that
+  can be reached only by way of another floor doesn't count.
 - They give up on a floor when they've tried it all, see its sign at 0, or find that there's no way
   to it, or as under "Turns with no way back", but not while a usable bay is in sight. They believe
   that sign again once its count goes up. One visitor can therefore be misled several times.

@@ -14,20 +14,20 @@ is yours.
 The demo sends 400 cars to a three-floor garage with 240 bays. It draws the floors at the start of
 visiting hours, and then reports on the afternoon:
 
-    345 parked, and 10 of them were late. 55 gave up inside, and 0 in the street.
-    Searches: median 102 s, 90th percentile 720 s, longest 727 s.
+    345 parked, and 8 of them were late. 55 gave up inside, and 0 in the street.
+    Searches: median 102 s, 90th percentile 720 s, longest 721 s.
     Street queue from 13:45 to 13:50, of up to 10 cars.
-    Street queue from 13:52 to 14:01, of up to 14 cars.
-    Signs misled a driver 446 times.
+    Street queue from 13:54 to 14:01, of up to 13 cars.
+    Signs misled a driver 452 times.
 
 It ends by running the same afternoon with each cure:
 
                                  Times    Gave   Drove     Of them      Seconds to park
                         Parked  misled      up    away  needlessly  median  90th  longest
-    No cure                345     446      55       0           0     105   271      916
+    No cure                345     452      55       0           0     105   264      868
     Allow for searchers    359      28       5      36           0     105   867     1581
     Reserve 4 a floor      354      11       0      46          20     101   898     1590
-    Limit of 228 cars      337      94       0      63          63     109   832     1135
+    Limit of 228 cars      337      93       0      63          63     109   863     1072
 
 Each cure means fewer drivers misled and fewer giving up inside, and each moves some of the wait to
 the street. The time to park includes that wait, but covers only those who parked.

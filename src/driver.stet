@@ -197,8 +197,8 @@ fn Driver.is_too_risky(self, floor: Int, view: View) -> Bool {
   not has_safe_start and @knows_safer_floor(signpost)
 }
 
-// Sets out for the nearest floor whose sign they believe, or the lower of two. They pass over one
-// that they'd give up on at once.
+// Sets out for a floor whose sign they believe. Those that they haven't yet given up on come first,
+// then the nearest, and the lower of two. They pass over one that they'd give up on at once.
 fn Driver.take_goal(edit self, view: View, sees_bay: Bool, now: Int) {
   offers = List.filled_by(@room_shown.size, floor => Promise {
     floor,
@@ -213,7 +213,10 @@ fn Driver.take_goal(edit self, view: View, sees_bay: Bool, now: Int) {
       and (sees_bay or not @is_too_risky(offer.floor, view))
   })
 
-  promise = believed.min_by(offer => ((offer.floor - view.floor).abs(), offer.floor)) else return
+  promise = believed.min_by(offer => {
+    (@doubts.has(offer.floor), (offer.floor - view.floor).abs(), offer.floor)
+  }) else return
+
   @goal = Goal { promise }
   @searched.retain(turn => turn.floor != promise.floor)
   if view.signpost is some(signpost) { @note_junction(signpost) }

@@ -17,10 +17,10 @@ dist/planner > dist/busy.txt
 grep -q '^Street queue from' dist/busy.txt
 grep -q '^Signs misled a driver [1-9]' dist/busy.txt
 
-# These figures are from the version before the cures.
-grep -qx '345 parked, and 10 of them were late. 55 gave up inside, and 0 in the street.' dist/busy.txt
-grep -qx 'Searches: median 102 s, 90th percentile 720 s, longest 727 s.' dist/busy.txt
-grep -qx 'Signs misled a driver 446 times.' dist/busy.txt
+# A planner relies on these figures, so they should change only with a rule in NOTES.md.
+grep -qx '345 parked, and 8 of them were late. 55 gave up inside, and 0 in the street.' dist/busy.txt
+grep -qx 'Searches: median 102 s, 90th percentile 720 s, longest 721 s.' dist/busy.txt
+grep -qx 'Signs misled a driver 452 times.' dist/busy.txt
 
 # It ends with the comparison, which README.md shows, and in which each cure changes the figures.
 tail -n 6 dist/busy.txt | while IFS= read -r row; do grep -qxF "    $row" README.md; done

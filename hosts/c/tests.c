@@ -317,9 +317,9 @@ static garage_Summary run_a_crowded_week(garage_Cures cures, bool starts_full) {
 static void test_a_crowded_week_in_a_large_garage(void) {
   garage_Summary summary = run_a_crowded_week((garage_Cures){0}, false);
 
-  // These are from the version before the cures.
-  EXPECT(summary.parked == 48333 && summary.gave_up == 19409 && summary.times_misled == 217451);
-  EXPECT(summary.search_times.value.median == 836 && summary.now == 637738);
+  // These should change only with a rule in NOTES.md.
+  EXPECT(summary.parked == 53021 && summary.gave_up == 10516 && summary.times_misled == 238294);
+  EXPECT(summary.search_times.value.median == 731 && summary.now == 636490);
 }
 
 static void test_the_same_week_with_every_cure(void) {
