@@ -138,6 +138,18 @@ test "a parked car's turn comes before a visitor's move that ends in the same se
   expect garage.visits().map(visit => visit.held_up_seconds) == [22, 0]
 }
 
+test "new arrivals don't keep a parked car from backing out into a full loop" {
+  arrivals =
+    List.filled_by(each(960, 1920), index => { Arrival { ..visitor(u32(15 * index)), car: large } })
+
+  var garage = started(long_loop([bay(2, 1), bay(1, 3, :compact)]), arrivals, [parked(1000)])
+  garage.run_until(1600)
+  expect garage.places()[arrivals.size] != :parked(0)
+
+  garage.run_to_end()
+  expect garage.summary().cars_inside == 0
+}
+
 test "the first car with no such floor, or no bay left on it, is named in the refusal" {
   cars = [parked(0), parked(0, floor: 1), parked(0), parked(0, floor: 2)]
   expect started(two_decks(), [visitor(0)], cars[..each(3, 4)]) fails :no_bay_for_parked_car(2)
