@@ -93,6 +93,41 @@ pub fn full_ring_day(seed: u64) -> Day {
   Day { plan, arrivals, settings, cures: Cures { signs_allow_for_searchers: true } }
 }
 
+// Returns one floor of compact bays on a loop, which the entrance and the exit join anywhere. It may
+// have one more aisle across it.
+fn compact_loop(edit rng: random.Rng) -> Plan {
+  size = rng.between(2, 4)
+  var links: List<(Int, Int)> = [(size, rng.below(size)), (rng.below(size), size + 1)]
+  links += List.filled_by(size, from => (from, (from + 1) % size))
+  if rng.chance(0.5) { links.push((rng.below(size), rng.below(size))) }
+  Plan {
+    junctions: on_floors(List.filled(size + 2, 0)),
+    lanes: links.map(((from, to)) => lane(from, to, u16(rng.between(2, 4)))),
+    bays: List.filled_by(6, _ => bay(rng.between(2, links.size - 1), rng.below(2), :compact)),
+    entrance: 0,
+    exit: 1,
+  }
+}
+
+// Returns a day on which large cars keep coming until a given time, drawn by the count of compact
+// bays, and fill a loop. Small cars in the other bays want to leave early on.
+pub fn rush_day(seed: u64, until: Int) -> Day {
+  var rng = random.new(seed)
+  plan = compact_loop(edit rng)
+  headway = rng.between(8, 12)
+  arrivals = List.filled_by(until / headway, index => Arrival {
+    at: u32(headway * index),
+    car: Car { is_large: true },
+    due: 0,
+    stay: 0,
+    street_patience: 30,
+    search_patience: 300,
+  })
+
+  parked_cars = List.filled_by(3, _ => ParkedCar { floor: 0, ready_at: u32(rng.between(200, 300)) })
+  Day { plan, arrivals, settings: Settings { seconds_per_length: 1, seed }, parked_cars }
+}
+
 // Returns the same day with a random mix of cures.
 pub fn Day.cured(self) -> Day {
   var rng = random.stream(@settings.seed, @arrivals.size)

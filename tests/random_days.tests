@@ -10,7 +10,7 @@ import /src/samples {
   random_plan,
 }
 import /src/visit { Arrival, ParkedCar }
-import ./days { Day, odd_day, random_day }
+import ./days { Day, odd_day, random_day, rush_day }
 
 fn any_day(seed: u64) -> Day {
   day = if seed % 2 == 0 { random_day(seed) } else { odd_day(seed) }
@@ -229,6 +229,14 @@ test "every visit ends, and the same way however the caller steps the clock" (se
   expect summary.parked + summary.gave_up + summary.drove_away == day.arrivals.size
   expect stepped.summary() == summary and stepped.visits() == at_once.visits()
   expect stepped.misled() == at_once.misled() and stepped.street_queues() == at_once.street_queues()
+}
+
+test "however long new cars keep coming, those that were inside early on all get out" (seed: u64) {
+  var garage = rush_day(seed, until: 1200).start()
+  garage.run_until(1200)
+  for visit in garage.visits() {
+    if visit.entered_at is some(0..=300) { expect visit.left_at is not none }
+  }
 }
 
 test "every visit ends when parking takes no time" (seed: u64) {
