@@ -27,6 +27,7 @@
     Those change only where a ticket changes a rule for all tools.
 16. A list of parked cars is refused only if they can't all be put on their own floors, in bays that
     they may use.
+17. New arrivals never keep a car shut in.
 
 ## Other rules that a user would notice
 The plan
@@ -56,7 +57,8 @@ Cars that are already parked
 
 The street
 - The barrier opens whenever the signs show room for the first car in the street, even if cars
-  inside will get there first, and not otherwise. Only a limit on cars inside overrules that.
+  inside will get there first, and not otherwise. Only a limit on cars inside, or a full loop as
+  under "Traffic", overrules that.
 - It's a single line, so a permit holder waits behind a car for which the signs show no room.
 - Cars that arrive in the same second line up in the order of the list.
 - A car that drives straight in doesn't count as a queue. There's no barrier at the exit.
@@ -137,8 +139,11 @@ Traffic
   that are inside go before one at the barrier.
 - Moves that end in the same second are taken in the order that they began.
 - A loop that's completely full moves up all at once. Cars waiting to join it, or to back out into
-  it, wait until one leaves it. Searchers don't make way, so parked cars can be shut in for as long
-  as the searchers' patience.
+  it, wait until a gap comes to them, since searchers don't make way.
+- Whenever such a loop moves up, the barrier stays shut until every car that was waiting inside at
+  that moment, anywhere in the garage, has stopped waiting. It has when it moves, begins to back out,
+  or gives up and picks another lane. That holds back permit holders too, and the barrier can open in
+  that same second.
 
 Results
 - A sign has misled someone when it showed room on a floor, the driver set out for that floor and

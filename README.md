@@ -100,6 +100,16 @@ ground floor, and about 6,400 park in place of 48,600. The remedy is a reserve o
 for each such bay. With a reserve of 1 there, about 48,900 park. A reserve can't do that for an
 accessible bay, since it never touches the accessible count.
 
+## When a loop is full
+A loop that's completely full moves up all at once, ahead of any car that's waiting to join it or to
+back out into it. **Each time that it does, the barrier stays shut until every car that was then
+waiting inside has moved,** or has given up and picked another lane. So new arrivals can't keep a car
+shut in, and they wait in the street meanwhile, even if another floor has room.
+
+The rule's limit is that the cars already inside don't make way. A car can still be shut in until
+their search patience has ended and they've driven out. One that's far back in a line for the loop can
+wait again at each car length.
+
 ## Try a cure
 Start the garage with `garage_Garage_with_cures` in place of `garage_Garage_new`. Each cure is off if
 you leave it out, is fixed for the run, and works with the others.

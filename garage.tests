@@ -95,6 +95,20 @@ test "a driver who is held up gives up when their patience ends" {
   expect visits[12].stage == :gave_up and visits[12].search_seconds == 60
 }
 
+test "the barrier waits for a car that a full loop has left waiting, and opens once it moves" {
+  // The first twelve fill the loop. The next comes in, since nobody is waiting yet, and can't get
+  // on.
+  large = Arrival { ..visitor(0, car: Car { is_large: true }), search_patience: 600 }
+  last = visitor(200, car: Car { has_permit: each(false, true) })
+  plan = one_loop([bay(1, 3, :compact), bay(1, 4, :accessible)])
+  var garage =
+    Garage(plan, List.filled(12, large) + [Arrival { ..large, at: 100 }, last], Settings {})
+  garage.run_until(200)
+  expect garage.visits[12].entered_at == 100
+  while garage.places()[12] == :driving(spot(0, 1)) { garage.run_until(garage.now + 1) }
+  expect garage.now > 600 and garage.visits[13].entered_at == garage.now
+}
+
 test "a driver who gives up at a junction stops waiting for their turn, and makes for the exit" {
   // Thirteen large cars fill the loop, which begins at the junction where the last one is waiting.
   plan = lobby([bay(2, 7, :compact)])

@@ -83,6 +83,7 @@ fn Garage.admit_next(edit self) -> Bool {
 
   entrance = @layout.entrance()
   if not @is_barrier_ready or @occupancy.car_on(entrance) is not none { return false }
+  if @right_of_way.has_car_left_waiting() { return false }
   car = @street.first() else return false
   if not @may_come_in(@arrivals[car].car) { return false }
 
@@ -291,6 +292,8 @@ fn Garage.move_up_together(edit self, ring: [Int]) {
     @stop_waiting(car)
     @reach(car, spots[index])
   }
+
+  @right_of_way.ring_moved_up()
 }
 
 fn Garage.stop_waiting(edit self, car: Int) {

@@ -1,20 +1,27 @@
 // Which cars are waiting for which spots. A spot goes to the car that has waited longest for it,
 // so that a steady stream can't keep a car from merging or backing out.
+//
+// The exception is a full ring, which moves up ahead of them all. New cars could keep that full for
+// as long as they came, so the barrier holds them back for the cars that it has left waiting.
 
 import ./occupancy { Occupancy }
 import ./plan { Spot }
 
-type Wait { car: Int, since: Int }
+type Wait { car: Int, since: Int, earlier_ring_moves: Int }
 
 pub type RightOfWay {
   waits_by_spot: Map<Spot, List<Wait>> = Map(),
   wanted_by_car: Map<Int, Spot> = Map(),
+  ring_moves: Int = 0,
+  // How many cars were waiting when a ring last moved up, and still are.
+  left_waiting: Size = 0,
 }
 
 pub fn RightOfWay.new() -> RightOfWay { RightOfWay {} }
 
 pub fn RightOfWay.wait(edit self, car: Int, spot: Spot, now: Int) {
-  @waits_by_spot.get_or_insert(spot, []).push(Wait { car, since: now })
+  wait = Wait { car, since: now, earlier_ring_moves: @ring_moves }
+  @waits_by_spot.get_or_insert(spot, []).push(wait)
   @wanted_by_car[car] = spot
 }
 
@@ -32,7 +39,9 @@ pub fn RightOfWay.stop_waiting(edit self, car: Int) -> Int {
   spot = @wanted_by_car.swap_remove(car) else panic("the car isn't waiting")
   edit waits = @waits_by_spot[spot]
   index = waits.find_where(wait => wait.car == car) else panic("both maps have every wait")
-  waits.remove(index).since
+  ended = waits.remove(index)
+  if ended.earlier_ring_moves < @ring_moves { @left_waiting -= 1 }
+  ended.since
 }
 
 // If a waiting car closes a ring, in which each car waits for the spot of the next, returns those
@@ -51,3 +60,12 @@ pub fn RightOfWay.ring_closed_by(self, car: Int, occupancy: Occupancy) -> List<I
     ring.push(last)
   }
 }
+
+// Call this once a ring's own cars have stopped waiting. It counts every other car, since one
+// that's nowhere near the ring may be stuck behind the line for it.
+pub fn RightOfWay.ring_moved_up(edit self) {
+  @ring_moves += 1
+  @left_waiting = @wanted_by_car.size
+}
+
+pub fn RightOfWay.has_car_left_waiting(self) -> Bool { @left_waiting > 0 }

@@ -93,8 +93,8 @@ pub fn full_ring_day(seed: u64) -> Day {
   Day { plan, arrivals, settings, cures: Cures { signs_allow_for_searchers: true } }
 }
 
-// Returns one floor of compact bays on a loop, which the entrance and the exit join anywhere. It may
-// have one more aisle across it.
+// Returns one floor of compact bays on a loop, which the entrance and the exit join anywhere. It
+// may have one more aisle across it.
 fn compact_loop(edit rng: random.Rng) -> Plan {
   size = rng.between(2, 4)
   var links: List<(Int, Int)> = [(size, rng.below(size)), (rng.below(size), size + 1)]

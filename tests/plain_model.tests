@@ -11,10 +11,10 @@ import /src/plan { Spot }
 import /src/signposts { Signpost }
 import /src/street { StreetQueue }
 import /src/visit { SearchTimes, Visit }
-import ./days { Day, full_ring_day, odd_day, random_day }
+import ./days { Day, full_ring_day, odd_day, random_day, rush_day }
 
 type Busy { car: Int, until: Int }
-type Wait { car: Int, spot: Spot, since: Int }
+type Wait { car: Int, spot: Spot, since: Int, has_seen_loop_move: Bool = false }
 
 // A driver's setting out for a floor.
 type Attempt {
@@ -192,6 +192,7 @@ fn Model.barrier_opens(self) -> Bool {
   @now >= @barrier_ready_at
     and (not is_at_limit or is_let_past)
     and @car_on(@entrance()) is none
+    and not @waits.any(wait => wait.has_seen_loop_move)
     and @board().any(sign => sign.general > 0 or (has_permit and sign.accessible > 0))
 }
 
@@ -339,7 +340,10 @@ fn Model.take_step(edit self, car: Int) {
   }
 
   while @waits.first_where(wait => @car_on(wait.spot) is none) is some(wait) { @move([wait]) }
-  @move(@ring_from(car))
+  ring = @ring_from(car)
+  if ring.is_empty() { return }
+  @move(ring)
+  for edit wait in @waits { wait.has_seen_loop_move = true }
 }
 
 // Returns the waits of the full loop that a car is in, starting with its own. There may be none.
@@ -464,4 +468,8 @@ test "the same goes for cars that are already parked in an odd plan" (seed: u64)
 
 test "the same goes for signs that are read as a full ring moves between floors" (seed: u64) {
   expect_same_as_model(full_ring_day(seed))
+}
+
+test "the same goes for a barrier that waits for the cars that a full loop shuts in" (seed: u64) {
+  expect_same_as_model(rush_day(seed, until: 360))
 }

@@ -318,8 +318,8 @@ static void test_a_crowded_week_in_a_large_garage(void) {
   garage_Summary summary = run_a_crowded_week((garage_Cures){0}, false);
 
   // These should change only with a rule in NOTES.md.
-  EXPECT(summary.parked == 53021 && summary.gave_up == 10516 && summary.times_misled == 238294);
-  EXPECT(summary.search_times.value.median == 731 && summary.now == 636490);
+  EXPECT(summary.parked == 53060 && summary.gave_up == 9420 && summary.times_misled == 240372);
+  EXPECT(summary.search_times.value.median == 721 && summary.now == 636880);
 }
 
 static void test_the_same_week_with_every_cure(void) {
