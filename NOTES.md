@@ -1,5 +1,10 @@
 # Notes
 
+## Open questions
+- A driver who is searching a floor picks the turn with the most bays from those onto that floor. So
+  they take its exit road before a one-way ramp to more bays, which README.md gives as a limit, since
+  the ticket leaves one-way ramps as they are. Should such a ramp count among their choices?
+
 ## Rules that must always hold
 1. A bay holds at most one car.
 2. An accessible bay goes only to a driver with a permit.

@@ -84,21 +84,11 @@ int main(void) {
 The lists belong to the garage. Don't free them, and fetch them again after each run. The header,
 out/garage.h, describes every field, and [NOTES.md](NOTES.md) says how drivers and signs behave. The
 default timings are guesses, so set them from your own garage. A crowded week of 70,000 visitors in a
-5,000-bay garage takes 10 to 15 seconds and 33 MB, and about that or less with cures. Give drivers a
+5,000-bay garage takes about 7 seconds and 32 MB, and about that or less with cures. Give drivers a
 real `search_patience`, and not UINT32_MAX for "forever", since all of their circling is simulated.
 
-Bays beside a one-way road with no way back, such as the exit road, make the figures less sure. A
-driver who sees no bay down it leaves it alone while they know of a safer floor. With no safer floor,
-they take it last, even if they then have to leave with patience to spare. That's a guess about what
-drivers do, and they're counted as giving up.
-Of several turns with no way back, they take the one that leads to the most bays, vacant or not.
-
-Such a bay can also slow the whole garage, unless it can be seen from the junction. It's counted by
-default, so while it stays empty its floor's sign never shows 0, and drivers search that floor when
-the rest of it is full. In the crowded week above, one bay out of sight beside the exit road jams the
-ground floor, and about 6,400 park in place of 48,600. The remedy is a reserve on its floor, of one
-for each such bay. With a reserve of 1 there, about 48,900 park. A reserve can't do that for an
-accessible bay, since it never touches the accessible count.
+A sign is judged when the driver gives up on its floor. If a bay that's still vacant excuses it, it's
+judged again should they give up the whole search, and the report's `gave_up_at` is then that second.
 
 ## When a loop is full
 A loop that's completely full moves up all at once, ahead of any car that's waiting to join it or to
@@ -135,7 +125,8 @@ A cure can look good just by moving the wait outside, so compare the summary's `
 begin in the street, and `needlessly_turned_away`. That counts those who drove away while the vacant
 bays that they could use outnumbered the cars searching inside.
 
-A tool that was written before the cures needs only to be compiled again, and gets the same results.
+A tool that was written before the cures needs only to be compiled again, and gets the results of a run
+with no cure.
 
 ## Start with cars already parked
 To study part of a day, list the cars that are there when the run starts, and give the list to
@@ -165,6 +156,35 @@ garage_GarageOrRefusal made = garage_Garage_with_parked_cars(
   `parked_at` at 0. It has no street wait, search, time to park or lateness.
 - The summary leaves them out of `parked`, `parked_late`, `search_times` and `times_to_park`. They do
   count in `entries` and `exits`, so that the cars inside still equal the one minus the other.
+
+## Limits
+These are guesses about what drivers do, and they make the figures less sure.
+
+**Turns with no way back.** A driver who sees no bay down one, such as the exit road, leaves it alone
+while they know of a safer floor. With no safer floor, they take it last, and of several, the one that
+leads to the most bays, vacant or not. They may then have to leave with patience to spare, and are
+counted as giving up.
+
+**Bays out of sight beside the exit road** can slow the whole garage. Such a bay is counted by default,
+so while it stays empty its floor's sign never shows 0, and drivers search that floor when the rest of
+it is full. In the crowded week above, one of them jams the ground floor, and about 6,500 park in place
+of 53,100. The remedy is a reserve on its floor, of one for each such bay. With a reserve of 1 there,
+about 53,000 park. A reserve can't do that for an accessible bay, since it never touches the accessible
+count.
+
+**Bays in sight beside the exit road** lose a few drivers. They turn for one even if a car ahead will
+reach it first, and then can't come back. With eight such bays added to the demo's garage, 45 drivers
+gave up in 100 afternoons of 250 visitors, where none did without them.
+
+**One-way ramps.** A floor beyond one is never a safer floor, and a driver who is searching a floor
+tries its exit road before any such ramp. In three floors whose ramps only go up, one compact bay out
+of sight beside that road had 120 of 200 large cars give up, with the upper floors empty. Nor does a
+driver prefer a floor that they could come back from. With the entrance on the middle floor and a
+one-way ramp down, 56 of 200 gave up below while the top floor stayed empty.
+
+**Long waits at a chosen turn.** A driver keeps to the turn that they chose however long it's jammed,
+even if bays are vacant down another. While one is in sight they don't give up either, so a search can
+last far beyond their patience.
 
 ## What's proved
 These hold for every run that's accepted, whenever you look. The proofs don't say that a run ends, or
@@ -228,9 +248,11 @@ out/garage.h lists three `every method` claims on `garage_Garage` as "not proved
 ## What's only tested
 Random, crowded garages, with and without cures and cars already parked, are watched from outside, and
 compared each second with a slow, plain version in tests/plain_model.tests. That checks:
-- That a sign is blamed on every occasion when it misled someone, with the right cause, and on no
+- That a sign is blamed once on every occasion when it misled someone, with the right cause, and on no
   other, and that the signs' counts are right, for the display and as each driver reads them.
 - That cars move one spot at a time, who has the right of way, and that every visit ends.
+- That the barrier waits for the cars that a full loop has left waiting, and that they get out while
+  new cars keep coming.
 - That a car that drives off the end of the exit lane has left, and is counted as an exit.
 - That a driver is shown every vacancy in sight, and the floor signs only where they can be read.
 - The barrier, delays, queues, each visit's stage and times, who was needlessly turned away, and the
@@ -249,11 +271,10 @@ The plain version uses the real drivers and signposts. Other tests check:
 - That signposts show the right ways, that bad plans are refused and sound ones accepted, and the
   C interface, with the demo under valgrind.
 - That a wrong number of reserves is refused, that a tool from before the cures still builds, and
-  that with no cure and no parked cars the demo and the crowded week give the figures that they gave
-  then.
+  that the figures of the demo and the crowded week don't change unnoticed.
 
 ## What's checked as it runs
 That a car moves only onto clear road is checked on every move, and that a visitor comes in only
-once, on every entry. A bay's `kind` is checked to be one of the three, and a floor's tally of
-searchers never to go below 0. A failed check, or running out of memory, aborts the process unless
-the call is inside `garage_TRY`.
+once, on every entry. A bay's `kind` is checked to be one of the three, and the tallies of searchers and
+of cars left waiting never to go below 0. A failed check, or running out of memory, aborts the process
+unless the call is inside `garage_TRY`.
