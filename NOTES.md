@@ -1,10 +1,5 @@
 # Notes
 
-## Open questions
-- A driver who is searching a floor picks the turn with the most bays from those onto that floor. So
-  they take its exit road before a one-way ramp to more bays, which README.md gives as a limit, since
-  the ticket leaves one-way ramps as they are. Should such a ramp count among their choices?
-
 ## Rules that must always hold
 1. A bay holds at most one car.
 2. An accessible bay goes only to a driver with a permit.
@@ -131,8 +126,8 @@ Turns with no way back
 - Of several, even at different junctions, they take one that leads to the most bays. On the way to a
   floor, they choose among those that lead to it, and a tie goes to the shortest way. In a search,
   it goes to the one that's fewest lanes away, and at one junction the seed decides.
-- As they search a floor, they choose among the turns onto it that they've seen and can get back to.
-  If the best can be reached only by way of another floor, they give up on the floor rather than
+- As they search a floor, they choose only among the turns onto it that they've seen and can get back
+  to. If the best can be reached only by way of another floor, they give up on the floor rather than
   take a lesser one.
 - A bay that's out of sight down such a turn therefore stays empty while there's a safer floor. Its
   sign goes on counting it, unless a reserve takes it off, and drivers go on searching its floor
