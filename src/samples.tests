@@ -85,11 +85,11 @@ pub fn lobby(bays: [Bay]) -> Plan {
   }
 }
 
-// Floor 0 is a loop of lanes 1 and 2, which lane 0 comes in to. From the end of lane 1, lane 3 is a
-// long exit road, and ramp 4 goes up to aisle 5. Ramp 6 comes down from there to the start of
+// Floor 0 is a loop of lanes 1 and 2, which lane 0 comes in to. From the end of lane 1, lane 3 is
+// the exit road, and ramp 4 goes up to aisle 5. Ramp 6 comes down from there to the start of
 // lane 1.
-pub fn exit_road(bays: [Bay]) -> Plan {
-  ground = [lane(0, 1, 2), lane(1, 2, 4), lane(2, 1, 4), lane(2, 3, 8)]
+pub fn exit_road(bays: [Bay], exit_length: u16 = 8) -> Plan {
+  ground = [lane(0, 1, 2), lane(1, 2, 4), lane(2, 1, 4), lane(2, 3, exit_length)]
   upper = [lane(2, 4, 4), lane(4, 5, 4), lane(5, 1, 4)]
   Plan {
     junctions: on_floors([0, 0, 0, 0, 1, 1]),

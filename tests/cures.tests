@@ -1,51 +1,20 @@
 // Small days on which a planner tries a cure, as a caller sees them.
 
 import /garage { Cures, Garage, Misled, Settings }
-import /src/floor_signs { Cause, FloorSign, Promise }
-import /src/occupancy { Car }
-import /src/plan { Plan }
+import /src/floor_signs { FloorSign, Promise }
 import /src/samples { bay, demo_garage, exit_road, long_loop }
-import /src/visit { Arrival, ParkedCar, SearchTimes }
+import /src/visit { SearchTimes }
+import ./examples {
+  bays_out_and_up, blame, finished, large, parked, permit_holder, signs_at, started, visitor,
+}
 
-const permit_holder = Car { has_permit: true }
-const large = Car { is_large: true }
 const for_searchers = Cures { signs_allow_for_searchers: true }
-
-// A compact bay is far down the exit road, and a standard one is upstairs.
-fn bays_out_and_up() -> Plan { exit_road([bay(3, 6, :compact), bay(5, 1)]) }
-
-fn visitor(at: u32, car: Car = Car {}, stay: u32 = 3600) -> Arrival {
-  Arrival { at, car, due: 0, stay, street_patience: 600, search_patience: 600 }
-}
-
-fn started(plan: Plan, arrivals: [Arrival], cures: Cures) -> Garage {
-  Garage.with_cures(plan, arrivals, Settings {}, cures)
-}
-
-fn finished(plan: Plan, arrivals: [Arrival], cures: Cures) -> Garage {
-  var garage = started(plan, arrivals, cures)
-  garage.run_to_end()
-  garage
-}
 
 // Returns each visitor who drove away, how long they had waited, and whether it was needless.
 fn turned_away(garage: Garage) -> List<(Int, Int?, Bool)> {
   visits = garage.visits()
   cars = List.filled_by(visits.size, car => car).filter(car => visits[car].stage is :drove_away)
   cars.map(car => (car, visits[car].street_seconds, visits[car].was_needlessly_turned_away))
-}
-
-// Runs on to a time, and returns each floor's general and accessible counts.
-fn signs_at(edit garage: Garage, time: Int) -> List<(Int, Int)> {
-  garage.run_until(time)
-  garage.floor_signs().map(sign => (sign.general, sign.accessible))
-}
-
-// Returns each misled visitor, the floor, the count that they read, and why it was wrong.
-fn blame(garage: Garage) -> List<(Int, Int, Int, Cause)> {
-  garage.misled().map(misled => {
-    (misled.visitor, misled.promise.floor, misled.promise.spaces, misled.cause)
-  })
 }
 
 test "signs that allow for searchers keep a second car from coming in for the only bay" {
@@ -90,7 +59,7 @@ test "permit holders come off the general count once the accessible one is 0, be
 
 test "a driver who has given up takes nothing off, but still counts toward the limit" {
   plan = long_loop([bay(1, 3, :compact)])
-  arrivals = [Arrival { ..visitor(0, large), search_patience: 10 }, visitor(1)]
+  arrivals = [visitor(0, large, search_patience: 10), visitor(1)]
   expect finished(plan, arrivals, for_searchers).visits()[1].entered_at == 10
 
   // It's 16 car lengths from the barrier to the street.
@@ -108,14 +77,13 @@ test "a permit holder isn't let past the limit for an accessible space that a se
 test "a vacant bay excuses a sign even if a cure took it off the count" {
   // The second reads a count of 1 and gives up at once, when the first has taken one of two bays.
   plan = long_loop([bay(1, 3), bay(1, 11)])
-  arrivals = [visitor(0), Arrival { ..visitor(9), search_patience: 1 }]
+  arrivals = [visitor(0), visitor(9, search_patience: 1)]
   garage = finished(plan, arrivals, each(for_searchers, Cures { reserves: [1] }))
   expect garage.visits()[1].stage == :gave_up and blame(garage) == []
 }
 
 test "a driver who sees a sign fall to 0 was misled, if the searcher ahead then takes the bay" {
-  var plan = exit_road([bay(5, 2)])
-  plan.lanes[3].length = 2
+  plan = exit_road([bay(5, 2)], exit_length: 2)
   garage = finished(plan, [visitor(0), visitor(6)], for_searchers)
   expect garage.visits().map(visit => visit.stage) == [:parked, :gave_up]
 
@@ -125,17 +93,9 @@ test "a driver who sees a sign fall to 0 was misled, if the searcher ahead then 
 }
 
 test "searchers who make two full floors' signs go up and down still try the third" {
-  parked = List.filled_by(60 + 72, index => {
-    ParkedCar { floor: Int(index >= 60), car: large, ready_at: 3600 }
-  })
-
-  arrivals = List.filled_by(8, index => {
-    Arrival { ..visitor(u32(30 * index), large), search_patience: 720 }
-  })
-
-  cures = each(Cures {}, for_searchers)
-  var garage = Garage.with_parked_cars(demo_garage(), arrivals, Settings {}, cures, parked)
-  garage.run_to_end()
+  parked_cars = List.filled_by(60 + 72, index => parked(3600, floor: Int(index >= 60), car: large))
+  arrivals = List.filled_by(8, index => visitor(u32(30 * index), large, search_patience: 720))
+  garage = finished(demo_garage(), arrivals, each(Cures {}, for_searchers), parked_cars)
   expect garage.visits()[..8].count(visit => visit.bay is some(160..=239)) == 8
 }
 
