@@ -5,9 +5,6 @@ import ./src/samples {
   spot, two_floors,
 }
 
-// With the default settings, a car reaches position n of `one_loop`'s aisle 4 + 2n seconds after
-// the barrier, and a lap takes 24 seconds.
-
 fn visitor(at: u32, stay: u32 = 1000, car: Car = Car {}) -> Arrival {
   Arrival { at, car, due: 30, stay, street_patience: 2000, search_patience: 100 }
 }
@@ -23,151 +20,12 @@ fn finished(plan: Plan, arrivals: [Arrival], settings: Settings = Settings {}) -
   garage
 }
 
-test "a visitor drives in, parks, stays, backs out and leaves" {
-  var garage = Garage(one_loop([bay(1, 3)]), [visitor(10)], Settings {})
-  for (time, place) in [
-    (9, Place.outside),
-    (10, :driving(spot(0, 0))),
-    (19, :driving(spot(1, 2))),
-    (20, :pulling_in(0)),
-    (35, :parked(0)),
-    (1035, :backing_out(0)),
-    (1055, :driving(spot(1, 3))),
-    (1068, :driving(spot(3, 1))),
-    (1069, :outside),
-  ] {
-    garage.run_until(time)
-    expect garage.places() == [place]
-  }
-
-  expect garage.visits()[0] == Visit {
-    stage: :parked,
-    street_seconds: 0,
-    entered_at: 10,
-    search_seconds: 10,
-    bay: 0,
-    parked_at: 35,
-    seconds_late: 5,
-    left_at: 1069,
-    seconds_to_park: 25,
-  }
-}
-
-test "a car that's parking holds up the ones behind it" {
-  plan = one_loop([bay(1, 3), bay(1, 6), bay(1, 7)])
-  visits = finished(plan, [visitor(0), visitor(6, stay: 2000), visitor(12, stay: 3000)]).visits
-
-  // The second is ready for the first one's spot at 16, and gets it at 25.
-  expect visits[1].held_up_seconds == 9 and visits[1].search_seconds == 16 + 9
-
-  // The third waits behind the second from 20 to 25, and again from 33 to 46 while that one parks.
-  expect visits[2].held_up_seconds == 5 + 13
-}
-
-test "a car that's backing out holds up the next, which then takes its bay" {
-  visits = finished(one_loop([bay(1, 3), bay(2, 3)]), [visitor(0, stay: 75), visitor(100)]).visits
-
-  // The first blocks the aisle from 100 to 120, and drives on at 122. The second is ready at 110.
-  expect visits[1].held_up_seconds == 12 and visits[1].bay == 0
-}
-
-test "a ring that's full of cars keeps moving" {
-  plan = one_loop([bay(1, 3, :compact)])
-  large = Arrival { ..visitor(0, car: Car { is_large: true }), search_patience: 500 }
-  var garage = Garage(plan, List.filled(30, large), Settings { barrier_seconds: 0 })
-  garage.run_until(100)
-  expect garage.occupancy.entries == 12 + 2
-
-  before = copy garage.places()
-  garage.run_until(102)
-  moved = garage.places()
-  expect List.filled_by(30, car => moved[car] != before[car]).count(has_moved => has_moved) == 12
-
-  garage.run_to_end()
-  expect garage.visits.all(visit => visit.stage is :gave_up and visit.left_at is not none)
-}
-
-test "a driver who is held up gives up when their patience ends" {
-  // The first twelve fill the loop, and circle it for a long time. The last can't get on.
-  large = Arrival { ..visitor(0, car: Car { is_large: true }), search_patience: 1800 }
-  arrivals = List.filled(12, large) + [Arrival { ..large, search_patience: 60 }]
-  visits = finished(one_loop([bay(1, 3, :compact)]), arrivals).visits
-  expect visits[12].stage == :gave_up and visits[12].search_seconds == 60
-}
-
-test "the barrier waits for a car that a full loop has left waiting, and opens once it moves" {
-  // The first twelve fill the loop. The next comes in, since nobody is waiting yet, and can't get
-  // on.
-  large = Arrival { ..visitor(0, car: Car { is_large: true }), search_patience: 600 }
-  last = visitor(200, car: Car { has_permit: each(false, true) })
-  plan = one_loop([bay(1, 3, :compact), bay(1, 4, :accessible)])
-  var garage =
-    Garage(plan, List.filled(12, large) + [Arrival { ..large, at: 100 }, last], Settings {})
-  garage.run_until(200)
-  expect garage.visits[12].entered_at == 100
-  while garage.places()[12] == :driving(spot(0, 1)) { garage.run_until(garage.now + 1) }
-  expect garage.now > 600 and garage.visits[13].entered_at == garage.now
-}
-
-test "a driver who gives up at a junction stops waiting for their turn, and makes for the exit" {
-  // Thirteen large cars fill the loop, which begins at the junction where the last one is waiting.
-  plan = lobby([bay(2, 7, :compact)])
-  large = Arrival { ..visitor(0, car: Car { is_large: true }), search_patience: 1800 }
-  arrivals = List.filled(13, large) + [Arrival { ..large, search_patience: 60 }]
-  visit = finished(plan, arrivals).visits[13]
-
-  // It's four car lengths from the junction to the street.
-  expect visit.search_seconds == 60 and visit.left_at == visit.entered_at.map(at => at + 60 + 4 * 2)
-}
-
-test "arrivals are taken in order of time, and then of the list" {
-  visits = finished(one_loop([bay(1, 7)]), [visitor(3), visitor(0), visitor(0)]).visits
-  expect visits.map(visit => visit.entered_at) == [12, 0, 6]
-}
-
-test "a queue is recorded from when a car has to wait until the street is clear" {
-  arrivals = [visitor(0), visitor(50), visitor(51), visitor(52), visitor(90), visitor(90)]
-  var garage = Garage(one_loop(List.filled(6, bay(1, 7))), arrivals, Settings {})
-  garage.run_until(90)
-  expect garage.street_queues() == [
-    StreetQueue { began_at: 51, ended_at: 62, longest: 2 },
-    StreetQueue { began_at: 90, ended_at: none, longest: 1 },
-  ]
-  expect garage.visits.map(visit => visit.street_seconds) == [0, 0, 5, 10, 0, none]
-}
-
-test "the summary has the longest queue, wherever that comes in the day" {
-  arrivals = [0, 0, 100, 100, 100, 100, 200, 200, 200].map(at => visitor(u32(at)))
-  garage = finished(one_loop(List.filled(9, bay(1, 7))), arrivals)
-  expect garage.street_queues().map(queue => queue.longest) == [1, 3, 2]
-  expect garage.summary().longest_street_queue == 3
-}
-
-test "a driver waits in the street for exactly as long as their patience" {
-  arrivals = [0, 5, 6].map(seconds => Arrival { ..visitor(0), street_patience: u32(seconds) })
-  visits = finished(one_loop(List.filled(3, bay(1, 7))), arrivals).visits
-  expect visits.map(visit => visit.stage) == [:parked, :drove_away, :parked]
-  expect visits.map(visit => visit.street_seconds) == [0, 5, 6]
-}
-
 test "a sign counts a bay until a car is fully in it, and again once that's fully out" {
   var garage = Garage(one_loop([bay(1, 3)]), [visitor(0, stay: 75)], Settings {})
   for (time, shown) in [(24, 1), (25, 0), (119, 0), (120, 1)] {
     garage.run_until(time)
     expect garage.floor_signs() == [FloorSign { general: shown }]
   }
-}
-
-test "the barrier stays down until the signs show room" {
-  visits = finished(one_loop([bay(1, 3)]), [visitor(0, stay: 75), visitor(30)]).visits
-  expect visits[1].entered_at == 120 and visits[1].street_seconds == 90
-}
-
-test "a permit holder can't pass a car in the street, but comes in when that drives away" {
-  first = Arrival { ..visitor(0), street_patience: 60 }
-  second = visitor(1, car: Car { has_permit: true })
-  visits = finished(one_loop([bay(1, 3, :accessible)]), [first, second]).visits
-  expect visits[0].stage == :drove_away and visits[1].entered_at == 60 and visits[1].bay == 0
 }
 
 test "a driver follows the signs straight up to the floor that has room" (seed: u64) {

@@ -48,7 +48,8 @@ pub fn can_see(from: Spot, target: Spot, plan: Plan, sight: Int) -> Bool {
 }
 
 // One floor. Lane 0 comes in, lane 1 is an aisle, lane 2 leads back to its start, and lane 3 goes
-// out from its end.
+// out from its end. With the default settings, a car reaches position n of the aisle 4 + 2n seconds
+// after the barrier, and a lap takes 24 seconds.
 pub fn one_loop(bays: [Bay]) -> Plan {
   Plan {
     junctions: on_floors([0, 0, 0, 0]),
@@ -59,8 +60,7 @@ pub fn one_loop(bays: [Bay]) -> Plan {
   }
 }
 
-// This is `one_loop` with an aisle of 12. By default, a car reaches its position n 4 + 2n seconds
-// after the barrier.
+// This is `one_loop` with an aisle of 12.
 pub fn long_loop(bays: [Bay]) -> Plan {
   Plan { ..one_loop(bays), lanes: [lane(0, 1, 2), lane(1, 2, 12), lane(2, 1, 4), lane(2, 3, 2)] }
 }
