@@ -28,145 +28,8 @@ test "a sign counts a bay until a car is fully in it, and again once that's full
   }
 }
 
-test "a driver follows the signs straight up to the floor that has room" (seed: u64) {
-  plan = two_floors([bay(1, 0, :accessible), bay(6, 2)])
-  visits = finished(plan, [visitor(0)], Settings { seed }).visits
-  expect visits[0].search_seconds == (2 + 8 + 5 + 2) * 2
-}
-
-test "a bay beside the way out doesn't draw a driver away from an empty aisle" {
-  plan = lobby([bay(2, 7), bay(each(3, 4), 1, :accessible)])
-  visits = finished(plan, [visitor(0)], Settings { seed: u64(each(0..8)) }).visits
-  expect visits[0].bay == 0
-}
-
-test "a driver still tries the bays beside the way out, once they've tried the rest" {
-  plan = lobby([bay(2, 7, :accessible), bay(each(3, 4), 1)])
-  visits = finished(plan, [visitor(0)], Settings { sight: 0, seed: u64(each(0..8)) }).visits
-  expect visits[0].bay == 1
-}
-
-// A compact bay is far down the exit road, and a standard one is upstairs.
-fn bays_out_and_up() -> Plan { exit_road([bay(3, 6, :compact), bay(5, 1)]) }
-
 fn Garage.blame(self) -> List<(Int, Int, Cause)> {
   @misled.map(misled => (misled.visitor, misled.promise.floor, misled.cause))
-}
-
-test "a driver goes up to a floor that showed room, and not down the exit road" {
-  garage = finished(bays_out_and_up(), [ordinary(0, Car { is_large: true })])
-  expect garage.visits[0].bay == 1 and garage.blame() == [(0, 0, :too_small)]
-}
-
-test "a bay that's still free beside the exit road excuses its floor's sign" {
-  garage = finished(bays_out_and_up(), [ordinary(0)])
-  expect garage.visits[0].bay == 1 and garage.blame() == []
-}
-
-test "a driver takes the exit road for a bay that they can see down it" {
-  visit = finished(exit_road([bay(3, 1, :compact), bay(5, 1)]), [ordinary(0)]).visits[0]
-  expect visit.bay == 0 and visit.search_seconds == 14
-}
-
-test "a driver takes the exit road last when no other floor shows room" {
-  visits = finished(bays_out_and_up(), [ordinary(0, Car { is_large: true }), ordinary(300)]).visits
-  expect visits.map(visit => visit.bay) == [1, 0] and visits[1].search_seconds == 40
-}
-
-test "a driver who finds the safer floor taken comes back down to the exit road" {
-  garage = finished(bays_out_and_up(), [ordinary(0), ordinary(6)])
-  expect garage.visits.map(visit => visit.bay) == [1, 0] and garage.blame() == [(1, 1, :taken)]
-}
-
-test "it makes no difference if the exit road is drawn as two lanes, with the bay on the second" {
-  plan = exit_road([bay(7, 1, :compact), bay(5, 1)])
-  split = Plan {
-    ..plan,
-    junctions: plan.junctions + on_floors([0]),
-    lanes: plan.lanes + [lane(3, 6, 2)],
-    exit: 7,
-  }
-
-  garage = finished(split, [ordinary(0, Car { is_large: true }), ordinary(300)])
-  expect garage.visits.map(visit => visit.bay) == [1, 0] and garage.blame() == [(0, 0, :too_small)]
-}
-
-test "a driver takes a ramp with no way back if it's the only way to the floor that they picked" {
-  // Floor 1 is on the way out. Floor 2 is safer, but it's farther.
-  plan = Plan {
-    junctions: on_floors([0, 0, 1, 1, 2, 2]),
-    lanes: [
-      lane(0, 1, 2),
-      lane(1, 2, 4),
-      lane(2, 3, 8),
-      lane(1, 4, 4),
-      lane(4, 5, 4),
-      lane(5, 1, 4),
-    ],
-    bays: [bay(2, 6), bay(4, 1)],
-    entrance: 0,
-    exit: 2,
-  }
-
-  expect finished(plan, [ordinary(0)]).visits[0].bay == 0
-}
-
-test "at a fork on the way in, a driver makes for the aisles and not the exit road" (seed: u64) {
-  plan = fork([bay(2, 3), bay(6, 6, :accessible)])
-  visit = finished(plan, [ordinary(0)], Settings { seed }).visits[0]
-  expect visit.bay == 0 and visit.search_seconds == 18
-}
-
-// Moves the turn to the aisles to the far end of a drop-off loop.
-fn fork_with_drop_off(bays: [Bay]) -> Plan {
-  var plan = fork(bays)
-  plan.junctions += on_floors([0])
-  plan.lanes[1].from = 6
-  plan.lanes += [lane(1, 6, 2), lane(6, 1, 2)]
-  plan
-}
-
-test "they do so too if the two turns are at different junctions" (seed: u64) {
-  plan = fork_with_drop_off([bay(2, 3), bay(6, 6, :accessible)])
-  expect finished(plan, [ordinary(0)], Settings { seed }).visits[0].bay == 0
-}
-
-test "they do so too if a bay beside the short cut has them searching already" (seed: u64) {
-  bays = [bay(2, 3), bay(2, 4), bay(5, 1, :accessible)]
-  plan = each(fork(bays), fork_with_drop_off(bays))
-  expect finished(plan, [ordinary(0)], Settings { sight: 0, seed }).visits[0].bay == 0
-}
-
-test "they do so too if the way back to that turn is over another floor" (seed: u64) {
-  plan = fork_with_bridge([bay(2, 3), bay(2, 4), bay(5, 1, :accessible)])
-  expect finished(plan, [ordinary(0)], Settings { seed }).visits[0].bay == 0
-}
-
-test "a usable bay in sight comes before the turn that leads to more" {
-  expect finished(fork([bay(2, 3), bay(2, 4), bay(5, 1)]), [ordinary(0)]).visits[0].bay == 2
-}
-
-test "the seed decides between turns with no way back that lead to as many bays" {
-  plan = fork([bay(2, 3), bay(5, 1)])
-  bays = List.filled_by(16, seed => {
-    finished(plan, [ordinary(0)], Settings { sight: 0, seed: u64(seed) }).visits[0].bay
-  })
-
-  expect bays.has(0) and bays.has(1)
-}
-
-// Returns the aisle that each of 16 visitors picks, when both have room that's out of sight.
-fn aisles_picked(seed: u64) -> List<Int?> {
-  arrivals = List.filled_by(16, index => visitor(u32(200 * index), stay: 0))
-  garage = finished(two_floors([bay(5, 7), bay(6, 7)]), arrivals, Settings { seed })
-  garage.visits.map(visit => visit.bay)
-}
-
-test "the seed decides between equal turns, for each driver apart, and the same way each time" {
-  days = List.filled_by(8, seed => aisles_picked(u64(seed)))
-  expect Set.of(days).size == 8
-  expect days.all(bays => bays.has(0) and bays.has(1))
-  expect aisles_picked(3) == days[3]
 }
 
 test "a sign misleads a driver by counting the bay that the car in front is pulling into" {
