@@ -441,7 +441,7 @@ fn expect_same_as_model(day: Day) {
   }
 }
 
-test "days on which a bay is freed just after its floor's sign is read, in the same second" {
+test "the plain version agrees when a bay is freed just after a reading, in the same second" {
   expect_same_as_model(random_day(each(3862243341925020786, 9008763777830037417)))
 }
 
@@ -449,27 +449,27 @@ test "each second, all that a caller can see is what the plain version gives" (s
   expect_same_as_model(random_day(seed))
 }
 
-test "the same goes for odd plans, and for parking that takes no time" (seed: u64) {
+test "the plain version agrees on odd plans, and on parking that takes no time" (seed: u64) {
   expect_same_as_model(odd_day(seed))
 }
 
-test "the same goes for any mix of cures" (seed: u64) {
+test "the plain version agrees on any mix of cures" (seed: u64) {
   expect_same_as_model(random_day(seed).cured())
   expect_same_as_model(odd_day(seed).cured())
 }
 
-test "the same goes for a run that starts with cars already parked" (seed: u64) {
+test "the plain version agrees on a run that starts with cars already parked" (seed: u64) {
   expect_same_as_model(random_day(seed).part_filled().either_way())
 }
 
-test "the same goes for cars that are already parked in an odd plan" (seed: u64) {
+test "the plain version agrees on cars that are already parked in an odd plan" (seed: u64) {
   expect_same_as_model(odd_day(seed).part_filled().either_way())
 }
 
-test "the same goes for signs that are read as a full ring moves between floors" (seed: u64) {
+test "the plain version agrees on signs that are read as a full ring changes floors" (seed: u64) {
   expect_same_as_model(full_ring_day(seed))
 }
 
-test "the same goes for a barrier that waits for the cars that a full loop shuts in" (seed: u64) {
+test "the plain version agrees on when a full loop keeps the barrier shut" (seed: u64) {
   expect_same_as_model(rush_day(seed, until: 360))
 }
