@@ -78,6 +78,29 @@ test "a sign stays excused if its bay is still vacant when the driver gives up t
   expect garage.visits()[0].stage == :gave_up and blame(garage) == []
 }
 
+test "two signs that are blamed in one second are reported in the order they were read" (
+  seed: u64,
+) {
+  // One road goes down from floor 2 to floor 0, and back up. The vacant bays are on the way up.
+  plan = Plan {
+    junctions: on_floors([2, 2, 2, 1, 1, 0, 1, 1, 2, 2, 2]),
+    lanes: List.filled_by(10, from => lane(from, from + 1, 4)),
+    bays: [bay(1, 2), bay(3, 2), bay(6, 2), bay(8, 2)],
+    entrance: 0,
+    exit: 9,
+  }
+
+  arrivals = [visitor(0), visitor(6), visitor(12)]
+  cars = [parked(3600, floor: 2), parked(3600, floor: 1)]
+  garage = finished(plan, arrivals, parked_cars: cars, settings: Settings { seed })
+  visits = garage.visits()
+  expect visits[0].bay == 2 and visits[1].bay == 3
+  expect visits[2].stage == :gave_up and visits[2].search_seconds == 100 - 12
+  expect blame(garage) == [(2, 2, 1, :taken), (2, 1, 1, :taken)]
+  expect garage.misled().map(misled => (misled.promise.read_at, misled.gave_up_at))
+    == [(12, 100), (26, 100)]
+}
+
 test "a bay that's freed after the sign was read doesn't excuse the sign" {
   // The third reads the sign at 46, as the second makes for the last bay, and gives up on the
   // floor at 75. The first backs out behind them, from 54 to 74.

@@ -169,6 +169,14 @@ test "a small car leaves the only standard bay for a large one that's later in t
   expect starting_places(standard_and_compact(), cars) == [:parked(1), :parked(0)]
 }
 
+test "a list that needs all three kinds of bay gets them, and a shorter one gets lower bays" {
+  plan = long_loop([bay(1, 3), bay(1, 5, :compact), bay(1, 7, :accessible)])
+  (holder, small, big) = (parked(3600, car: permit_holder), parked(3600), parked(3600, car: large))
+  expect starting_places(plan, [holder, small, big]) == [:parked(2), :parked(1), :parked(0)]
+  expect starting_places(plan, [holder, small]) == [:parked(0), :parked(1)]
+  expect starting_places(plan, [holder, big]) == [:parked(1), :parked(0)]
+}
+
 test "a refusal names the first car that can't be placed together with those before it" {
   plan = standard_and_compact()
   (small, big) = (parked(3600), parked(3600, car: large))

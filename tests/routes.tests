@@ -3,7 +3,7 @@
 import /garage { Settings }
 import /src/plan { Bay, Plan }
 import /src/samples { bay, exit_road, fork, fork_with_bridge, lane, lobby, on_floors, two_floors }
-import ./examples { bays_out_and_up, blame, finished, large, visitor }
+import ./examples { bays_out_and_up, blame, finished, large, parked, visitor }
 
 test "a driver follows the signs straight up to the floor that has room" (seed: u64) {
   plan = two_floors([bay(1, 0, :accessible), bay(6, 2)])
@@ -39,6 +39,21 @@ test "a driver takes the exit road for a bay that they can see down it" {
   expect visit.bay == 0 and visit.search_seconds == 14
 }
 
+test "a driver turns down the exit road for a bay that the car ahead will reach first" (seed: u64) {
+  plan = exit_road([bay(3, 3), bay(5, 1)])
+  garage = finished(plan, [visitor(0), visitor(6)], settings: Settings { seed })
+  visits = garage.visits()
+  expect visits[0].bay == 0 and visits[0].search_seconds == 18
+  expect visits[1].stage == :gave_up and visits[1].search_seconds == 35
+  expect blame(garage) == [(1, 0, 1, :taken)]
+}
+
+test "a driver goes upstairs once the bay down the exit road is being taken" (seed: u64) {
+  plan = exit_road([bay(3, 3), bay(5, 1)])
+  visit = finished(plan, [visitor(0), visitor(10)], settings: Settings { seed }).visits()[1]
+  expect visit.bay == 1 and visit.search_seconds == 38
+}
+
 test "a driver takes the exit road last when no other floor shows room" {
   visits = finished(bays_out_and_up(), [visitor(0, large), visitor(300)]).visits()
   expect visits.map(visit => visit.bay) == [1, 0] and visits[1].search_seconds == 40
@@ -49,7 +64,7 @@ test "a driver who finds the safer floor taken comes back down to the exit road"
   expect garage.visits().map(visit => visit.bay) == [1, 0] and blame(garage) == [(1, 1, 1, :taken)]
 }
 
-test "it makes no difference if the exit road is drawn as two lanes, with the bay on the second" {
+test "an exit road of two lanes, with its bay on the second, is still taken last" {
   plan = exit_road([bay(7, 1, :compact), bay(5, 1)])
   split = Plan {
     ..plan,
@@ -83,6 +98,27 @@ test "a driver takes a ramp with no way back if it's the only way to the floor t
   expect finished(plan, [visitor(0)]).visits()[0].bay == 0
 }
 
+test "a driver who is searching a floor tries its exit road before a one-way ramp" (seed: u64) {
+  // The ramp leads to bays 2 and 3, and from there down to the exit road, which has bay 1.
+  ground = [lane(0, 1, 2), lane(1, 2, 4), lane(2, 1, 4), lane(2, 3, 2)]
+  over_and_out = [lane(2, 5, 4), lane(5, 6, 4), lane(6, 3, 4), lane(3, 4, 8)]
+  plan = Plan {
+    junctions: on_floors([0, 0, 0, 0, 0, 1, 1]),
+    lanes: ground[..] + over_and_out,
+    bays: [bay(1, 1), bay(7, 6, :compact), bay(5, 1), bay(5, 2)],
+    entrance: 0,
+    exit: 7,
+  }
+
+  settings = Settings { seed }
+  fits = finished(plan, [visitor(0)], parked_cars: [parked(3600)], settings: settings)
+  expect fits.visits()[0].bay == 1 and fits.visits()[0].search_seconds == 44
+
+  too_large = finished(plan, [visitor(0, large)], parked_cars: [parked(3600)], settings: settings)
+  expect too_large.visits()[0].stage == :gave_up and too_large.visits()[0].search_seconds == 46
+  expect blame(too_large) == [(0, 0, 1, :too_small)]
+}
+
 test "at a fork on the way in, a driver makes for the aisles and not the exit road" (seed: u64) {
   plan = fork([bay(2, 3), bay(6, 6, :accessible)])
   visit = finished(plan, [visitor(0)], settings: Settings { seed }).visits()[0]
@@ -113,6 +149,22 @@ test "a driver who is already searching takes the aisles before a short cut out"
 test "a driver passes a short cut out, and gets to the aisles over another floor" (seed: u64) {
   plan = fork_with_bridge([bay(2, 3), bay(2, 4), bay(5, 1, :accessible)])
   expect finished(plan, [visitor(0)], settings: Settings { seed }).visits()[0].bay == 0
+}
+
+test "bays that two ways lead to count once, as a driver picks the turn with the most" (seed: u64) {
+  // Lane 1 forks, and the two ways meet again before bays 0 and 1. Lane 6 leads to the other three.
+  by_fork = [lane(0, 1, 2), lane(1, 2, 2), lane(2, 3, 2), lane(2, 4, 2), lane(3, 4, 2)]
+  the_rest = [lane(4, 6, 4), lane(1, 5, 8), lane(5, 6, 4), lane(6, 7, 2)]
+  plan = Plan {
+    junctions: on_floors([0; 8]),
+    lanes: by_fork[..] + the_rest,
+    bays: [bay(5, 1), bay(5, 2), bay(7, 1), bay(7, 2), bay(7, 3)],
+    entrance: 0,
+    exit: 8,
+  }
+
+  visit = finished(plan, [visitor(0)], settings: Settings { seed }).visits()[0]
+  expect visit.bay == 2 and visit.search_seconds == 22
 }
 
 test "a usable bay in sight comes before the turn that leads to more" {
