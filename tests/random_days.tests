@@ -122,16 +122,25 @@ test "only a permit holder ever takes the cars inside past the limit" (seed: u64
   }
 }
 
+fn is_in_use(bay: Int, places: [Place]) -> Bool {
+  uses: [Place; 3] = [:pulling_in(bay), :parked(bay), :backing_out(bay)]
+  places.any(place => uses.has(place))
+}
+
+// Returns the vacant bays that a visitor may use, in the whole garage.
+fn Day.vacancies_for(self, car: Int, places: [Place]) -> List<Bay> {
+  var vacant = List<Bay>()
+  for index, bay in @plan.bays {
+    if @arrivals[car].car.may_use(bay.kind) and not is_in_use(index, places) { vacant.push(bay) }
+  }
+
+  vacant
+}
+
 // Whether a car that's on the road can see a vacant bay that it may use.
 fn Day.sees_bay(self, car: Int, places: [Place]) -> Bool {
   :driving(spot) = places[car] else panic("the car is on the road")
-  for index, bay in @plan.bays {
-    uses: [Place; 3] = [:pulling_in(index), :parked(index), :backing_out(index)]
-    is_open = @arrivals[car].car.may_use(bay.kind) and not places.any(place => uses.has(place))
-    if is_open and can_see(spot, bay.spot, @plan, @settings.sight) { return true }
-  }
-
-  false
+  @vacancies_for(car, places).any(bay => can_see(spot, bay.spot, @plan, @settings.sight))
 }
 
 test "nobody goes on searching with their patience gone and no bay in sight" (seed: u64) {
@@ -158,9 +167,7 @@ test "nobody goes on searching with their patience gone and no bay in sight" (se
 fn Day.kinds_left(self, misled: Misled, history: [List<Place>]) -> List<BayKind> {
   period = history[max(misled.promise.read_at - 1, 0)..misled.gave_up_at + 1]
   left = List.filled_by(@plan.bays.size, bay => bay).filter(bay => {
-    uses: [Place; 3] = [:pulling_in(bay), :parked(bay), :backing_out(bay)]
-    is_used = period.any(places => places.any(place => uses.has(place)))
-    @floor_of(bay) == misled.promise.floor and not is_used
+    @floor_of(bay) == misled.promise.floor and not period.any(places => is_in_use(bay, places))
   })
 
   left.map(bay => @plan.bays[bay].kind)
@@ -180,17 +187,6 @@ test "a sign is never blamed while a bay that the driver could use stood empty" 
   }
 }
 
-fn Day.has_vacancy_for(self, car: Int, places: [Place]) -> Bool {
-  for index, bay in @plan.bays {
-    uses: [Place; 3] = [:pulling_in(index), :parked(index), :backing_out(index)]
-    if @arrivals[car].car.may_use(bay.kind) and not places.any(place => uses.has(place)) {
-      return true
-    }
-  }
-
-  false
-}
-
 test "whoever follows a sign in, and gives up with no bay left for them, was misled" (seed: u64) {
   day = any_day(seed)
 
@@ -203,10 +199,8 @@ test "whoever follows a sign in, and gives up with no bay left for them, was mis
     if visit.stage is not :gave_up or visit.search_seconds == 0 { continue }
     entered_at = visit.entered_at else panic("they came in")
     ended_at = entered_at + (visit.search_seconds else panic("their search has ended"))
-    if history[ended_at - 1..ended_at + 1].any(places => day.has_vacancy_for(car, places)) {
-      continue
-    }
-
+    last_seconds = history[ended_at - 1..ended_at + 1]
+    if last_seconds.any(places => not day.vacancies_for(car, places).is_empty()) { continue }
     expect garage.misled().any(misled => misled.visitor == car)
   }
 }
@@ -280,12 +274,23 @@ test "cars that were really parked together are accepted in any order, and get t
   expect day.start().places() == day.starting_bays().map(bay => Place.parked(bay))
 }
 
+// Returns a garage whose only visitor, in a large car, has just come in or driven away.
+fn with_lone_driver(plan: Plan, settings: Settings, search_patience: u32 = 500) -> Garage {
+  car = Car { is_large: true }
+  arrival = Arrival { at: 0, car, due: 0, stay: 0, street_patience: 0, search_patience }
+  var garage = Garage(plan, [arrival], settings)
+  garage.run_until(0)
+  garage
+}
+
+fn on_one_floor(plan: Plan) -> Plan {
+  Plan { ..plan, junctions: on_floors(plan.junctions.map(_ => 0)) }
+}
+
 test "a lone, patient driver finds a bay if there's one, and can always drive back" (seed: u64) {
   var rng = random.new(seed)
   plan = random_plan(edit rng, has_way_back: true)
-  car = Car { is_large: true }
-  arrival = Arrival { at: 0, car, due: 0, stay: 0, street_patience: 0, search_patience: 2000 }
-  var garage = Garage(plan, [arrival], Settings { seed })
+  var garage = with_lone_driver(plan, Settings { seed }, search_patience: 2000)
   garage.run_to_end()
   expect (garage.visits()[0].stage is :parked) == plan.bays.any(bay => bay.kind is :standard)
 }
@@ -305,8 +310,6 @@ test "a lone, patient driver never leaves behind a bay that they could have trie
   seed: u64,
 ) {
   var rng = random.new(seed)
-  car = Car { is_large: true }
-  arrival = Arrival { at: 0, car, due: 0, stay: 0, street_patience: 0, search_patience: 500 }
   for _ in 0..20 {
     drawn = if rng.chance(0.5) {
       odd_plan(edit rng)
@@ -314,10 +317,9 @@ test "a lone, patient driver never leaves behind a bay that they could have trie
       random_plan(edit rng, has_way_back: false)
     }
 
-    plan = Plan { ..drawn, junctions: on_floors(drawn.junctions.map(_ => 0)) }
-    var garage = Garage(plan, [arrival], Settings { sight: u16(rng.below(3)), seed })
+    plan = on_one_floor(drawn)
+    var garage = with_lone_driver(plan, Settings { sight: u16(rng.below(3)), seed })
     var passed = Set<Int>()
-    garage.run_until(0)
     while garage.visits()[0].stage is :searching {
       if garage.places()[0] is :driving(spot) { passed.add(plan.lanes[spot.lane].to) }
       garage.run_until(garage.summary().now + 1)
@@ -333,13 +335,9 @@ test "on one floor, a driver with no bay in sight never gives up more bays than 
   seed: u64,
 ) {
   var rng = random.new(seed)
-  car = Car { is_large: true }
-  arrival = Arrival { at: 0, car, due: 0, stay: 0, street_patience: 0, search_patience: 500 }
   for _ in 0..20 {
-    drawn = forked_plan(edit rng)
-    plan = Plan { ..drawn, junctions: on_floors(drawn.junctions.map(_ => 0)) }
-    var garage = Garage(plan, [arrival], Settings { sight: 0, seed })
-    garage.run_until(0)
+    plan = on_one_floor(forked_plan(edit rng))
+    var garage = with_lone_driver(plan, Settings { sight: 0, seed })
     while garage.visits()[0].stage is :searching and garage.places()[0] is :driving(spot) {
       choices = final_lanes(plan, plan.lanes[spot.lane].from)
       if choices.has(spot.lane) {
