@@ -1,7 +1,7 @@
-import ./plan { Plan }
+import ./ride { Conditions, Passenger, Step, ride_through }
 import ./samples {
-  bay, bays_down, can_drive, exit_road, final_lanes, fork_with_bridge, forked_plan, odd_plan,
-  one_loop, random_plan, two_floors,
+  bay, bays_down, exit_road, final_lanes, fork_with_bridge, forked_plan, odd_plan, one_loop,
+  random_plan, two_floors,
 }
 import ./signposts
 
@@ -265,154 +265,70 @@ test "a driver who picks a floor where its only turn is a lesser one keeps their
   }
 }
 
-// What a passenger remembers of the signs. For each floor, that's the last count that they read,
-// and the count that it has to pass for the driver to believe it.
-type Memory { shown: List<Int>, to_beat: List<Int> }
-
-fn Memory.new(plan: Plan) -> Memory {
-  Memory { shown: List.filled(plan.floor_count(), 0), to_beat: List.filled(plan.floor_count(), 0) }
+fn expect_safer_floor_kept(step: Step) {
+  notes = step.after
+  if notes.has_way_back(step.lane) or not notes.has_safer_floor() { return }
+  if step.vacancies.any(seen => seen.lane == step.lane) { return }
+  expect notes.promise is some(promise)
+    and promise.floor != notes.floor()
+    and not notes.has_round_trip(promise.floor)
+    and notes.signpost().to_floor[promise.floor] == :along(step.lane)
 }
 
-// Notes the board, if there was one, and the promises that the driver held before and after it.
-fn Memory.note(edit self, board: [FloorSign]?, before: Promise?, after: Promise?) {
-  if board is some(signs) { @shown = signs.map(sign => sign.general) }
-  for floor, count in @shown { @to_beat[floor] = min(@to_beat[floor], count) }
-  if before is some(promise) and after != before { @to_beat[promise.floor] = @shown[promise.floor] }
-}
-
-// Whether a car could go from a junction to the start of one of a floor's aisles with bays, and
-// back.
-fn has_round_trip(plan: Plan, junction: Int, floor: Int) -> Bool {
-  plan.bays.map(each_bay => plan.lanes[each_bay.spot.lane].from).any(start => {
-    plan.junctions[start].floor == floor
-      and can_drive(plan, junction, start)
-      and can_drive(plan, start, junction)
-  })
-}
-
-fn Memory.has_safer_floor(self, plan: Plan, junction: Int) -> Bool {
-  for floor, count in @shown {
-    is_other = floor != plan.junctions[junction].floor
-    if is_other and count > @to_beat[floor] and has_round_trip(plan, junction, floor) {
-      return true
-    }
-  }
-
-  false
-}
-
-// Rides through a garage whose signs change at random, and can be read only where they're posted.
-fn expect_no_needless_gamble(plan: Plan, edit rng: random.Rng) {
-  posts = signposts.for_plan(plan)
-  var searcher = driver(rng.below(100)), memory = Memory(plan)
-  var junction = plan.lanes[plan.entrance].to
-  for now in 0..30 {
-    signpost = posts[junction]
-    if signpost.turns.is_empty() { return }
-    signs = List.filled_by(plan.floor_count(), _ => FloorSign { general: rng.below(3) })
-    board = if now == 0 or signpost.has_board { some(signs[..]) } else { none }
-    vacancies =
-      signpost.turns.filter(_ => rng.chance(0.1)).map(turn => vacancy(:standard, 1, turn.lane))
-
-    before = searcher.promise()
-    floor = plan.junctions[junction].floor
-    choice = searcher.choose(Car {}, View { floor, vacancies, signpost, board }, now)
-    :turn(lane) = choice else panic("the driver should turn")
-    memory.note(board, before, searcher.promise())
-
-    next = plan.lanes[lane].to
-    is_gamble = not can_drive(plan, next, junction) and not vacancies.any(seen => seen.lane == lane)
-    if is_gamble and memory.has_safer_floor(plan, junction) {
-      expect searcher.promise() is some(promise)
-        and promise.floor != floor
-        and not has_round_trip(plan, junction, promise.floor)
-        and signpost.to_floor[promise.floor] == :along(lane)
-    }
-
-    junction = next
-  }
-}
-
-test "a driver who knows of a safer floor gambles on a turn only to get to another" (seed: u64) {
+test "with a safer floor, a turn with no way back is only for a bay in sight or another floor" (
+  seed: u64,
+) {
   var rng = random.new(seed)
+  conditions = Conditions { vacancy_chance: 0.1 }
   for _ in 0..20 {
-    expect_no_needless_gamble(odd_plan(edit rng), edit rng)
-    expect_no_needless_gamble(random_plan(edit rng, has_way_back: false), edit rng)
+    for plan in [odd_plan(edit rng), random_plan(edit rng, has_way_back: false)] {
+      for step in ride_through(plan, edit rng, conditions) { expect_safer_floor_kept(step) }
+    }
   }
 }
 
-// Rides through a garage that has a way back from every turn, and whose signs change at random.
-fn expect_fresh_floors_first(plan: Plan, edit rng: random.Rng) {
-  posts = signposts.for_plan(plan)
-  var searcher = driver(rng.below(100)), memory = Memory(plan), given_up = Set<Int>()
-  var junction = plan.lanes[plan.entrance].to
-  for now in 0..30 {
-    signs = List.filled_by(plan.floor_count(), _ => FloorSign { general: rng.below(3) })
-    here = plan.junctions[junction].floor
-    view = View { floor: here, vacancies: [], signpost: posts[junction], board: signs[..] }
-    before = searcher.promise()
-    :turn(lane) = searcher.choose(Car {}, view, now) else return
-    after = searcher.promise()
-    memory.note(signs[..], before, after)
-
-    if before is none or after != before {
-      if before is some(promise) { given_up.add(promise.floor) }
-      believed = List.filled_by(signs.size, floor => floor).filter(floor => {
-        memory.shown[floor] > memory.to_beat[floor] and has_round_trip(plan, junction, floor)
-      })
-
-      fresh = believed.filter(floor => not given_up.has(floor))
-      preferred = if fresh.is_empty() { believed } else { fresh }
-      expect after?.floor == preferred.sorted_by(floor => (floor - here).abs()).first()
-    }
-
-    junction = plan.lanes[lane].to
-  }
+// This holds in a garage that has a way back from every turn.
+fn expect_fresh_floors_first(step: Step) {
+  notes = step.after
+  if notes.promise is not none and notes.promise == step.before.promise { return }
+  believed = notes.believed_floors()
+  fresh = believed.filter(floor => not notes.floors_given_up.has(floor))
+  preferred = if fresh.is_empty() { believed } else { fresh }
+  expect notes.promise?.floor == preferred.sorted_by(floor => (floor - notes.floor()).abs()).first()
 }
 
 test "a driver goes back to a floor that they gave up on only if they believe no other" (
   seed: u64,
 ) {
   var rng = random.new(seed)
+  conditions = Conditions { has_boards_everywhere: true }
   for _ in 0..20 {
-    expect_fresh_floors_first(random_plan(edit rng, has_way_back: true), edit rng)
+    plan = random_plan(edit rng, has_way_back: true)
+    for step in ride_through(plan, edit rng, conditions) { expect_fresh_floors_first(step) }
   }
 }
 
 // Returns the turns with no way back that a driver has to choose from. On the way to a floor, those
 // are the ones that lead to it. As they search it, they're the ones onto it that they've passed.
-fn Driver.final_choices(self, plan: Plan, junction: Int, passed: Set<Int>) -> List<Int> {
-  final_lanes(plan, junction).filter(lane => {
-    goal = @goal else return true
-    if goal.is_reached {
-      plan.floor_of(lane) == goal.floor() and passed.has(plan.lanes[lane].from)
+fn choices_with_no_way_back(notes: Passenger) -> List<Int> {
+  plan = notes.plan
+  final_lanes(plan, notes.junction).filter(lane => {
+    promise = notes.promise else return true
+    if notes.has_arrived {
+      plan.floor_of(lane) == promise.floor and notes.passed.has(plan.lanes[lane].from)
     } else {
-      bays_down(plan, lane).any(each_bay => plan.floor_of(each_bay.spot.lane) == goal.floor())
+      bays_down(plan, lane).any(each_bay => plan.floor_of(each_bay.spot.lane) == promise.floor)
     }
   })
 }
 
-// Rides with a driver who never sees a vacancy, through a garage whose signs change at random.
-fn expect_most_bays_kept(plan: Plan, edit rng: random.Rng) {
-  posts = signposts.for_plan(plan)
-  var searcher = driver(rng.below(100)), passed = Set<Int>()
-  var junction = plan.lanes[plan.entrance].to
-  for now in 0..30 {
-    signpost = posts[junction]
-    signs = List.filled_by(plan.floor_count(), _ => FloorSign { general: rng.below(3) })
-    board = if now == 0 or signpost.has_board { some(signs[..]) } else { none }
-    view = View { floor: plan.junctions[junction].floor, vacancies: [], signpost, board }
-    :turn(lane) = searcher.choose(Car {}, view, now) else return
-
-    passed.add(junction)
-    if not can_drive(plan, plan.lanes[lane].to, junction) {
-      choices = searcher.final_choices(plan, junction, passed)
-      expect choices.has(lane)
-      expect choices.map(other => bays_down(plan, other).size).max() == bays_down(plan, lane).size
-    }
-
-    junction = plan.lanes[lane].to
-  }
+fn expect_most_bays_kept(step: Step) {
+  notes = step.after
+  if notes.has_way_back(step.lane) { return }
+  choices = choices_with_no_way_back(notes)
+  expect choices.has(step.lane)
+  most = choices.map(other => bays_down(notes.plan, other).size).max()
+  expect most == bays_down(notes.plan, step.lane).size
 }
 
 test "of several turns with no way back, a driver takes one that leads to the most bays" (
@@ -420,50 +336,39 @@ test "of several turns with no way back, a driver takes one that leads to the mo
 ) {
   var rng = random.new(seed)
   for _ in 0..20 {
-    expect_most_bays_kept(forked_plan(edit rng), edit rng)
-    expect_most_bays_kept(odd_plan(edit rng), edit rng)
+    for plan in [forked_plan(edit rng), odd_plan(edit rng)] {
+      for step in ride_through(plan, edit rng) { expect_most_bays_kept(step) }
+    }
   }
 }
 
-// What a passenger notes of a search, to check the driver's turns against.
-type Notebook {
-  posts: List<Signpost>,
-  tried: Set<Turn> = Set(),
-  // The turns with no way back that they've passed since they last took one.
-  final_turns: List<Turn> = [],
-}
-
-// Returns the turns at a junction that begin a way with the fewest lanes to one that hasn't been
-// tried. Given a floor, it keeps to that. It takes a turn with no way back only if it has to, and
-// may, and no other leads to more bays.
-fn Notebook.best_turns(self, junction: Int, floor: Int?, may_gamble: Bool) -> List<Int> {
-  turns = @posts.map(post => post.turns.filter(turn => floor is none or turn.floor == floor))
-  safe = @best_of(turns.map(some_turns => some_turns.filter(turn => turn.has_way_back)), junction)
-  if not safe.is_empty() or not may_gamble { return safe }
-  worthy = turns.map(some_turns => some_turns.filter(turn => not @is_outdone(turn, floor)))
-  @best_of(worthy, junction)
-}
-
-fn Notebook.is_outdone(self, turn: Turn, floor: Int?) -> Bool {
-  not turn.has_way_back
-    and @final_turns.any(
-      other => (floor is none or other.floor == floor) and other.bays > turn.bays
-    )
-}
-
-fn Notebook.best_of(self, turns: [List<Turn>], junction: Int) -> List<Int> {
-  var near = Set.of(turns.flat_map(some_turns => some_turns.filter(turn => not @tried.has(turn))))
-  for _ in 0..=@posts.size {
-    best = turns[junction].filter(turn => near.has(turn))
-    if not best.is_empty() { return best.map(turn => turn.lane) }
-    near = Set.of(
-      turns.flat_map(
-        some_turns => some_turns.filter(turn => turns[turn.to].any(next => near.has(next)))
-      )
-    )
+// If no sign ever goes down, a driver gives up on a floor just when they're on it, and have tried
+// all of it that they should.
+fn expect_whole_floor_tried(step: Step) {
+  notes = step.before
+  promise = notes.promise else return
+  is_done = if notes.has_arrived {
+    notes.best_turns().is_empty()
+  } else {
+    notes.floor() == promise.floor
+      and notes.signpost().to_floor[promise.floor] is :along(lane)
+      and not notes.has_way_back(lane)
+      and notes.has_safer_floor()
   }
 
-  []
+  expect (step.after.promise != promise) == is_done
+}
+
+fn expect_nearest_untried_lane(step: Step) {
+  notes = step.after
+  if notes.promise is some(promise) and not notes.has_arrived {
+    expect notes.signpost().to_floor[promise.floor] == :along(step.lane)
+  } else if notes.is_lap_over() {
+    expect notes.promise is none or notes.signpost().turns.any(turn => notes.is_outdone(turn))
+    expect notes.has_way_back(step.lane)
+  } else {
+    expect notes.best_turns().has(step.lane)
+  }
 }
 
 test "in any garage, a driver heads for the nearest untried lane, and tries all of a floor" (
@@ -472,59 +377,9 @@ test "in any garage, a driver heads for the nearest untried lane, and tries all 
   var rng = random.new(seed)
   has_way_back = rng.chance(0.5)
   plan = each(odd_plan(edit rng), random_plan(edit rng, has_way_back), forked_plan(edit rng))
-  var notes = Notebook { posts: signposts.for_plan(plan) }, searcher = Driver(random.new(seed), 100)
-  var board = List.filled(plan.floor_count(), FloorSign {}), memory = Memory(plan)
-  var junction = plan.lanes[plan.entrance].to, has_arrived = false
-
-  for now in 0..60 {
-    signpost = notes.posts[junction]
-    if signpost.turns.is_empty() { return }
-    if rng.chance(0.1) { board[rng.below(board.size)].general += 1 }
-    notes.final_turns += signpost.turns.filter(turn => not turn.has_way_back)
-
-    before = searcher.promise()
-    floor = plan.junctions[junction].floor
-    choice = searcher.choose(Car {}, View { floor, vacancies: [], signpost, board: board[..] }, now)
-    :turn(lane) = choice else panic("the driver should turn")
-    after = searcher.promise()
-
-    // No sign ever goes down, so they give up on a floor just when they're on it, and have tried
-    // all of it that's worth the risk.
-    if before is some(promise) {
-      memory.note(board[..], before, before)
-      may_gamble = not memory.has_safer_floor(plan, junction)
-      way = signpost.to_floor[promise.floor]
-      has_arrived = has_arrived or way is :here
-      is_done = if has_arrived {
-        notes.best_turns(junction, promise.floor, may_gamble).is_empty()
-      } else {
-        is_final = way is :along(next) and not can_drive(plan, plan.lanes[next].to, junction)
-        floor == promise.floor and is_final and not may_gamble
-      }
-
-      expect (after != before) == is_done
-    }
-
-    memory.note(board[..], before, after)
-
-    if after is some(promise) and after != before {
-      notes.tried.retain(turn => turn.floor != promise.floor)
-      has_arrived = signpost.to_floor[promise.floor] is :here
-    }
-
-    best = notes.best_turns(junction, after?.floor, not memory.has_safer_floor(plan, junction))
-    if after is some(promise) and not has_arrived {
-      expect signpost.to_floor[promise.floor] == :along(lane)
-    } else if best.is_empty() {
-      expect after is none or signpost.turns.any(turn => notes.is_outdone(turn, after?.floor))
-      expect can_drive(plan, plan.lanes[lane].to, junction)
-      notes.tried.clear()
-    } else {
-      expect best.has(lane)
-    }
-
-    if not can_drive(plan, plan.lanes[lane].to, junction) { notes.final_turns.clear() }
-    junction = plan.lanes[lane].to
-    notes.tried.extend(signpost.turns.filter(turn => turn.lane == lane))
+  conditions = Conditions { most_turns: 60, has_boards_everywhere: true, signs_only_go_up: true }
+  for step in ride_through(plan, edit rng, conditions) {
+    expect_whole_floor_tried(step)
+    expect_nearest_untried_lane(step)
   }
 }

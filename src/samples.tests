@@ -21,13 +21,23 @@ pub fn can_drive(plan: Plan, from: Int, to: Int) -> Bool {
     .has(to)
 }
 
+// Returns the junctions that a car could drive to from this one, and come back from.
+pub fn round_trips_from(plan: Plan, junction: Int) -> Set<Int> {
+  var ahead = List.filled(plan.junctions.size, List<Int>()), behind = copy ahead
+  for road in plan.lanes {
+    ahead[road.from].push(road.to)
+    behind[road.to].push(road.from)
+  }
+
+  there = graph.reachable([junction], at => ahead[at])
+  there.intersection(graph.reachable([junction], at => behind[at]))
+}
+
 // Returns the lanes with no way back that a car at a junction could take as its next such lane.
 pub fn final_lanes(plan: Plan, junction: Int) -> List<Int> {
+  round_trips = round_trips_from(plan, junction)
   List.filled_by(plan.lanes.size, index => index).filter(index => {
-    road = plan.lanes[index]
-    can_drive(plan, junction, road.from)
-      and can_drive(plan, road.from, junction)
-      and not can_drive(plan, road.to, junction)
+    round_trips.has(plan.lanes[index].from) and not round_trips.has(plan.lanes[index].to)
   })
 }
 
