@@ -7,11 +7,12 @@ part traffic
 import random
 import ./src/calendar { Calendar }
 import ./src/driver { Driver, View }
-import ./src/floor_signs { Cause, FloorSign, FloorSigns, Mark, Promise }
+import ./src/floor_signs { Cause, FloorSign, FloorSigns, Promise }
 import ./src/layout { Layout }
 import ./src/occupancy { Car, Occupancy, Place, bay_held, blocks }
 import ./src/placing { is_allowed }
 import ./src/plan { BadPlan, Plan, Spot }
+import ./src/readings { BrokenPromise, Readings }
 import ./src/right_of_way { RightOfWay }
 import ./src/sight
 import ./src/street { Street, StreetQueue }
@@ -93,13 +94,6 @@ pub data Summary {
   // Those who drove away while the vacant bays that they could use outnumbered the searchers.
   needlessly_turned_away: Int,
 }
-
-// A sign that a driver set out on, and when they read it.
-type Reading { promise: Promise, mark: Mark }
-
-// A driver who is looking for a bay. `readings` has their last for each floor, oldest first, unless
-// it has been reported. It's kept outside Driver, since it would tell them of bays out of sight.
-type Searcher { driver: Driver, readings: List<Reading> = [] }
 
 // A simulation in progress.
 //

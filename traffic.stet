@@ -4,6 +4,9 @@
 
 part of garage
 
+// A visitor who is looking for a bay.
+type Searcher { driver: Driver, readings: Readings = Readings() }
+
 fn Garage.run_second(edit self, second: Int) {
   // No car comes in while the limit is reached, except a permit holder to whom a sign shows an
   // accessible space.
@@ -121,14 +124,11 @@ fn Garage.reach(edit self, car: Int, spot: Spot) {
     board: if sees_board { @signs.as_read_by(car)[..] } else { none },
   }
 
-  trusted = searcher.driver.promise()
-  choice = searcher.driver.choose(@occupancy.cars[car], view, @now)
-  promise = searcher.driver.promise()
-  if promise != trusted {
-    if trusted is not none { @give_up_on_floor(car) }
-    if promise is some(next) {
-      @searchers[car].set_out(Reading { promise: next, mark: @signs.mark })
-    }
+  vehicle = @occupancy.cars[car]
+  choice = searcher.driver.choose(vehicle, view, @now)
+  held = searcher.driver.promise()
+  if searcher.readings.follow(held, vehicle, @signs, @occupancy) is some(broken) {
+    @report_misled(car, broken)
   }
 
   match choice {
@@ -176,28 +176,15 @@ fn Garage.give_up_in_jam(edit self) -> Bool {
 fn Garage.give_up(edit self, car: Int) {
   searcher = @searchers.swap_remove(car) else panic("only a searcher can give up")
   @signs.search_ended(car)
-  for reading in searcher.readings { _ = @judge(car, reading) }
   @visits[car].end_search(none, @now)
+  for broken in searcher.readings.judge_all(@occupancy.cars[car], @signs, @occupancy) {
+    @report_misled(car, broken)
+  }
 }
 
-fn Searcher.set_out(edit self, reading: Reading) {
-  @readings.retain(earlier => earlier.promise.floor != reading.promise.floor)
-  @readings.push(reading)
-}
-
-// A reading that's excused is kept, to be judged again if they give up the whole search.
-fn Garage.give_up_on_floor(edit self, car: Int) {
-  reading = @searchers[car].readings.last() else panic("they set out for that floor")
-  if @judge(car, reading) { @searchers[car].readings.pop() }
-}
-
-// Records a reading that a driver has given up on, if the sign was to blame, and returns whether it
-// was.
-fn Garage.judge(edit self, car: Int, reading: Reading) -> Bool {
-  Reading { promise, mark } = reading
-  cause = @signs.why_broken(promise, mark, @arrivals[car].car, @occupancy) else return false
+fn Garage.report_misled(edit self, car: Int, broken: BrokenPromise) {
+  BrokenPromise { promise, cause } = broken
   @misled.push(Misled { visitor: car, promise, gave_up_at: @now, cause })
-  true
 }
 
 fn Garage.head_for_exit(edit self, car: Int, spot: Spot) {

@@ -223,13 +223,13 @@ fn FloorSigns.count_bay(edit self, bay: Int, is_counted: Bool) {
 pub fn FloorSigns.why_broken(
   self,
   promise: Promise,
-  reading: Mark,
+  mark: Mark,
   car: Car,
   occupancy: Occupancy,
 ) -> Cause? {
   var cause = Cause.taken
   for bay, sensor in @sensors {
-    was_there = sensor.floor == promise.floor and sensor.emptied.emptyings <= reading.emptyings
+    was_there = sensor.floor == promise.floor and sensor.emptied.emptyings <= mark.emptyings
     if not was_there or not occupancy.is_vacant(bay) { continue }
     if car.may_use(sensor.kind) { return none }
     if sensor.kind is :compact { cause = :too_small }

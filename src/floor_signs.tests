@@ -22,17 +22,17 @@ test "a promise is broken only if no space that it counted is left for the car" 
 
   signs.bay_filled(0)
   signs.bay_emptied(0)
-  reading = signs.mark
-  expect signs.why_broken(promise, reading, large, garage) is none
+  mark = signs.mark
+  expect signs.why_broken(promise, mark, large, garage) is none
 
   // A bay that was emptied later wasn't one of those promised.
   signs.bay_filled(0)
   signs.bay_emptied(0)
-  expect signs.why_broken(promise, reading, large, garage) == :too_small
-  expect signs.why_broken(promise, reading, Car {}, garage) is none
+  expect signs.why_broken(promise, mark, large, garage) == :too_small
+  expect signs.why_broken(promise, mark, Car {}, garage) is none
 
   garage.enter(0, spot(5, 1))
   garage.start_pulling_in(0, 1)
-  expect signs.why_broken(promise, reading, large, garage) == :taken
-  expect signs.why_broken(promise, reading, Car { has_permit: true }, garage) is none
+  expect signs.why_broken(promise, mark, large, garage) == :taken
+  expect signs.why_broken(promise, mark, Car { has_permit: true }, garage) is none
 }
