@@ -6,7 +6,7 @@ part traffic
 
 import random
 import ./src/calendar { Calendar }
-import ./src/driver { Driver, View }
+import ./src/driver { Choice, Driver }
 import ./src/floor_signs { Cause, FloorSign, FloorSigns, Promise }
 import ./src/layout { Layout }
 import ./src/occupancy { Car, Occupancy, Place, bay_held, blocks }

@@ -114,16 +114,23 @@ fn Garage.reach(edit self, car: Int, spot: Spot) {
   // No car is sent on from the end of the exit lane, so all that it can do there is park or leave.
   claim if is_end_of_exit(spot, @layout.plan) { @next_spots == old @next_spots }
 
-  edit searcher = @searchers.get(car) else return @head_for_exit(car, spot)
-  signpost = @layout.signpost_at(spot)
-  sees_board = spot == @layout.entrance() or signpost?.has_board == true
-  view = View {
-    floor: @layout.plan.floor_of(spot.lane),
-    vacancies: sight.vacancies(@layout, @occupancy, spot, @settings.sight),
-    signpost,
-    board: if sees_board { @signs.as_read_by(car)[..] } else { none },
+  choice = @ask_driver(car, spot) else return @head_for_exit(car, spot)
+  match choice {
+    :carry_on => @head_for(car, spot.next())
+    :turn(lane) => @head_for(car, Spot { lane, position: 0 })
+    :park(vacancy) => @pull_in(car, vacancy.bay)
+    :give_up => {
+      @give_up(car)
+      @head_for_exit(car, spot)
+    }
   }
+}
 
+// Returns what a car's driver chooses at a spot, or none if they aren't searching. If they give up
+// on a floor whose sign misled them, that's reported.
+fn Garage.ask_driver(edit self, car: Int, spot: Spot) -> Choice? {
+  edit searcher = @searchers.get(car) else return none
+  view = sight.view_of(car, @layout, @occupancy, @signs, spot, @settings.sight)
   vehicle = @occupancy.cars[car]
   choice = searcher.driver.choose(vehicle, view, @now)
   held = searcher.driver.promise()
@@ -131,22 +138,16 @@ fn Garage.reach(edit self, car: Int, spot: Spot) {
     @report_misled(car, broken)
   }
 
-  match choice {
-    :carry_on => @head_for(car, spot.next())
-    :turn(lane) => @head_for(car, Spot { lane, position: 0 })
-    :park(vacancy) => {
-      _ = @searchers.swap_remove(car)
-      @signs.search_ended(car)
-      @signs.pulling_in_began(vacancy.bay)
-      @occupancy.start_pulling_in(car, vacancy.bay)
-      @visits[car].end_search(vacancy.bay, @now)
-      @busy_for(car, @settings.pull_in_seconds)
-    }
-    :give_up => {
-      @give_up(car)
-      @head_for_exit(car, spot)
-    }
-  }
+  choice
+}
+
+fn Garage.pull_in(edit self, car: Int, bay: Int) {
+  _ = @searchers.swap_remove(car)
+  @signs.search_ended(car)
+  @signs.pulling_in_began(bay)
+  @occupancy.start_pulling_in(car, bay)
+  @visits[car].end_search(bay, @now)
+  @busy_for(car, @settings.pull_in_seconds)
 }
 
 // Has a driver who is held up, and has had enough, give up where they are. Returns false if there's

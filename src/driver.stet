@@ -16,7 +16,7 @@ pub data View {
   // There's one only at the end of a lane.
   signpost: read Signpost?,
   // The floor signs, if they can be read from here.
-  board: [FloorSign]?,
+  board: List<FloorSign>?,
 }
 
 pub type Choice = park(Vacancy) | carry_on | turn(Int) | give_up

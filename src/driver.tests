@@ -29,7 +29,7 @@ fn Tour.lanes(edit self, count: Int, shown: [Int] = [0, 0]) -> List<Int> {
   var lanes = List<Int>()
   for _ in 0..count {
     signpost = posts[@junction]
-    board = if signpost.has_board { some(signs[..]) } else { none }
+    board = if signpost.has_board { some(signs) } else { none }
     view = View { floor: plan.junctions[@junction].floor, vacancies: [], signpost, board }
     :turn(lane) = @driver.choose(Car {}, view, 0) else panic("the driver should turn")
     lanes.push(lane)
@@ -113,7 +113,7 @@ test "a driver tries the nearest floor first, and the next when that has nothing
 fn goal_from(floor: Int, shown: [Int]) -> Int? {
   signs = shown.map(general => FloorSign { general })
   var searcher = driver()
-  _ = searcher.choose(Car {}, View { floor, vacancies: [], signpost: none, board: signs[..] }, 0)
+  _ = searcher.choose(Car {}, View { floor, vacancies: [], signpost: none, board: signs }, 0)
   searcher.promise()?.floor
 }
 
@@ -152,7 +152,7 @@ fn Driver.read_sign(
   vacancies: List<Vacancy> = [],
 ) -> Int? {
   board = [sign]
-  _ = @choose(car, View { floor: 0, vacancies, signpost: none, board: board[..] }, 0)
+  _ = @choose(car, View { floor: 0, vacancies, signpost: none, board }, 0)
   @promise()?.spaces
 }
 
@@ -198,11 +198,7 @@ test "a driver doesn't make for a floor once a signpost shows that there's no wa
   board = [FloorSign { general: 1 }, FloorSign {}]
   var searcher = driver()
   if each(false, true) { expect searcher.read_sign(board[0]) == 1 }
-  _ = searcher.choose(
-    Car {},
-    View { floor: 0, vacancies: [], signpost: posts[2], board: board[..] },
-    0,
-  )
+  _ = searcher.choose(Car {}, View { floor: 0, vacancies: [], signpost: posts[2], board }, 0)
   expect searcher.promise() is none
 }
 
@@ -212,7 +208,7 @@ fn Driver.turn_at(edit self, junction: Int, shown: [Int] = []) -> Choice {
   plan = exit_road([bay(3, 6), bay(5, 1)])
   posts = signposts.for_plan(plan)
   signs = shown.map(general => FloorSign { general })
-  board = if shown.is_empty() { none } else { some(signs[..]) }
+  board = if shown.is_empty() { none } else { some(signs) }
   floor = plan.junctions[junction].floor
   @choose(Car {}, View { floor, vacancies: [], signpost: posts[junction], board }, 0)
 }
@@ -240,7 +236,7 @@ fn Driver.goal_at_exit_road(edit self, shown: [Int], vacancies: List<Vacancy> = 
   plan.lanes[2].to = 4
   posts = signposts.for_plan(plan)
   board = shown.map(general => FloorSign { general })
-  _ = @choose(Car {}, View { floor: 0, vacancies, signpost: posts[2], board: board[..] }, 0)
+  _ = @choose(Car {}, View { floor: 0, vacancies, signpost: posts[2], board }, 0)
   @promise()?.floor
 }
 
@@ -260,7 +256,7 @@ test "a driver who picks a floor where its only turn is a lesser one keeps their
   var searcher = driver()
   for (junction, general, lane) in [(1, 0, 7), (6, 1, 8)] {
     board = [FloorSign { general }, FloorSign {}]
-    view = View { floor: 0, vacancies: [], signpost: posts[junction], board: board[..] }
+    view = View { floor: 0, vacancies: [], signpost: posts[junction], board }
     expect searcher.choose(Car {}, view, 0) == :turn(lane)
   }
 }

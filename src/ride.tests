@@ -182,7 +182,7 @@ pub fn ride_through(
     if passenger.signpost().turns.is_empty() { break }
     conditions.change_signs(edit signs, edit rng)
     has_board = now == 0 or passenger.signpost().has_board or conditions.has_boards_everywhere
-    board = if has_board { some(signs[..]) } else { none }
+    board = if has_board { some(signs) } else { none }
     passenger.look_around(board)
 
     signpost = passenger.signpost()

@@ -1,9 +1,29 @@
 // What a driver can see. This is the only way that the state of a bay reaches one.
 
-import ./driver { Vacancy }
+import ./driver { Vacancy, View }
+import ./floor_signs { FloorSigns }
 import ./layout { Layout, is_in_sight }
 import ./occupancy { Occupancy }
 import ./plan { Spot }
+
+// Returns all that a visitor can see from a spot.
+pub fn view_of(
+  visitor: Int,
+  layout: Layout,
+  occupancy: Occupancy,
+  signs: FloorSigns,
+  spot: Spot,
+  sight: Int,
+) -> View {
+  signpost = layout.signpost_at(spot)
+  sees_board = spot == layout.entrance() or signpost?.has_board == true
+  View {
+    floor: layout.plan.floor_of(spot.lane),
+    vacancies: vacancies(layout, occupancy, spot, sight),
+    signpost,
+    board: if sees_board { signs.as_read_by(visitor) } else { none },
+  }
+}
 
 // Returns the vacant bays that are in sight from a spot.
 pub fn vacancies(layout: Layout, occupancy: Occupancy, spot: Spot, sight: Int) -> List<Vacancy> {

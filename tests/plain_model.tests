@@ -259,7 +259,7 @@ fn Model.ask_driver(edit self, car: Int, spot: Spot) -> driver.Choice {
     floor,
     vacancies: @vacancies_from(spot),
     signpost: if @day.is_end(spot) { @signposts[junction] } else { none },
-    board: if at_ramp or spot == @entrance() { board[..] } else { none },
+    board: if at_ramp or spot == @entrance() { board } else { none },
   }
 
   before = @drivers[car].promise()
