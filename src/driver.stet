@@ -58,17 +58,17 @@ pub fn Driver.has_had_enough(self, car: Car, vacancies: [Vacancy], now: Int) -> 
   now >= @deadline and best_vacancy(car, vacancies) is none
 }
 
-// A floor that's safe to get to showed them room, and more than any count of its that they doubt.
-// This is written apart from `knows_safer_floor`.
+// Another floor, with a way back from it, showed them room, and more than any count of its that
+// they doubt. This is written apart from `knows_safer_floor`.
 spec fn Driver.has_safer_floor(self, signpost: Signpost) -> Bool {
-  any floor in signpost.safe_floors {
+  any floor in signpost.floors_with_way_back {
     0 <= floor < @room_shown.size
       and @room_shown[floor] > 0
       and (not @doubts.has(floor) or @room_shown[floor] > @doubts[floor])
   }
 }
 
-spec fn is_safe_turn(lane: Int, signpost: Signpost) -> Bool {
+spec fn is_turn_with_way_back(lane: Int, signpost: Signpost) -> Bool {
   any turn in signpost.turns { turn.lane == lane and turn.has_way_back }
 }
 
@@ -102,7 +102,7 @@ pub fn Driver.choose(edit self, car: Car, view: View, now: Int) -> Choice {
   claim if result is :turn(lane)
       and view.signpost is some(signpost)
       and @has_safer_floor(signpost) {
-    is_safe_turn(lane, signpost)
+    is_turn_with_way_back(lane, signpost)
       or usable.any(seen => seen.lane == lane)
       or (@goal is some(goal)
         and goal.floor() != view.floor
@@ -154,9 +154,10 @@ fn Driver.expects_room(self, floor: Int) -> Bool {
   @room_shown.get(floor) is some(room) and room > (@doubts.get(floor) else 0)
 }
 
-// While they do, they won't take a turn with no way back on the chance of a bay.
+// A safer floor is another one where they expect room, and from which there's a way back. While
+// they know of one, they won't take a turn with no way back on the chance of a bay.
 fn Driver.knows_safer_floor(self, signpost: Signpost) -> Bool {
-  signpost.safe_floors.any(floor => @expects_room(floor))
+  signpost.floors_with_way_back.any(floor => @expects_room(floor))
 }
 
 fn Driver.drop_hopeless_goal(edit self, view: View) {
@@ -170,21 +171,23 @@ fn Driver.is_hopeless(self, goal: Goal, view: View) -> Bool {
   if @room_shown[goal.floor()] == 0 { return true }
   signpost = view.signpost else return false
   if goal.is_reached { return @toward_unsearched(signpost, goal.floor()).is_empty() }
-  signpost.to_floor[goal.floor()] is :no_way or @is_too_risky(goal.floor(), view)
+  signpost.to_floor[goal.floor()] is :no_way or @prefers_safer_floor_to(goal.floor(), view)
 }
 
 // Whether they're on this floor, know of a safer one, and could set out for its bays only by a turn
 // with no way back.
-fn Driver.is_too_risky(self, floor: Int, view: View) -> Bool {
+fn Driver.prefers_safer_floor_to(self, floor: Int, view: View) -> Bool {
   claim if view.signpost is some(signpost) and signpost.to_floor.get(floor) is some(:along(lane)) {
-    if floor == view.floor and @has_safer_floor(signpost) and not is_safe_turn(lane, signpost) {
+    if floor == view.floor
+        and @has_safer_floor(signpost)
+        and not is_turn_with_way_back(lane, signpost) {
       result
     }
   }
 
   signpost = view.signpost else return false
   if floor != view.floor { return false }
-  has_safe_start = signpost.turns.any(turn => {
+  has_start_with_way_back = signpost.turns.any(turn => {
     is_start = if signpost.to_floor[floor] is :along(lane) {
       turn.lane == lane
     } else {
@@ -194,7 +197,7 @@ fn Driver.is_too_risky(self, floor: Int, view: View) -> Bool {
     is_start and turn.has_way_back
   })
 
-  not has_safe_start and @knows_safer_floor(signpost)
+  not has_start_with_way_back and @knows_safer_floor(signpost)
 }
 
 // Sets out for a floor whose sign they believe. Those that they haven't yet given up on come first,
@@ -210,7 +213,7 @@ fn Driver.take_goal(edit self, view: View, sees_bay: Bool, now: Int) {
     is_cut_off = view.signpost is some(signpost) and signpost.to_floor[offer.floor] is :no_way
     @expects_room(offer.floor)
       and not is_cut_off
-      and (sees_bay or not @is_too_risky(offer.floor, view))
+      and (sees_bay or not @prefers_safer_floor_to(offer.floor, view))
   })
 
   promise = believed.min_by(offer => {
@@ -226,7 +229,7 @@ fn Driver.take_goal(edit self, view: View, sees_bay: Bool, now: Int) {
 // whole garage, and starts a new lap when there's no lane left to try.
 fn Driver.pick_lane(edit self, signpost: Signpost) -> Int {
   claim @goal == old @goal and @room_shown == old @room_shown and @doubts == old @doubts
-  claim if @has_safer_floor(signpost) and not is_safe_turn(result, signpost) {
+  claim if @has_safer_floor(signpost) and not is_turn_with_way_back(result, signpost) {
     @goal is some(goal)
       and not goal.is_reached
       and signpost.to_floor.get(goal.floor()) == :along(result)
@@ -252,14 +255,14 @@ fn Driver.pick_lane(edit self, signpost: Signpost) -> Int {
 // there's no safer floor. It has to lead to as many bays as any other that they've seen.
 fn Driver.toward_unsearched(self, signpost: Signpost, floor: Int?) -> List<Int> {
   claim if @has_safer_floor(signpost) {
-    every lane in result { is_safe_turn(lane, signpost) }
+    every lane in result { is_turn_with_way_back(lane, signpost) }
   }
 
-  safe = @toward_nearest(signpost, turn => keeps_to(floor, turn) and turn.has_way_back)
-  if not safe.is_empty() or @knows_safer_floor(signpost) { return safe }
+  with_way_back = @toward_nearest(signpost, turn => keeps_to(floor, turn) and turn.has_way_back)
+  if not with_way_back.is_empty() or @knows_safer_floor(signpost) { return with_way_back }
   most = @most_bays_with_no_way_back(floor)
   @toward_nearest(signpost, turn => {
-    keeps_to(floor, turn) and (turn.has_way_back or turn.bays == most)
+    keeps_to(floor, turn) and (turn.has_way_back or turn.bays_in_reach == most)
   })
 }
 
@@ -267,7 +270,7 @@ fn Driver.most_bays_with_no_way_back(self, floor: Int?) -> Int {
   var most = 0
   for _, turns in @turns_seen {
     for turn in turns {
-      if keeps_to(floor, turn) and not turn.has_way_back { most = max(most, turn.bays) }
+      if keeps_to(floor, turn) and not turn.has_way_back { most = max(most, turn.bays_in_reach) }
     }
   }
 

@@ -1,7 +1,7 @@
 import ./ride { Conditions, Passenger, Step, ride_through }
 import ./samples {
-  bay, bays_down, exit_road, final_lanes, fork_with_bridge, forked_plan, odd_plan, one_loop,
-  random_plan, two_floors,
+  bay, bays_down, exit_road, fork_with_bridge, forked_plan, lanes_with_no_way_back, odd_plan,
+  one_loop, random_plan, two_floors,
 }
 import ./signposts
 
@@ -308,7 +308,7 @@ test "a driver goes back to a floor that they gave up on only if they believe no
 // are the ones that lead to it. As they search it, they're the ones onto it that they've passed.
 fn choices_with_no_way_back(notes: Passenger) -> List<Int> {
   plan = notes.plan
-  final_lanes(plan, notes.junction).filter(lane => {
+  lanes_with_no_way_back(plan, notes.junction).filter(lane => {
     promise = notes.promise else return true
     if notes.has_arrived {
       plan.floor_of(lane) == promise.floor and notes.passed.has(plan.lanes[lane].from)

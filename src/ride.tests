@@ -78,7 +78,7 @@ pub fn Passenger.best_turns(self) -> List<Int> {
 // Whether a turn has no way back, and they've passed another such that leads to more bays.
 pub fn Passenger.is_outdone(self, turn: Turn) -> Bool {
   not turn.has_way_back and @passed.any(junction => @posts[junction].turns.any(other => {
-    not other.has_way_back and @keeps_to_promise(other) and other.bays > turn.bays
+    not other.has_way_back and @keeps_to_promise(other) and other.bays_in_reach > turn.bays_in_reach
   }))
 }
 

@@ -34,7 +34,7 @@ pub fn round_trips_from(plan: Plan, junction: Int) -> Set<Int> {
 }
 
 // Returns the lanes with no way back that a car at a junction could take as its next such lane.
-pub fn final_lanes(plan: Plan, junction: Int) -> List<Int> {
+pub fn lanes_with_no_way_back(plan: Plan, junction: Int) -> List<Int> {
   round_trips = round_trips_from(plan, junction)
   List.filled_by(plan.lanes.size, index => index).filter(index => {
     round_trips.has(plan.lanes[index].from) and not round_trips.has(plan.lanes[index].to)
@@ -165,7 +165,7 @@ pub fn demo_garage() -> Plan {
 
 // Returns a small garage of up to three floors. A chain of lanes runs from the entrance to the exit
 // through every junction, and more lanes join junctions at random. With `has_way_back`, one more
-// leads from the end of the chain to its start, so that no turn to a bay is final.
+// leads from the end of the chain to its start, so that every turn to a bay has a way back.
 pub fn random_plan(edit rng: random.Rng, has_way_back: Bool) -> Plan {
   last = rng.between(1, 6)
   var floors: List<Int> = [0]

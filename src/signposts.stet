@@ -12,7 +12,7 @@ pub data Turn {
   // Whether a car that takes it can ever come back.
   has_way_back: Bool,
   // How many bays that car can still drive to, on any floor, vacant or not.
-  bays: Int,
+  bays_in_reach: Int,
 }
 
 pub type Direction = here | along(Int) | no_way
@@ -24,8 +24,8 @@ pub data Signpost {
   // For each floor, the lane that's the shortest way to an aisle with bays there. It takes a turn
   // with no way back only if every way does, and then one that leads to the most bays.
   to_floor: List<Direction>,
-  // The floors, other than this one, whose way takes no such turn.
-  safe_floors: List<Int>,
+  // The floors, other than this one, whose aisles a car can get to with no such turn.
+  floors_with_way_back: List<Int>,
   // The lane that's the shortest way out.
   to_exit: Int,
   // Whether the floor signs can be read here, as they can wherever a ramp begins.
@@ -58,7 +58,7 @@ pub fn for_plan(plan: Plan) -> List<Signpost> {
     junction,
     turns: [],
     to_floor: to_floors.map(directions => directions[junction]),
-    safe_floors: List.filled_by(safe_ways.size, floor => floor).filter(floor => {
+    floors_with_way_back: List.filled_by(safe_ways.size, floor => floor).filter(floor => {
       floor != plan.junctions[junction].floor and safe_ways[floor][junction] is not :no_way
     }),
     to_exit: if to_exit[junction] is :along(lane) { lane } else { plan.exit },
@@ -66,7 +66,7 @@ pub fn for_plan(plan: Plan) -> List<Signpost> {
 
   for index, lane in plan.lanes {
     if plan.is_ramp(index) { signposts[lane.from].has_board = true }
-    if turns[index].bays > 0 { signposts[lane.from].turns.push(turns[index]) }
+    if turns[index].bays_in_reach > 0 { signposts[lane.from].turns.push(turns[index]) }
   }
 
   signposts
@@ -85,17 +85,18 @@ fn turns_of(plan: Plan, zones: graph.Components) -> List<Turn> {
   var bays_by_lane = List.filled(plan.lanes.size, 0)
   for bay in plan.bays { bays_by_lane[bay.spot.lane] += 1 }
 
-  in_reach = bays_in_reach(plan, zones, bays_by_lane)
+  by_zone = bays_in_reach_by_zone(plan, zones, bays_by_lane)
   List.filled_by(plan.lanes.size, index => {
     lane = plan.lanes[index]
     has_way_back = zones.labels[lane.from] == zones.labels[lane.to]
-    bays = in_reach[zones.labels[lane.to]] + if has_way_back { 0 } else { bays_by_lane[index] }
-    Turn { lane: index, to: lane.to, floor: plan.floor_of(index), has_way_back, bays }
+    bays_in_reach = by_zone[zones.labels[lane.to]]
+      + if has_way_back { 0 } else { bays_by_lane[index] }
+    Turn { lane: index, to: lane.to, floor: plan.floor_of(index), has_way_back, bays_in_reach }
   })
 }
 
 // Returns, for each zone, how many bays a car can drive to from there.
-fn bays_in_reach(plan: Plan, zones: graph.Components, bays_by_lane: [Int]) -> List<Int> {
+fn bays_in_reach_by_zone(plan: Plan, zones: graph.Components, bays_by_lane: [Int]) -> List<Int> {
   var own = List.filled(zones.count, 0), next_zones = List.filled(zones.count, List<Int>())
   for index, lane in plan.lanes {
     (from, to) = (zones.labels[lane.from], zones.labels[lane.to])
@@ -129,11 +130,12 @@ fn directions_by_most_bays(
   for turn in turns {
     if turn.has_way_back or any_way[turn.to] is :no_way { continue }
     zone = zones.labels[plan.lanes[turn.lane].from]
-    most[zone] = max(most[zone], turn.bays)
+    most[zone] = max(most[zone], turn.bays_in_reach)
   }
 
   directions_to(goals, plan, lane => {
-    turns[lane].has_way_back or turns[lane].bays == most[zones.labels[plan.lanes[lane].from]]
+    turns[lane].has_way_back
+      or turns[lane].bays_in_reach == most[zones.labels[plan.lanes[lane].from]]
   })
 }
 

@@ -1,7 +1,7 @@
 import random
 import ./samples {
-  bay, bays_down, can_drive, final_lanes, forked_plan, lane, lobby, odd_plan, one_loop, random_plan,
-  two_floors,
+  bay, bays_down, can_drive, forked_plan, lane, lanes_with_no_way_back, lobby, odd_plan, one_loop,
+  random_plan, two_floors,
 }
 
 test "signposts lead to each floor's bays and to the exit" {
@@ -30,7 +30,7 @@ test "the way out is the shortest in car lengths, and not in lanes" {
 
 test "a lane that leads only to the exit isn't offered as a turn" {
   expect for_plan(one_loop([bay(1, 0)]))[2].turns
-    == [Turn { lane: 2, to: 1, floor: 0, has_way_back: true, bays: 1 }]
+    == [Turn { lane: 2, to: 1, floor: 0, has_way_back: true, bays_in_reach: 1 }]
   expect for_plan(one_loop([bay(3, 0)]))[2].turns.map(turn => turn.lane) == [2, 3]
 }
 
@@ -77,13 +77,13 @@ fn with_only(plan: Plan, may_take: fn(Int) -> Bool) -> Plan {
   Plan { ..plan, lanes }
 }
 
-fn is_safe(index: Int, plan: Plan) -> Bool {
+fn has_way_back(index: Int, plan: Plan) -> Bool {
   can_drive(plan, plan.lanes[index].to, plan.lanes[index].from)
 }
 
 // Whether a car could take another turn with no way back to these goals, that leads to more bays.
 fn has_better_turn(index: Int, goals: [Int], plan: Plan) -> Bool {
-  final_lanes(plan, plan.lanes[index].from).any(other => {
+  lanes_with_no_way_back(plan, plan.lanes[index].from).any(other => {
     goals.any(goal => can_drive(plan, plan.lanes[other].to, goal))
       and bays_down(plan, other).size > bays_down(plan, index).size
   })
@@ -95,16 +95,16 @@ test "in any garage, signposts show the best ways, and each turn that leads to a
   starts = plan.bays.map(each_bay => plan.lanes[each_bay.spot.lane].from)
   to_bays = distances_to(starts, plan)
   exit = plan.lanes[plan.exit]
-  safe_plan = with_only(plan, index => is_safe(index, plan))
+  with_way_back = with_only(plan, index => has_way_back(index, plan))
 
   for junction, signpost in for_plan(plan) {
     for floor, direction in signpost.to_floor {
       on_floor = starts.filter(start => plan.junctions[start].floor == floor)
-      has_safe_way = on_floor.any(start => can_drive(safe_plan, junction, start))
+      has_round_trip = on_floor.any(start => can_drive(with_way_back, junction, start))
       is_other = floor != plan.junctions[junction].floor
-      expect signpost.safe_floors.has(floor) == (is_other and has_safe_way)
+      expect signpost.floors_with_way_back.has(floor) == (is_other and has_round_trip)
       roads = with_only(plan, index => {
-        is_safe(index, plan) or not (has_safe_way or has_better_turn(index, on_floor, plan))
+        has_way_back(index, plan) or not (has_round_trip or has_better_turn(index, on_floor, plan))
       })
 
       expect is_shortest(direction, junction, on_floor, roads)
@@ -123,8 +123,8 @@ test "in any garage, signposts show the best ways, and each turn that leads to a
         lane: index,
         to: road.to,
         floor: plan.junctions[road.to].floor,
-        has_way_back: is_safe(index, plan),
-        bays: bays_down(plan, index).size,
+        has_way_back: has_way_back(index, plan),
+        bays_in_reach: bays_down(plan, index).size,
       }
 
       expect signpost.turns.has(turn) == is_offered

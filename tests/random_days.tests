@@ -6,8 +6,8 @@ import /garage { Garage, Misled, Settings }
 import /src/occupancy { Car, Place }
 import /src/plan { Bay, BayKind, Lane, Plan, Spot }
 import /src/samples {
-  bay, bays_down, can_drive, can_see, final_lanes, forked_plan, lane, odd_plan, on_floors,
-  random_plan,
+  bay, bays_down, can_drive, can_see, forked_plan, lane, lanes_with_no_way_back, odd_plan,
+  on_floors, random_plan,
 }
 import /src/visit { Arrival, ParkedCar }
 import ./days { Day, odd_day, random_day, rush_day }
@@ -306,7 +306,7 @@ fn has_bay_on_round_trip(plan: Plan, junction: Int) -> Bool {
 }
 
 // It's one floor, since a sign may rightly send a driver up a ramp with no way back.
-test "a lone, patient driver never leaves behind a bay that they could have tried at no risk" (
+test "a lone, patient driver never leaves behind a bay that they could try and come back from" (
   seed: u64,
 ) {
   var rng = random.new(seed)
@@ -339,7 +339,7 @@ test "on one floor, a driver with no bay in sight never gives up more bays than 
     plan = on_one_floor(forked_plan(edit rng))
     var garage = with_lone_driver(plan, Settings { sight: 0, seed })
     while garage.visits()[0].stage is :searching and garage.places()[0] is :driving(spot) {
-      choices = final_lanes(plan, plan.lanes[spot.lane].from)
+      choices = lanes_with_no_way_back(plan, plan.lanes[spot.lane].from)
       if choices.has(spot.lane) {
         most = choices.map(other => bays_down(plan, other).size).max()
         expect most == bays_down(plan, spot.lane).size
@@ -370,7 +370,7 @@ fn storeys_with_exit_road(edit rng: random.Rng, sight: u16) -> (Plan, Int) {
     }
   }
 
-  safe_bays = bays.size
+  bays_on_loops = bays.size
   var end = rng.below(floors.size)
   for _ in 0..rng.between(1, 3) {
     if rng.chance(0.6) { bays.push(bay(lanes.size, sight, BayKind.all[rng.below(3)])) }
@@ -383,7 +383,7 @@ fn storeys_with_exit_road(edit rng: random.Rng, sight: u16) -> (Plan, Int) {
   first = rng.below(2 * floor_count)
   lanes.push(lane(floors.size, first, u16(rng.between(1, 2))))
   floors.push(floors[first])
-  (Plan { junctions: on_floors(floors), lanes, bays, entrance: exit + 1, exit }, safe_bays)
+  (Plan { junctions: on_floors(floors), lanes, bays, entrance: exit + 1, exit }, bays_on_loops)
 }
 
 test "bays beside the exit road never lose a patient visitor from a garage with room for all" (
@@ -391,8 +391,8 @@ test "bays beside the exit road never lose a patient visitor from a garage with 
 ) {
   var rng = random.new(seed)
   settings = Settings { sight: u16(rng.below(4)), seed }
-  (plan, safe_bays) = storeys_with_exit_road(edit rng, settings.sight)
-  arrivals = List.filled_by(safe_bays, _ => Arrival {
+  (plan, bays_on_loops) = storeys_with_exit_road(edit rng, settings.sight)
+  arrivals = List.filled_by(bays_on_loops, _ => Arrival {
     at: u32(rng.below(200)),
     car: Car { is_large: rng.chance(0.5) },
     due: 0,
