@@ -127,6 +127,9 @@ pub fn Driver.choose(edit self, car: Car, view: View, now: Int) -> Choice {
   turn = signpost.turns.first_where(each_turn => each_turn.lane == lane)
     else panic("a driver only takes a turn that's on the signpost")
   @searched.add(turn)
+
+  // The turns that they've seen are now out of reach. If those were kept, they'd be compared with
+  // the turns ahead, and the driver could hold out for more bays than any of these leads to.
   if not turn.has_way_back { @turns_seen.clear() }
   :turn(lane)
 }

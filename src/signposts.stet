@@ -34,32 +34,17 @@ pub data Signpost {
 
 // Returns a signpost for each junction of a plan that has passed its check.
 pub fn for_plan(plan: Plan) -> List<Signpost> {
-  aisles_with_bays = Set.of(plan.bays.map(bay => bay.spot.lane))
-  var starts_by_floor = List.filled(plan.floor_count(), List<Int>())
-  for aisle in aisles_with_bays {
-    starts_by_floor[plan.floor_of(aisle)].push(plan.lanes[aisle].from)
-  }
-
   zones = zones_of(plan)
   turns = turns_of(plan, zones)
-  safe_ways = starts_by_floor.map(starts => {
-    directions_to(starts, plan, lane => turns[lane].has_way_back)
-  })
-
-  to_floors = List.filled_by(safe_ways.size, floor => {
-    safest = safe_ways[floor]
-    best = directions_by_most_bays(starts_by_floor[floor], plan, zones, turns)
-    List.filled_by(safest.size, at => if safest[at] is :no_way { best[at] } else { safest[at] })
-  })
-
+  ways_by_floor = aisle_starts_by_floor(plan).map(starts => ways_to(starts, plan, zones, turns))
   to_exit = directions_to([plan.lanes[plan.exit].from], plan, _ => true)
 
   var signposts = List.filled_by(plan.junctions.size, junction => Signpost {
     junction,
     turns: [],
-    to_floor: to_floors.map(directions => directions[junction]),
-    floors_with_way_back: List.filled_by(safe_ways.size, floor => floor).filter(floor => {
-      floor != plan.junctions[junction].floor and safe_ways[floor][junction] is not :no_way
+    to_floor: ways_by_floor.map(ways => ways[junction].direction),
+    floors_with_way_back: List.filled_by(ways_by_floor.size, floor => floor).filter(floor => {
+      floor != plan.junctions[junction].floor and ways_by_floor[floor][junction].has_way_back
     }),
     to_exit: if to_exit[junction] is :along(lane) { lane } else { plan.exit },
   })
@@ -70,6 +55,16 @@ pub fn for_plan(plan: Plan) -> List<Signpost> {
   }
 
   signposts
+}
+
+// Returns, for each floor, the junctions where its aisles with bays begin.
+fn aisle_starts_by_floor(plan: Plan) -> List<List<Int>> {
+  var starts = List.filled(plan.floor_count(), List<Int>())
+  for aisle in Set.of(plan.bays.map(bay => bay.spot.lane)) {
+    starts[plan.floor_of(aisle)].push(plan.lanes[aisle].from)
+  }
+
+  starts
 }
 
 // Two junctions are in the same zone if a car can get from each to the other. So the turns with no
@@ -115,6 +110,20 @@ fn bays_in_reach_by_zone(plan: Plan, zones: graph.Components, bays_by_lane: [Int
   }
 
   totals
+}
+
+type Way { direction: Direction, has_way_back: Bool }
+
+// Returns each junction's way to the nearest goal. It takes a turn with no way back only if every
+// way does, and then one that leads to the most bays.
+fn ways_to(goals: [Int], plan: Plan, zones: graph.Components, turns: [Turn]) -> List<Way> {
+  with_way_back = directions_to(goals, plan, lane => turns[lane].has_way_back)
+  by_most_bays = directions_by_most_bays(goals, plan, zones, turns)
+  List.filled_by(plan.junctions.size, junction => {
+    has_way_back = with_way_back[junction] is not :no_way
+    direction = if has_way_back { with_way_back[junction] } else { by_most_bays[junction] }
+    Way { direction, has_way_back }
+  })
 }
 
 // Returns each junction's direction to the nearest goal, for a car that leaves each zone by a turn
