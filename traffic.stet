@@ -86,7 +86,7 @@ fn Garage.admit_next(edit self) -> Bool {
 
   entrance = @layout.entrance()
   if not @is_barrier_ready or @occupancy.car_on(entrance) is not none { return false }
-  if @right_of_way.has_car_left_waiting() { return false }
+  if @right_of_way.is_anyone_waiting_since_loop_moved() { return false }
   car = @street.first() else return false
   if not @may_come_in(@arrivals[car].car) { return false }
 
@@ -237,7 +237,9 @@ fn Garage.ask_for(edit self, car: Int, spot: Spot) {
     if @move_onto(car, spot) is some(freed) { @hand_on(freed) }
   } else {
     @right_of_way.wait(car, spot, @now)
-    if @right_of_way.ring_closed_by(car, @occupancy) is some(ring) { @move_up_together(ring) }
+    if @right_of_way.full_loop_closed_by(car, @occupancy) is some(full_loop) {
+      @move_up_together(full_loop)
+    }
   }
 }
 
@@ -269,19 +271,19 @@ fn Garage.hand_on(edit self, cleared: Spot) {
   }
 }
 
-// Moves each car of a ring onto the spot of the next, and the last onto that of the first.
-fn Garage.move_up_together(edit self, ring: [Int]) {
-  for index in 1..ring.size { @occupancy.exchange(ring[index - 1], ring[index]) }
-  spots = ring.map(car => @occupancy.spot_of(car) else panic("the cars of a ring are on the road"))
+// Moves each car of a full loop onto the spot of the next, and the last onto that of the first.
+fn Garage.move_up_together(edit self, cars: [Int]) {
+  for index in 1..cars.size { @occupancy.exchange(cars[index - 1], cars[index]) }
+  spots = cars.map(car => @occupancy.spot_of(car) else panic("the cars of a loop are on the road"))
 
   // They move at once, so the signs have them all on their new floors before anyone reads one.
-  for index, car in ring { @tell_signs_of_move(car, spots[index]) }
-  for index, car in ring {
+  for index, car in cars { @tell_signs_of_move(car, spots[index]) }
+  for index, car in cars {
     @stop_waiting(car)
     @reach(car, spots[index])
   }
 
-  @right_of_way.ring_moved_up()
+  @right_of_way.loop_moved_up()
 }
 
 fn Garage.stop_waiting(edit self, car: Int) {

@@ -171,7 +171,7 @@ pub fn Occupancy.drive(edit self, car: Int, to: Spot) {
   @places[car] = :driving(to)
 }
 
-// Exchanges two cars that are on the road. A full ring of cars moves up by a series of these.
+// Exchanges two cars that are on the road. A full loop of cars moves up by a series of these.
 pub fn Occupancy.exchange(edit self, first: Int, second: Int) {
   :driving(first_spot) = @places[first] else panic("only a car on the road can drive")
   :driving(second_spot) = @places[second] else panic("only a car on the road can drive")

@@ -12,15 +12,15 @@ test "a spot goes to the car that has waited longest" {
   expect waiting.next_for(spot(0, 0)) is none
 }
 
-test "a ring closes with its last car, and leaves out a car that's waiting to merge" {
+test "a loop closes with its last car, and leaves out a car that's waiting to merge" {
   var garage = Occupancy.new([], List.filled(4, Car {})), waiting = RightOfWay()
   for car in 0..4 { garage.enter(car, spot(0, car)) }
 
   for (car, position) in [(3, 0), (0, 1), (1, 2)] {
     waiting.wait(car, spot(0, position), 0)
-    expect waiting.ring_closed_by(car, garage) is none
+    expect waiting.full_loop_closed_by(car, garage) is none
   }
 
   waiting.wait(2, spot(0, 0), 0)
-  expect waiting.ring_closed_by(2, garage) == some([2, 0, 1])
+  expect waiting.full_loop_closed_by(2, garage) == some([2, 0, 1])
 }

@@ -67,9 +67,9 @@ pub fn odd_day(seed: u64) -> Day {
   Day { plan, arrivals, settings }
 }
 
-// Returns a day on which large cars fill a ring of two aisles and two ramps, drawn by the count of
-// compact bays. The ring then moves up at once, with cars changing floors as others read the signs.
-pub fn full_ring_day(seed: u64) -> Day {
+// Returns a day on which large cars fill a loop of two aisles and two ramps, drawn by the count of
+// compact bays. The loop then moves up at once, with cars changing floors as others read the signs.
+pub fn full_loop_day(seed: u64) -> Day {
   var rng = random.new(seed)
   links = [(0, 1), (1, 2), (2, 3), (3, 4), (4, 1), (2, 5)]
   plan = Plan {

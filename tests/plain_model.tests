@@ -11,7 +11,7 @@ import /src/plan { Spot }
 import /src/signposts { Signpost }
 import /src/street { StreetQueue }
 import /src/visit { SearchTimes, Visit }
-import ./days { Day, full_ring_day, odd_day, random_day, rush_day }
+import ./days { Day, full_loop_day, odd_day, random_day, rush_day }
 
 type Busy { car: Int, until: Int }
 type Wait { car: Int, spot: Spot, since: Int, has_seen_loop_move: Bool = false }
@@ -340,20 +340,20 @@ fn Model.take_step(edit self, car: Int) {
   }
 
   while @waits.first_where(wait => @car_on(wait.spot) is none) is some(wait) { @move([wait]) }
-  ring = @ring_from(car)
-  if ring.is_empty() { return }
-  @move(ring)
+  full_loop = @full_loop_from(car)
+  if full_loop.is_empty() { return }
+  @move(full_loop)
   for edit wait in @waits { wait.has_seen_loop_move = true }
 }
 
 // Returns the waits of the full loop that a car is in, starting with its own. There may be none.
-fn Model.ring_from(self, first: Int) -> List<Wait> {
-  var ring = List<Wait>(), car = first
+fn Model.full_loop_from(self, first: Int) -> List<Wait> {
+  var full_loop = List<Wait>(), car = first
   for _ in 0..@waits.size {
     wait = @waits.first_where(each_wait => each_wait.car == car) else break
-    ring.push(wait)
+    full_loop.push(wait)
     car = @car_on(wait.spot) else break
-    if car == first { return ring }
+    if car == first { return full_loop }
   }
 
   []
@@ -466,8 +466,8 @@ test "the plain version agrees on cars that are already parked in an odd plan" (
   expect_same_as_model(odd_day(seed).part_filled().either_way())
 }
 
-test "the plain version agrees on signs that are read as a full ring changes floors" (seed: u64) {
-  expect_same_as_model(full_ring_day(seed))
+test "the plain version agrees on signs that are read as a full loop changes floors" (seed: u64) {
+  expect_same_as_model(full_loop_day(seed))
 }
 
 test "the plain version agrees on when a full loop keeps the barrier shut" (seed: u64) {

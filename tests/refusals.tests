@@ -28,7 +28,7 @@ test "any other fault of a plan is refused before a lane after the exit" {
   expect started(plan, [visitor(0), visitor(20)]) fails :bad_plan(:bay_off_lane(0))
 }
 
-test "a ring with a gate at its side may lead back to where the entrance begins" {
+test "a loop with a gate at its side may lead back to where the entrance begins" {
   lanes = [lane(0, 1, 8), lane(1, 0, 4), lane(1, 2, 1)]
   plan = Plan { junctions: on_floors([0, 0, 0]), lanes, bays: [bay(0, 3)], entrance: 0, exit: 2 }
   visit = finished(plan, [visitor(0)]).visits()[0]

@@ -55,7 +55,7 @@ test "a car that's backing out holds up the next, which then takes its bay" {
   expect visits[1].held_up_seconds == 12 and visits[1].bay == 0
 }
 
-test "a ring that's full of cars keeps moving" {
+test "a loop that's full of cars keeps moving" {
   plan = one_loop([bay(1, 3, :compact)])
   arrivals = List.filled(30, visitor(0, large, street_patience: 2000, search_patience: 500))
   var garage = started(plan, arrivals, settings: Settings { barrier_seconds: 0 })
