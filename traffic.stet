@@ -63,8 +63,16 @@ spec fn is_at_limit(places: [Place], cures: Cures) -> Bool {
   cures.limit is some(limit) and places.count(place => place is not :outside) >= limit
 }
 
-// Whether the signs and the limit let this car in.
+// Whether the barrier opens now for the first car in the street. All that can keep it shut is here.
 fn Garage.may_come_in(self, car: Car) -> Bool {
+  @is_barrier_ready
+    and @occupancy.car_on(@layout.entrance()) is none
+    // New cars could keep a loop full, and so shut in those that are waiting for it.
+    and not @right_of_way.is_anyone_waiting_since_loop_moved()
+    and @signs_and_limit_allow(car)
+}
+
+fn Garage.signs_and_limit_allow(self, car: Car) -> Bool {
   // The limit keeps nobody out until it's reached, and never a permit holder who is shown a space.
   spec has_own_space = car.has_permit and @floor_signs().any(sign => sign.accessible > 0)
   spec has_general_space = @floor_signs().any(sign => sign.general > 0)
@@ -81,18 +89,16 @@ fn Garage.may_come_in(self, car: Car) -> Bool {
 fn Garage.admit_next(edit self) -> Bool {
   // The signs and the limit are taken as they stand at that moment.
   claim if @occupancy.entries != old @occupancy.entries {
-    (old @street).first() is some(car) and (old self).may_come_in(@arrivals[car].car)
+    (old @street).first() is some(car) and (old self).signs_and_limit_allow(@arrivals[car].car)
   }
 
-  entrance = @layout.entrance()
-  if not @is_barrier_ready or @occupancy.car_on(entrance) is not none { return false }
-  if @right_of_way.is_anyone_waiting_since_loop_moved() { return false }
   car = @street.first() else return false
   if not @may_come_in(@arrivals[car].car) { return false }
 
   @leave_street(car)
   @is_barrier_ready = false
   @calendar.add(@now + @settings.barrier_seconds, :barrier_ready)
+  entrance = @layout.entrance()
   @occupancy.enter(car, entrance)
   @visits[car].begin_search(@now)
   deadline = @now + @arrivals[car].search_patience
