@@ -9,9 +9,9 @@ import ./src/calendar { Calendar }
 import ./src/driver { Choice, Driver }
 import ./src/floor_signs { Cause, FloorSign, FloorSigns, Promise }
 import ./src/layout { Layout }
-import ./src/occupancy { Car, Occupancy, Place, bay_held, blocks }
-import ./src/placing { is_allowed }
-import ./src/plan { BadPlan, Plan, Spot }
+import ./src/occupancy { Car, Occupancy, Place, bay_held, blocks, is_allowed }
+import ./src/placing
+import ./src/plan { BadPlan, Plan, Spot, is_on_floor }
 import ./src/readings { BrokenPromise, Readings }
 import ./src/right_of_way { RightOfWay }
 import ./src/sight
@@ -233,9 +233,7 @@ export fn Garage.with_parked_cars(
 }
 
 spec fn is_parked_on(place: Place, floor: Int, plan: Plan) -> Bool {
-  place is :parked(bay)
-    and plan.bays.get(bay) is some(found)
-    and floor_signs.is_on_floor(found, floor, plan)
+  place is :parked(bay) and plan.bays.get(bay) is some(found) and is_on_floor(found, floor, plan)
 }
 
 fn Garage.start_all_parked(edit self, bays: [Int]) {

@@ -3,7 +3,7 @@
 // A planner's cures can take spaces off those counts.
 
 import ./occupancy { Car, Occupancy, Place }
-import ./plan { Bay, BayKind, Plan }
+import ./plan { BayKind, Plan, is_on_floor }
 
 pub data FloorSign {
   // Standard and compact bays together, so it can promise a large car a bay that it won't fit.
@@ -96,10 +96,6 @@ pub spec fn FloorSigns.agree_with(self, plan: Plan, places: [Place]) -> Bool {
       and is_on_floor(plan.bays[bay], sensor.floor, plan)
       and not (sensor.is_counted and is_filled(bay, places))
   }
-}
-
-pub spec fn is_on_floor(bay: Bay, floor: Int, plan: Plan) -> Bool {
-  plan.lanes.get(bay.spot.lane) is some(lane) and plan.junctions.get(lane.to)?.floor == floor
 }
 
 spec fn is_filled(bay: Int, places: [Place]) -> Bool {

@@ -1,7 +1,7 @@
 // Where every car is. Only this module can move one, so the rules below hold whatever the rest of
 // the simulation asks for. Cars are known by their indexes.
 
-import ./plan { Bay, BayKind, Spot }
+import ./plan { Bay, BayKind, Plan, Spot }
 
 pub data Car {
   // Whether the driver may use an accessible bay.
@@ -15,6 +15,16 @@ pub fn Car.may_use(self, kind: BayKind) -> Bool {
     :standard => true
     :compact => not @is_large
     :accessible => @has_permit
+  }
+}
+
+// The plan has this bay, and the car may use it. This is written apart from `Car.may_use`, so that
+// a slip in that one can't change the claims that use this.
+pub spec fn is_allowed(car: Car, bay: Int, plan: Plan) -> Bool {
+  0 <= bay < plan.bays.size and match plan.bays[bay].kind {
+    :standard => true
+    :compact => not car.is_large
+    :accessible => car.has_permit
   }
 }
 

@@ -5,22 +5,12 @@
 
 part placing_proof
 
-import ./floor_signs { is_on_floor }
-import ./occupancy { Car }
-import ./plan { BayKind, Plan }
+import ./occupancy { Car, is_allowed }
+import ./plan { BayKind, Plan, is_on_floor }
 import ./visit { ParkedCar }
 
 // The car at this place in the list can't be placed together with all those before it.
 pub data NoRoom { index: Int }
-
-// The plan has this bay, and the car may use it. This is written apart from `Car.may_use`.
-pub spec fn is_allowed(car: Car, bay: Int, plan: Plan) -> Bool {
-  0 <= bay < plan.bays.size and match plan.bays[bay].kind {
-    :standard => true
-    :compact => not car.is_large
-    :accessible => car.has_permit
-  }
-}
 
 // Each car has a bay to itself, which is on its floor and which it may use.
 pub spec fn is_placing(bays: [Int], cars: [ParkedCar], plan: Plan) -> Bool {

@@ -64,6 +64,11 @@ pub fn Plan.floor_count(self) -> Size { Set.of(@junctions.map(junction => juncti
 // Returns the floor that a lane ends on.
 pub fn Plan.floor_of(self, lane: Int) -> Int { @junctions[@lanes[lane].to].floor }
 
+// This is written apart from `Plan.floor_of`, which the claims that use it check.
+pub spec fn is_on_floor(bay: Bay, floor: Int, plan: Plan) -> Bool {
+  plan.lanes.get(bay.spot.lane) is some(lane) and plan.junctions.get(lane.to)?.floor == floor
+}
+
 pub fn Plan.is_ramp(self, lane: Int) -> Bool {
   @junctions[@lanes[lane].from].floor != @floor_of(lane)
 }
