@@ -332,7 +332,7 @@ export fn Garage.places(self) -> [Place] {
 // Returns what each floor's sign shows now, with all that the cures take off. It's valid until the
 // next run.
 export fn Garage.floor_signs(self) -> [FloorSign] {
-  // No count is below 0, or above its floor's bays of that sort with no car fully in them.
+  // No count is below 0, or above the bays that it covers and that have no car fully in them.
   claim floor_signs.is_within_bays(result, @layout.plan, @places())
 
   @signs.board

@@ -112,7 +112,7 @@ spec fn unfilled(plan: Plan, places: [Place], floor: Int, is_accessible: Bool) -
   })
 }
 
-// No count is below 0, or above its floor's bays of that sort with no car fully in them.
+// No count is below 0, or above the bays that it covers and that have no car fully in them.
 pub spec fn is_within_bays(board: [FloorSign], plan: Plan, places: [Place]) -> Bool {
   every floor, sign in board {
     0 <= sign.general <= unfilled(plan, places, floor, false)

@@ -1,6 +1,6 @@
 // Finds a bay for each of the cars that are already parked.
 //
-// There's no need to try arrangements. A floor's cars fit unless, for some sort of car, the bays
+// There's no need to try arrangements. A floor's cars fit unless, for some type of car, the bays
 // that it may use are outnumbered by the cars that may use no others (Hall's marriage theorem).
 
 part placing_proof
@@ -32,43 +32,55 @@ pub spec fn has_no_placing(cars: [ParkedCar], plan: Plan) -> Bool {
   every bays: List<Int> { not is_placing(bays, cars, plan) }
 }
 
-const sorts = [
+const car_types = [
   Car {},
   Car { is_large: true },
   Car { has_permit: true },
   Car { has_permit: true, is_large: true },
 ]
 
-// Whether a car may use only bays that this sort may use too.
-fn is_confined(car: Car, sort: Car) -> Bool {
-  (sort.has_permit or not car.has_permit) and (car.is_large or not sort.is_large)
+// Whether a car may use only bays that this type may use too.
+fn is_confined(car: Car, car_type: Car) -> Bool {
+  (car_type.has_permit or not car.has_permit) and (car.is_large or not car_type.is_large)
 }
 
-// For each sort, one floor's empty bays that it may use, less the cars to come that are confined to
-// those.
-type Spare { by_sort: [Int; 4] = [0; 4] }
+// One floor's counts, in the order of `car_types`.
+type FloorCount {
+  // The empty bays that each type may use.
+  bays: [Int; 4] = [0; 4],
+  // The cars that have yet to be placed, and are confined to those bays.
+  cars: [Int; 4] = [0; 4],
+}
 
-fn Spare.add_bays(edit self, kind: BayKind, change: Int) {
-  for index, sort in sorts {
-    if sort.may_use(kind) { @by_sort[index] += change }
+fn FloorCount.add_bays(edit self, kind: BayKind, change: Int) {
+  for index, car_type in car_types {
+    if car_type.may_use(kind) { @bays[index] += change }
   }
 }
 
-fn Spare.add_cars(edit self, car: Car, change: Int) {
-  for index, sort in sorts {
-    if is_confined(car, sort) { @by_sort[index] -= change }
+fn FloorCount.add_cars(edit self, car: Car, change: Int) {
+  for index, car_type in car_types {
+    if is_confined(car, car_type) { @cars[index] += change }
   }
 }
 
-fn Spare.can_do_without(self, kind: BayKind) -> Bool {
-  for index, sort in sorts {
-    if sort.may_use(kind) and @by_sort[index] < 1 { return false }
+fn FloorCount.is_short_of_bays(self) -> Bool {
+  for index, cars in @cars {
+    if @bays[index] < cars { return true }
+  }
+
+  false
+}
+
+fn FloorCount.can_do_without(self, kind: BayKind) -> Bool {
+  for index, car_type in car_types {
+    if car_type.may_use(kind) and @bays[index] <= @cars[index] { return false }
   }
 
   true
 }
 
-type Space { floor: Int, kind: BayKind, is_empty: Bool = true }
+type BayState { floor: Int, kind: BayKind, is_empty: Bool = true }
 
 // Returns each car's bay. In the order of the list, that's the lowest-numbered empty one on its
 // floor that it may use, and that leaves room for all the cars after it.
@@ -82,61 +94,63 @@ pub fn starting_bays(plan: Plan, cars: [ParkedCar]) -> List<Int> fails NoRoom {
     0 <= index < cars.size and has_no_placing(cars[..index + 1], plan)
   }
 
-  var spaces = plan.bays.map(bay => Space { floor: plan.floor_of(bay.spot.lane), kind: bay.kind })
-  var spares = spare_by_floor(plan, spaces, cars)
+  var states =
+    plan.bays.map(bay => BayState { floor: plan.floor_of(bay.spot.lane), kind: bay.kind })
+  var counts = counts_by_floor(plan, states, cars)
   var bays = List<Int>()
   for index, parked in cars {
-    invariant describes(spaces, plan)
-    invariant is_counted(spares, spaces, cars[index..])
+    invariant describes(states, plan)
+    invariant is_counted(counts, states, cars[index..])
     invariant is_placing(bays, cars[..index], plan)
-    invariant every bay, space in spaces { space.is_empty == not bays.has(bay) }
+    invariant every bay, state in states { state.is_empty == not bays.has(bay) }
     invariant every done, bay in bays { is_lowest_after(bays[..done], bay, cars, plan) }
 
-    edit spare = spares[parked.floor]
-    spare.add_cars(parked.car, -1)
-    bay = spaces.find_where(space => {
-      space.is_empty
-        and space.floor == parked.floor
-        and parked.car.may_use(space.kind)
-        and spare.can_do_without(space.kind)
-    }) else panic("cars that outnumber no sort's bays can all be placed")
+    edit count = counts[parked.floor]
+    count.add_cars(parked.car, -1)
+    bay = states.find_where(state => {
+      state.is_empty
+        and state.floor == parked.floor
+        and parked.car.may_use(state.kind)
+        and count.can_do_without(state.kind)
+    }) else panic("cars that outnumber no type's bays can all be placed")
 
-    proof needed_bays_are_passed_over(bays, bay, cars, plan, spaces)
-    spare.add_bays(spaces[bay].kind, -1)
-    spaces[bay].is_empty = false
+    proof needed_bays_are_passed_over(bays, bay, cars, plan, states)
+    count.add_bays(states[bay].kind, -1)
+    states[bay].is_empty = false
     bays.push(bay)
   }
 
   bays
 }
 
-// Counts what each floor has to spare, and fails at the first car that leaves one short.
-fn spare_by_floor(plan: Plan, spaces: [Space], cars: [ParkedCar]) -> List<Spare> fails NoRoom {
-  proved require describes(spaces, plan) and spaces.all(space => space.is_empty)
+// Counts each floor's bays and cars, and fails at the first car that leaves one short.
+fn counts_by_floor(plan: Plan, states: [BayState], cars: [ParkedCar]) -> List<FloorCount>
+    fails NoRoom {
+  proved require describes(states, plan) and states.all(state => state.is_empty)
 
-  claim if succeeds { is_counted(result, spaces, cars) }
+  claim if succeeds { is_counted(result, states, cars) }
   claim if fails NoRoom { index } {
     0 <= index < cars.size and has_no_placing(cars[..index + 1], plan)
   }
 
-  var spares = List.filled(plan.floor_count(), Spare {})
-  for bay, space in spaces {
-    invariant is_counted(spares, spaces[..bay], [])
-    invariant every done in 0..bay { 0 <= spaces[done].floor < spares.size }
+  var counts = List.filled(plan.floor_count(), FloorCount {})
+  for bay, state in states {
+    invariant is_counted(counts, states[..bay], [])
+    invariant every done in 0..bay { 0 <= states[done].floor < counts.size }
 
-    spares[space.floor].add_bays(space.kind, 1)
+    counts[state.floor].add_bays(state.kind, 1)
   }
 
   for index, parked in cars {
-    invariant is_counted(spares, spaces, cars[..index])
+    invariant is_counted(counts, states, cars[..index])
 
-    edit spare = spares.get(parked.floor) else fail NoRoom { index }
-    spare.add_cars(parked.car, 1)
-    if spare.by_sort.any(count => count < 0) {
-      proof shortage_rules_out(cars[..index + 1], plan, spaces, parked.floor)
+    edit count = counts.get(parked.floor) else fail NoRoom { index }
+    count.add_cars(parked.car, 1)
+    if count.is_short_of_bays() {
+      proof shortage_rules_out(cars[..index + 1], plan, states, parked.floor)
       fail NoRoom { index }
     }
   }
 
-  spares
+  counts
 }

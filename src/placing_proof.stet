@@ -2,65 +2,79 @@
 
 part of placing
 
-spec fn describes(spaces: [Space], plan: Plan) -> Bool {
-  spaces.size == plan.bays.size and every bay, space in spaces {
-    space.kind == plan.bays[bay].kind and is_on_floor(plan.bays[bay], space.floor, plan)
+spec fn describes(states: [BayState], plan: Plan) -> Bool {
+  states.size == plan.bays.size and every bay, state in states {
+    state.kind == plan.bays[bay].kind and is_on_floor(plan.bays[bay], state.floor, plan)
   }
 }
 
-spec fn supply(spaces: [Space], floor: Int, sort: Car) -> Int {
-  spaces.count(space => space.is_empty and space.floor == floor and sort.may_use(space.kind))
+spec fn supply(states: [BayState], floor: Int, car_type: Car) -> Int {
+  states.count(state => state.is_empty and state.floor == floor and car_type.may_use(state.kind))
 }
 
-spec fn demand(cars: [ParkedCar], floor: Int, sort: Car) -> Int {
-  cars.count(parked => parked.floor == floor and is_confined(parked.car, sort))
+spec fn demand(cars: [ParkedCar], floor: Int, car_type: Car) -> Int {
+  cars.count(parked => parked.floor == floor and is_confined(parked.car, car_type))
 }
 
-spec fn is_counted(spares: [Spare], spaces: [Space], cars: [ParkedCar]) -> Bool {
-  every floor, spare in spares {
-    every index, sort in sorts {
-      spare.by_sort[index] == supply(spaces, floor, sort) - demand(cars, floor, sort)
+spec fn is_counted(counts: [FloorCount], states: [BayState], cars: [ParkedCar]) -> Bool {
+  every floor, count in counts {
+    every index, car_type in car_types {
+      count.bays[index] == supply(states, floor, car_type)
+        and count.cars[index] == demand(cars, floor, car_type)
     }
   }
 }
 
-spec fn with_taken(spaces: [Space], bay: Int) -> [Space] {
-  require 0 <= bay < spaces.size
+spec fn with_taken(states: [BayState], bay: Int) -> [BayState] {
+  require 0 <= bay < states.size
 
-  spaces.with_item_at(bay, Space { ..spaces[bay], is_empty: false })
+  states.with_item_at(bay, BayState { ..states[bay], is_empty: false })
 }
 
-// If a placing puts the cars from `first` on in empty bays, they outnumber no sort's empty bays.
+// If a placing puts the cars from `first` on in empty bays, they outnumber no type's empty bays.
 proof fn placing_needs_bays(
   bays: [Int],
   cars: [ParkedCar],
   plan: Plan,
-  spaces: [Space],
+  states: [BayState],
   first: Int,
   floor: Int,
-  sort: Car,
+  car_type: Car,
 ) {
-  require is_placing(bays, cars, plan) and describes(spaces, plan) and 0 <= first <= cars.size
-  require every index in first..cars.size { spaces[bays[index]].is_empty }
-  claim demand(cars[first..], floor, sort) <= supply(spaces, floor, sort)
+  require is_placing(bays, cars, plan) and describes(states, plan) and 0 <= first <= cars.size
+  require every index in first..cars.size { states[bays[index]].is_empty }
+  claim demand(cars[first..], floor, car_type) <= supply(states, floor, car_type)
   decreases cars.size - first
 
   if first < cars.size {
-    placing_needs_bays(bays, cars, plan, with_taken(spaces, bays[first]), first + 1, floor, sort)
+    placing_needs_bays(
+      bays,
+      cars,
+      plan,
+      with_taken(states, bays[first]),
+      first + 1,
+      floor,
+      car_type,
+    )
   }
 }
 
-proof fn shortage_rules_out(cars: [ParkedCar], plan: Plan, spaces: [Space], floor: Int) {
-  require describes(spaces, plan) and every space in spaces { space.is_empty }
-  require any sort in sorts { supply(spaces, floor, sort) < demand(cars, floor, sort) }
+proof fn shortage_rules_out(cars: [ParkedCar], plan: Plan, states: [BayState], floor: Int) {
+  require describes(states, plan) and every state in states { state.is_empty }
+  require any car_type in car_types {
+    supply(states, floor, car_type) < demand(cars, floor, car_type)
+  }
+
   claim has_no_placing(cars, plan)
 
   prove every bays: List<Int> {
-    every sort: Car {
-      if is_placing(bays, cars, plan) { demand(cars, floor, sort) <= supply(spaces, floor, sort) }
+    every car_type: Car {
+      if is_placing(bays, cars, plan) {
+        demand(cars, floor, car_type) <= supply(states, floor, car_type)
+      }
     }
   } by {
-    placing_needs_bays(bays, cars, plan, spaces, 0, floor, sort)
+    placing_needs_bays(bays, cars, plan, states, 0, floor, car_type)
   }
 }
 
@@ -70,21 +84,21 @@ proof fn needed_bays_are_passed_over(
   bay: Int,
   cars: [ParkedCar],
   plan: Plan,
-  spaces: [Space],
+  states: [BayState],
 ) {
-  require describes(spaces, plan) and earlier.size < cars.size and 0 <= bay < spaces.size
-  require every index, space in spaces { space.is_empty == not earlier.has(index) }
+  require describes(states, plan) and earlier.size < cars.size and 0 <= bay < states.size
+  require every index, state in states { state.is_empty == not earlier.has(index) }
 
   spec next = earlier.size
   spec floor = cars[next].floor
 
   require every lower in 0..bay {
-    if spaces[lower].is_empty
-        and spaces[lower].floor == floor
-        and cars[next].car.may_use(spaces[lower].kind) {
-      any sort in sorts {
-        sort.may_use(spaces[lower].kind)
-          and supply(spaces, floor, sort) <= demand(cars[next + 1..], floor, sort)
+    if states[lower].is_empty
+        and states[lower].floor == floor
+        and cars[next].car.may_use(states[lower].kind) {
+      any car_type in car_types {
+        car_type.may_use(states[lower].kind)
+          and supply(states, floor, car_type) <= demand(cars[next + 1..], floor, car_type)
       }
     }
   }
@@ -92,14 +106,22 @@ proof fn needed_bays_are_passed_over(
   claim is_lowest_after(earlier, bay, cars, plan)
 
   prove every other: List<Int> {
-    every sort: Car {
+    every car_type: Car {
       if is_placing(other, cars, plan)
           and other[..next] == earlier
-          and sort.may_use(spaces[other[next]].kind) {
-        demand(cars[next + 1..], floor, sort) < supply(spaces, floor, sort)
+          and car_type.may_use(states[other[next]].kind) {
+        demand(cars[next + 1..], floor, car_type) < supply(states, floor, car_type)
       }
     }
   } by {
-    placing_needs_bays(other, cars, plan, with_taken(spaces, other[next]), next + 1, floor, sort)
+    placing_needs_bays(
+      other,
+      cars,
+      plan,
+      with_taken(states, other[next]),
+      next + 1,
+      floor,
+      car_type,
+    )
   }
 }
