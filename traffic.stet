@@ -132,9 +132,18 @@ fn Garage.reach(edit self, car: Int, spot: Spot) {
   }
 }
 
+// The car is searching, and this is a vacant bay that it may use.
+spec fn Garage.may_take(self, car: Int, bay: Int) -> Bool {
+  @searchers.has(car)
+    and is_allowed(@occupancy.cars[car], bay, @layout.plan)
+    and @occupancy.is_vacant(bay)
+}
+
 // Returns what a car's driver chooses at a spot, or none if they aren't searching. If they give up
 // on a floor whose sign misled them, that's reported.
 fn Garage.ask_driver(edit self, car: Int, spot: Spot) -> Choice? {
+  claim if result is some(:park(vacancy)) { @may_take(car, vacancy.bay) }
+
   edit searcher = @searchers.get(car) else return none
   view = sight.view_of(car, @layout, @occupancy, @signs, spot, @settings.sight)
   vehicle = @occupancy.cars[car]
@@ -148,6 +157,8 @@ fn Garage.ask_driver(edit self, car: Int, spot: Spot) -> Choice? {
 }
 
 fn Garage.pull_in(edit self, car: Int, bay: Int) {
+  proved require @may_take(car, bay)
+
   _ = @searchers.swap_remove(car)
   @signs.search_ended(car)
   @signs.pulling_in_began(bay)

@@ -53,12 +53,20 @@ type FloorCount {
 }
 
 fn FloorCount.add_bays(edit self, kind: BayKind, change: Int) {
+  claim every index, car_type in car_types {
+    @bays[index] == (old @bays)[index] + if car_type.may_use(kind) { change } else { 0 }
+  }
+
   for index, car_type in car_types {
     if car_type.may_use(kind) { @bays[index] += change }
   }
 }
 
 fn FloorCount.add_cars(edit self, car: Car, change: Int) {
+  claim every index, car_type in car_types {
+    @cars[index] == (old @cars)[index] + if is_confined(car, car_type) { change } else { 0 }
+  }
+
   for index, car_type in car_types {
     if is_confined(car, car_type) { @cars[index] += change }
   }
@@ -100,7 +108,7 @@ pub fn starting_bays(plan: Plan, cars: [ParkedCar]) -> List<Int> fails NoRoom {
   var bays = List<Int>()
   for index, parked in cars {
     invariant describes(states, plan)
-    invariant is_counted(counts, states, cars[index..])
+    invariant has_counted_bays(counts, states) and has_counted_cars(counts, cars[index..])
     invariant is_placing(bays, cars[..index], plan)
     invariant every bay, state in states { state.is_empty == not bays.has(bay) }
     invariant every done, bay in bays { is_lowest_after(bays[..done], bay, cars, plan) }
@@ -128,21 +136,24 @@ fn counts_by_floor(plan: Plan, states: [BayState], cars: [ParkedCar]) -> List<Fl
     fails NoRoom {
   proved require describes(states, plan) and states.all(state => state.is_empty)
 
-  claim if succeeds { is_counted(result, states, cars) }
+  claim if succeeds {
+    has_counted_bays(result, states) and has_counted_cars(result, cars)
+  }
+
   claim if fails NoRoom { index } {
     0 <= index < cars.size and has_no_placing(cars[..index + 1], plan)
   }
 
   var counts = List.filled(plan.floor_count(), FloorCount {})
   for bay, state in states {
-    invariant is_counted(counts, states[..bay], [])
+    invariant has_counted_bays(counts, states[..bay]) and has_counted_cars(counts, [])
     invariant every done in 0..bay { 0 <= states[done].floor < counts.size }
 
     counts[state.floor].add_bays(state.kind, 1)
   }
 
   for index, parked in cars {
-    invariant is_counted(counts, states, cars[..index])
+    invariant has_counted_bays(counts, states) and has_counted_cars(counts, cars[..index])
 
     edit count = counts.get(parked.floor) else fail NoRoom { index }
     count.add_cars(parked.car, 1)

@@ -16,12 +16,15 @@ spec fn demand(cars: [ParkedCar], floor: Int, car_type: Car) -> Int {
   cars.count(parked => parked.floor == floor and is_confined(parked.car, car_type))
 }
 
-spec fn is_counted(counts: [FloorCount], states: [BayState], cars: [ParkedCar]) -> Bool {
+spec fn has_counted_bays(counts: [FloorCount], states: [BayState]) -> Bool {
   every floor, count in counts {
-    every index, car_type in car_types {
-      count.bays[index] == supply(states, floor, car_type)
-        and count.cars[index] == demand(cars, floor, car_type)
-    }
+    every index, car_type in car_types { count.bays[index] == supply(states, floor, car_type) }
+  }
+}
+
+spec fn has_counted_cars(counts: [FloorCount], cars: [ParkedCar]) -> Bool {
+  every floor, count in counts {
+    every index, car_type in car_types { count.cars[index] == demand(cars, floor, car_type) }
   }
 }
 
