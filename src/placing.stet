@@ -111,6 +111,8 @@ pub fn starting_bays(plan: Plan, cars: [ParkedCar]) -> List<Int> fails NoRoom {
     invariant has_counted_bays(counts, states) and has_counted_cars(counts, cars[index..])
     invariant is_placing(bays, cars[..index], plan)
     invariant every bay, state in states { state.is_empty == not bays.has(bay) }
+
+    // A bay was the lowest when it was chosen, and later choices can't change that.
     invariant every done, bay in bays { is_lowest_after(bays[..done], bay, cars, plan) }
 
     edit count = counts[parked.floor]
