@@ -1,5 +1,6 @@
 #!/bin/sh
-# Builds the library for C, and runs the C tests and the demo. It runs in the package's folder.
+# Builds the library for C, and runs the C tests, README.md's example and the demo. It runs in the
+# package's folder.
 set -eu
 
 stet build --lib c garage.stet -o dist/c
@@ -10,6 +11,12 @@ compile() {
 
 compile -o dist/tests hosts/c/tests.c
 dist/tests
+
+# README.md's first example is a whole program, and prints what the text says.
+awk '/^```$/ { exit } is_code { print } /^```c$/ { is_code = 1 }' README.md > dist/example.c
+compile -o dist/example dist/example.c
+printed=$(dist/example)
+grep -qF "which prints \`$printed\`" README.md
 
 # The demo's afternoon is busy enough for a queue and for misleading signs. A lone visitor meets neither.
 compile -o dist/planner hosts/c/planner.c
