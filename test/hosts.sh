@@ -24,7 +24,7 @@ dist/planner > dist/busy.txt
 grep -q '^Street queue from' dist/busy.txt
 grep -q '^Signs misled a driver [1-9]' dist/busy.txt
 
-# A planner relies on these figures, so they should change only with a rule in NOTES.md.
+# A planner relies on these figures, so they should change only with a rule in README.md or NOTES.md.
 grep -qx '345 parked, and 8 of them were late. 55 gave up inside, and 0 in the street.' dist/busy.txt
 grep -qx 'Searches: median 102 s, 90th percentile 720 s, longest 721 s.' dist/busy.txt
 grep -qx 'Signs misled a driver 452 times.' dist/busy.txt

@@ -1,5 +1,6 @@
 // Runs cramped, crowded garages of random shapes, and watches each one from outside, as a caller
-// could. The checks are written from the rules in NOTES.md, and share no code with the simulation.
+// could. The checks are written from the rules in README.md and NOTES.md, and share no code with
+// the simulation.
 
 import random
 import /garage { Garage, Misled, Settings }
